@@ -1,0 +1,19 @@
+# Notes
+
+## Open questions
+- **Who states the minimum length and the loss allowance?** The potter does, in marks, when the band
+  is made. With the band's length they form its *pattern*, such as `280-40-30`, and the reader has to
+  be given that. It isn't stamped in the band, so it should be scratched into the foot or written down.
+- **Can a shard be read upside down?** It's assumed not, since a rim shard shows which way is up. Marks
+  are read from left to right, from outside the pot, with the rim at the top.
+- **How short is "short"?** A band has at most 10,000 marks, which is 10 metres of rim at a millimetre
+  each. The inscription has no limit of its own.
+
+## Rules that always hold
+1. The order in which I enter the shards never changes the result.
+2. I get my inscription back whenever the shards of at least the minimum length cover all of the band
+   but the loss allowance, wherever the breaks fall.
+3. A shard that fits several places is never forced into one.
+4. Shards that I read correctly never give the wrong words. If too much is lost, I'm told so.
+5. The band fits round my pot, or else I'm told that it can't.
+6. A pot that's been fired stays readable: the same words and pattern always give the same marks.
