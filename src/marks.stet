@@ -1,0 +1,52 @@
+// The two stamps, and how runs of their marks are typed and printed.
+
+// True is the cross, typed x, and false is the ring, typed o.
+pub type Mark = Bool
+
+// The marks on one piece of the rim, from left to right.
+pub type Shard = List<Mark>
+
+// Lines count from 1.
+pub data NotAMark { line: Int }
+
+const group_size = 5
+
+// Reads one shard from each line that has marks. Spaces are ignored, and # starts a comment.
+pub fn parse_shards(input: [u8]) -> List<Shard> {
+  var shards = List<Shard>(), line_number = 0
+  for line in (input.strip_prefix("\u{feff}") else input).split('\n') {
+    line_number += 1
+    var shard = List<Mark>()
+    for byte in line.cut('#').0 {
+      match byte {
+        'x' | 'X' => shard.push(true)
+        'o' | 'O' => shard.push(false)
+        ' ' | '\t' | '\r' => {}
+        else => fail NotAMark { line: line_number }
+      }
+    }
+
+    if not shard.is_empty() { shards.push(shard) }
+  }
+
+  shards
+}
+
+// Prints marks in small groups, so that they're easy to count. An unknown mark is a dot.
+pub fn show_known(marks: [Mark?]) -> Text {
+  var text = ""
+  for at, mark in marks {
+    if at > 0 and at % group_size == 0 { text.push(' ') }
+    text.push(
+      if mark is some(is_cross) {
+        if is_cross { 'x' } else { 'o' }
+      } else {
+        '.'
+      }
+    )
+  }
+
+  text
+}
+
+pub fn show(marks: [Mark]) -> Text { show_known(marks.map(mark => some(mark))) }
