@@ -1,0 +1,54 @@
+// Position markers: fixed marks, from which a shard's place round the circle can be told.
+//
+// The band is cut into equal blocks. Here's one of 24 marks, where a dot is left for data:
+//
+//     ooox..x..x..x........ccc
+//
+// The rings and crosses are a comb, which is the same in every block. Each distance of up to half a
+// block lies between one of its rings and one of its crosses. So if the comb is moved by anything
+// but whole blocks, a ring meets a cross.
+//
+// The marks shown as c are the block's number, highest bit first. A shard may have the low bits of
+// one number and the high bits of the next, which is still enough. The numbers count down to 0,
+// since counting up would be ambiguous where the circle closes.
+import ./marks { Mark }
+
+pub const max_marks = 10_000
+
+pub type Length = Int where 1 <= it <= max_marks
+
+pub type Grid {
+  pub readonly period: Length,  // The marks in each block.
+  pub readonly blocks: Length,
+  rings: Length,
+  crosses: Length,
+  number_width: Int,
+}
+
+// Returns none if the markers don't fit in a block.
+pub fn Grid.of(period: Length, blocks: Length) -> Grid? {
+  reach = period / 2
+  rings = try Length.of(reach.isqrt())
+  crosses = reach.ceil_div(rings)
+  number_width = u64(blocks - 1).bit_width()
+  if rings * crosses + number_width >= period { return none }
+  Grid { period, blocks, rings, crosses, number_width }
+}
+
+pub fn Grid.size(self) -> Int { @period * @blocks }
+
+// How many of the band's marks aren't markers.
+pub fn Grid.data_size(self) -> Int { (@period - @rings - @crosses - @number_width) * @blocks }
+
+// The whole band, with none wherever data goes.
+pub fn Grid.markers(self) -> List<Mark?> {
+  List.filled_by(@size(), at => @marker(at / @period, at % @period))
+}
+
+fn Grid.marker(self, block: Int, offset: Int) -> Mark? {
+  if offset < @rings { return false }
+  if offset % @rings == 0 and offset <= @rings * @crosses { return true }
+  bit = @period - 1 - offset
+  if bit < @number_width { return (((@blocks - 1 - block) >> bit) & 1) == 1 }
+  none
+}
