@@ -1,0 +1,158 @@
+// The parity that fills gaps: a Reed-Solomon code, solved one bit at a time.
+//
+// The bits are cut into symbols, lowest bit first, and the last symbol may be short. Symbols are
+// numbers in the finite field of their width, and symbol i stands at that field's number i. The
+// bits are a codeword if the sum of symbol × i^j is 0 for each j below the count of parity symbols.
+// Any that many symbols can then be worked out from the rest.
+//
+// Each of those sums is also a set of equations on single bits, and it's those that are solved. A
+// gap seldom takes the whole of a symbol, so this often mends more than the code promises, and the
+// equations that are left over check the bits that were read.
+import bitset { BitSet }
+
+const max_width = 10
+
+// An irreducible polynomial for each symbol width, from 1 up.
+const field_polynomials = [0x3, 0x7, 0xb, 0x13, 0x25, 0x43, 0x83, 0x11d, 0x211, 0x409]
+
+pub type BitCount = Int where 1 <= it <= max_width << max_width
+
+pub type Code { pub readonly size: BitCount, width: Int, parity_symbols: Size }
+
+// `spare_checks` counts the equations that weren't needed, all of which held.
+pub data Filled { bits: List<Bool>, spare_checks: Int }
+
+pub type Unsolved = too_few_bits | contradiction
+
+// The narrowest symbols whose field has a number for each of them.
+pub fn symbol_width(size: BitCount) -> Int {
+  var width = 1
+  while size > width << width { width += 1 }
+  width
+}
+
+// A code of `size` bits that survives the loss of any `parity_symbols` of its symbols. Returns none
+// if it doesn't have that many whole ones.
+pub fn Code.of(size: BitCount, parity_symbols: Size) -> Code? {
+  width = symbol_width(size)
+  if parity_symbols > size / width { return none }
+  Code { size, width, parity_symbols }
+}
+
+pub fn Code.message_size(self) -> Int { @size - @parity_size() }
+
+fn Code.parity_size(self) -> Int { @parity_symbols * @width }
+
+// The parity is spread evenly among the whole symbols.
+fn Code.is_parity(self, at: Int) -> Bool {
+  whole_symbols = @size / @width
+  symbol = at / @width
+  symbol < whole_symbols and (symbol * @parity_symbols) % whole_symbols < @parity_symbols
+}
+
+pub fn Code.encode(self, message: [Bool]) -> List<Bool> {
+  require message.size == @message_size()
+
+  var bits = List<Bool?>(), next = 0
+  for at in 0..@size {
+    if @is_parity(at) {
+      bits.push(none)
+    } else {
+      bits.push(message[next])
+      next += 1
+    }
+  }
+
+  filled = @fill(bits) catch _ {
+    panic("the parity can always be worked out from the message")
+  }
+
+  filled.bits
+}
+
+pub fn Code.message(self, codeword: [Bool]) -> List<Bool> {
+  var message = List<Bool>()
+  for at, bit in codeword {
+    if not @is_parity(at) { message.push(bit) }
+  }
+
+  message
+}
+
+// Returns the codeword that has the given bits. Fails unless there's exactly one.
+pub fn Code.fill(self, bits: [Bool?]) -> Filled {
+  require bits.size == @size
+
+  spare_checks = @parity_size() - bits.count(bit => bit is none)
+  if spare_checks < 0 { fail Unsolved.too_few_bits }
+
+  var unknowns = Basis.new(@parity_size()), known_effect = BitSet.new()
+  for at, bit in bits {
+    match bit {
+      none => if not unknowns.add(at, @effect(at)) { fail Unsolved.too_few_bits }
+      some(is_set) => if is_set { known_effect.toggle_all(@effect(at)) }
+    }
+  }
+
+  ones = unknowns.bits_with_effect(known_effect) else fail Unsolved.contradiction
+  Filled { bits: List.filled_by(@size, at => bits[at] else ones.has(at)), spare_checks }
+}
+
+// The equations that change when one bit is flipped.
+fn Code.effect(self, at: Int) -> BitSet {
+  var equations = BitSet.new(), term = 1 << (at % @width)
+  for sum in 0..@parity_symbols {
+    for place in 0..@width {
+      if ((term >> place) & 1) == 1 { equations.add(sum * @width + place) }
+    }
+
+    term = field_product(term, at / @width, @width)
+  }
+
+  equations
+}
+
+fn field_product(left: Int, right: Int, width: Int) -> Int {
+  polynomial = field_polynomials[width - 1]
+  var product = 0
+  for place in reverse 0..width {
+    product = (product << 1) ^ (polynomial * (product >> (width - 1)))
+    product ^= left * ((right >> place) & 1)
+  }
+
+  product
+}
+
+// Flipping all of `bits` changes exactly the equations in `effect`.
+data Combination { bits: BitSet, effect: BitSet }
+
+// Gaussian elimination. Each combination is kept under the first equation that it changes.
+type Basis { by_first_equation: List<Combination?> }
+
+fn Basis.new(equations: Size) -> Basis {
+  Basis { by_first_equation: List.filled_by(equations, _ => none) }
+}
+
+// Returns false if earlier bits can have the same effect, so that no equation tells them apart.
+fn Basis.add(edit self, bit: Size, take effect: BitSet) -> Bool {
+  rest = @reduced(Combination { bits: BitSet.of([bit]), effect })
+  first = rest.effect.first_from(0) else return false
+  @by_first_equation[first] = rest
+  true
+}
+
+fn Basis.bits_with_effect(self, take effect: BitSet) -> BitSet? {
+  rest = @reduced(Combination { bits: BitSet.new(), effect })
+  if rest.effect.is_empty() { rest.bits } else { none }
+}
+
+// Cancels the first equation that's changed, for as long as the basis has a way to.
+fn Basis.reduced(self, take start: Combination) -> Combination {
+  var rest = start, from = 0
+  loop {
+    from = rest.effect.first_from(from) else return rest
+    some(other) = @by_first_equation[from] else return rest
+    rest.bits.toggle_all(other.bits)
+    rest.effect.toggle_all(other.effect)
+  }
+}
