@@ -1,0 +1,71 @@
+// Works out where a band's markers go and how much parity it needs, from its pattern alone.
+// Fired pots depend on every choice that's made here.
+import ./markers { Grid, Length, max_marks }
+import ./parity { BitCount, Code }
+
+pub type Loss = Int where 0 <= it <= max_marks
+
+// A band of `marks` marks, which can be read if shards of at least `min_shard` marks cover all but
+// `loss` of them. It's written as in 280-40-30.
+pub data Pattern { marks: Length, min_shard: Length, loss: Loss }
+
+Pattern is Shown {
+  fn text(self) -> Text { "{@marks}-{@min_shard}-{@loss}" }
+}
+
+pub type Layout { pub readonly pattern: Pattern, pub readonly grid: Grid, pub readonly code: Code }
+
+// Returns the layout with the most room for words, and of those the one with the shortest blocks.
+// Returns none if the pattern leaves no room for its own markers and parity.
+pub fn Layout.of(pattern: Pattern) -> Layout? {
+  claim if result is some(layout) { layout.pattern == pattern }
+
+  // Otherwise no shard could be long enough once the allowance was lost.
+  if pattern.min_shard + pattern.loss > pattern.marks { return none }
+
+  // A shard has to be as long as a block to be sure of having one of each marker.
+  periods = divisors(pattern.marks).filter(period => period <= pattern.min_shard)
+  periods.filter_map(period => with_period(pattern, period)).max_by(layout => layout.capacity())
+}
+
+// How many bits of inscription the band holds.
+pub fn Layout.capacity(self) -> Int { @code.message_size() }
+
+fn with_period(pattern: Pattern, period: Length) -> Layout? {
+  grid = try Grid.of(period, pattern.marks / period)
+  data_size = try BitCount.of(grid.data_size())
+  Layout { pattern, grid, code: try Code.of(data_size, most_symbols_lost(pattern, data_size)) }
+}
+
+// A limit on how many symbols can lose a mark, in any break that the pattern allows.
+//
+// A gap takes at least one mark from the symbol at each of its ends, and all of those between, so
+// the symbols that it touches have at most 2 × (width - 1) bits more than it has. Gaps are parted
+// by shards, which limits how many there are.
+fn most_symbols_lost(pattern: Pattern, data_size: BitCount) -> Size {
+  width = parity.symbol_width(data_size)
+  last_symbol_lacks = data_size.round_up(width) - data_size
+
+  // Having fewer gaps than this frees no more marks to be lost.
+  fewest_gaps = (pattern.marks - pattern.loss) / pattern.min_shard
+  var most = 0
+  for gaps in fewest_gaps..=pattern.marks / pattern.min_shard {
+    lost = min(pattern.loss, pattern.marks - gaps * pattern.min_shard)
+    touched = (lost + gaps * 2 * (width - 1) + last_symbol_lacks) / width
+    most = max(most, min(touched, lost))
+  }
+
+  most
+}
+
+// In ascending order.
+fn divisors(number: Length) -> List<Length> {
+  var found = List<Length>()
+  for small in 1..=number.isqrt() {
+    if number % small != 0 { continue }
+    found.push(small)
+    found.push_unique(number / small)
+  }
+
+  found.sorted()
+}
