@@ -1,0 +1,94 @@
+// Places shards round the circle, by the markers and by the marks of shards that are already
+// placed.
+import ./marks { Mark, Shard }
+
+// A place is the position of a shard's first mark, counted from 0.
+pub type Fit = nowhere | only(Size) | several
+
+// Two shards each had just one place, and they differ where they overlap.
+pub data Clash {}
+
+// The shard differs from no known mark if it's put at `place`.
+spec fn fits(known: [Mark?], shard: [Mark], place: Int) -> Bool {
+  0 <= place < known.size and shard.size <= known.size and every step in 0..shard.size {
+    known[round(place + step, known.size)] != some(not shard[step])
+  }
+}
+
+spec fn round(at: Int, size: Int) -> Int {
+  if at < size { at } else { at - size }
+}
+
+pub fn fit(known: [Mark?], shard: [Mark]) -> Fit {
+  // A shard is given a place just when it fits there and nowhere else.
+  claim if result is :only(chosen) {
+    fits(known, shard, chosen) and every place in 0..known.size {
+      if fits(known, shard, place) { place == chosen }
+    }
+  }
+
+  claim if result is :nowhere {
+    every place in 0..known.size { not fits(known, shard, place) }
+  }
+
+  claim if result is :several {
+    any first in 0..known.size {
+      any second in 0..first { fits(known, shard, first) and fits(known, shard, second) }
+    }
+  }
+
+  if shard.size > known.size { return :nowhere }
+  var found: Fit = :nowhere
+  for place in 0..known.size {
+    if not agrees(known, shard, place) { continue }
+    if found is :only(_) { return :several }
+    found = :only(place)
+  }
+
+  found
+}
+
+fn agrees(known: [Mark?], shard: [Mark], place: Size) -> Bool {
+  require place < known.size, shard.size <= known.size
+  claim result == fits(known, shard, place)
+
+  for step, mark in shard {
+    if known[wrapped(place + step, known.size)] == some(not mark) { return false }
+  }
+
+  true
+}
+
+// Adds the marks of each shard that has just one place. Those may rule out places for the others,
+// so it goes on until no more can be placed.
+pub fn settle(take markers: List<Mark?>, shards: [Shard]) -> List<Mark?> {
+  var known = markers, waiting = List.filled_by(shards.size, index => index)
+  loop {
+    // Every shard in a round is judged by the same marks, so none gains from coming first.
+    before = copy known
+    var undecided = List<Int>()
+    for index in waiting {
+      match fit(before, shards[index]) {
+        :only(place) => lay(edit known, shards[index], place)
+        :several => undecided.push(index)
+        :nowhere => {}
+      }
+    }
+
+    if known == before { return known }
+    waiting = undecided
+  }
+}
+
+fn lay(edit known: List<Mark?>, shard: [Mark], place: Size) {
+  for step, mark in shard {
+    at = wrapped(place + step, known.size)
+    if known[at] == some(not mark) { fail Clash {} }
+    known[at] = mark
+  }
+}
+
+// Takes a position that's less than two turns round the circle.
+fn wrapped(at: Size, size: Size) -> Size {
+  if at >= size { at - size } else { at }
+}
