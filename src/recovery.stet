@@ -1,0 +1,45 @@
+// Recovers an inscription from shards.
+import ./band { Restored }
+import ./inscription { Inscription }
+import ./layout { Layout }
+import ./marks { Mark, Shard }
+import ./placing { Fit }
+
+pub type Verdict =
+  | recovered(words: Inscription, spare_checks: Int)
+  | too_much_lost
+  | disagreement  // No band of this pattern has all the shards that were placed.
+
+pub data Piece { shard: Shard, fit: Fit }
+
+// `known` is the band as far as it was worked out, and each piece's fit is judged by it.
+pub data Reading { verdict: Verdict, known: List<Mark?>, pieces: List<Piece> }
+
+pub fn recover(layout: Layout, shards: [Shard]) -> Reading {
+  recover_sorted(layout, shards.sorted())
+}
+
+fn recover_sorted(layout: Layout, shards: [Shard]) -> Reading {
+  // Short shards are only used if they're needed, so that a stray chip can't spoil a sure reading.
+  var known = layout.grid.markers()
+  var verdict =
+    attempt(layout, shards.filter(shard => shard.size >= layout.pattern.min_shard), edit known)
+  if verdict is :too_much_lost { verdict = attempt(layout, shards, edit known) }
+
+  pieces = shards.map(shard => Piece { shard, fit: placing.fit(known, shard) })
+  Reading { verdict, known, pieces }
+}
+
+// Adds to `known` what the shards show, and then the rest of the band if the parity gives it.
+fn attempt(layout: Layout, shards: [Shard], edit known: List<Mark?>) -> Verdict {
+  known = placing.settle(known, shards) catch _ { return :disagreement }
+  Restored { words, marks, spare_checks } = band.restore(layout, known) catch e {
+    return match e {
+      :too_few_bits => :too_much_lost
+      :contradiction => :disagreement
+    }
+  }
+
+  known = marks.map(mark => some(mark))
+  :recovered(words, spare_checks)
+}

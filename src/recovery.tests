@@ -1,0 +1,142 @@
+import random { Rng }
+import ./layout { Pattern }
+import ./plan { Pot }
+
+data Fired { layout: Layout, words: Inscription, marks: List<Mark> }
+
+fn fire(words: Inscription, pattern: Pattern) -> Fired {
+  layout = Layout.of(pattern) else panic("the test's pattern has room")
+  Fired { layout, words, marks: band.encode(layout, words) }
+}
+
+fn anns_pot() -> Fired {
+  fire("Made by Ann, 2027", Pattern { marks: 280, min_shard: 40, loss: 30 })
+}
+
+fn random_pot(edit rng: Rng) -> Fired {
+  letters = List.filled_by(rng.between(1, 24), _ => u8(rng.between(32, 126)))
+  words: Inscription = letters.utf8_lossy()
+  pot = Pot { circumference: 3000, stamp: 1 }
+  bits = inscription.to_bits(words).size
+  fire(words, plan.choose(pot, bits, rng.between(26, 70), rng.below(50)).pattern)
+}
+
+fn Fired.cut(self, start: Int, size: Size) -> Shard {
+  List.filled_by(size, step => @marks[(start + step) % @marks.size])
+}
+
+// Shares `total` out among `count` parts, some of which may get none.
+fn share_out(total: Int, count: Size, edit rng: Rng) -> List<Int> {
+  cuts = [0] + List.filled_by(count - 1, _ => rng.below(total + 1)).sorted() + [total]
+  List.filled_by(count, at => cuts[at + 1] - cuts[at])
+}
+
+// Breaks the pot into long shards, in any order, with the whole allowance lost between them.
+fn Fired.break_within_limits(self, edit rng: Rng) -> List<Shard> {
+  Pattern { marks, min_shard, loss } = @layout.pattern
+  most = (marks - loss) / min_shard
+  count = if rng.chance(0.7) { most } else { rng.between(1, most) }
+  gaps = share_out(loss, count, edit rng)
+  var shards = List<Shard>(), start = rng.below(marks)
+  for at, extra in share_out(marks - loss - count * min_shard, count, edit rng) {
+    shards.push(@cut(start, min_shard + extra))
+    start += min_shard + extra + gaps[at]
+  }
+
+  rng.shuffle(edit shards)
+  shards
+}
+
+// Breaks the pot with no regard for its limits. Returns each shard that's left, and its true place.
+fn Fired.smash(self, edit rng: Rng) -> List<(Shard, Int)> {
+  survival = 0.5 + rng.float() / 2.0
+  var shards = List<(Shard, Int)>(), start = rng.below(@marks.size)
+  for size in share_out(@marks.size, rng.between(2, 24), edit rng) {
+    if size > 0 and rng.chance(survival) { shards.push((@cut(start, size), start % @marks.size)) }
+    start += size
+  }
+
+  shards
+}
+
+fn Fired.expect_recovery(self, shards: [Shard]) {
+  reading = recover(@layout, shards)
+  expect reading.verdict is :recovered(words, _) and words == @words
+  expect reading.known == @marks.map(mark => some(mark))
+}
+
+test "any break within the limits is recovered" (seed: u64) {
+  var rng = random.new(seed)
+  pot = random_pot(edit rng)
+  for _ in 0..10 { pot.expect_recovery(pot.break_within_limits(edit rng)) }
+}
+
+test "every break of a small pot within its limits is recovered" {
+  set_time_limit(120s)
+  pot = fire("OK", Pattern { marks: 54, min_shard: 20, loss: 5 })
+  start = each(0..54)
+  for lost in 0..=5 {
+    pot.expect_recovery([pot.cut(start, 54 - lost)])
+    for gap in 0..=lost {
+      for size in 20..=54 - lost - 20 {
+        pot.expect_recovery([pot.cut(start, size), pot.cut(start + size + gap, 54 - lost - size)])
+      }
+    }
+  }
+}
+
+test "stray chips and repeats don't spoil a break that's within the limits" (seed: u64) {
+  var rng = random.new(seed)
+  pot = random_pot(edit rng)
+  shards = pot.break_within_limits(edit rng)
+  chips = List.filled_by(20, _ => {
+    List.filled_by(rng.between(1, pot.layout.pattern.min_shard - 1), _ => rng.chance(0.5))
+  })
+
+  pot.expect_recovery(shards + chips + [shards[0]])
+}
+
+test "however bad the break, true shards give no wrong word, mark or place" (seed: u64) {
+  var rng = random.new(seed)
+  pot = random_pot(edit rng)
+  smashed = pot.smash(edit rng)
+  reading = recover(pot.layout, smashed.map(each => each.0))
+  expect reading.verdict is not :disagreement
+  if reading.verdict is :recovered(words, _) { expect words == pot.words }
+  for at, mark in reading.known { expect mark != some(not pot.marks[at]) }
+  for (shard, place) in smashed {
+    piece = reading.pieces.first_where(each => each.shard == shard) else panic("all are reported")
+    expect piece.fit == :only(place) or piece.fit == :several
+  }
+}
+
+test "the order of the shards changes nothing, even if one was misread" (seed: u64, misread: Bool) {
+  var rng = random.new(seed)
+  pot = random_pot(edit rng)
+  var shards = pot.smash(edit rng).map(each => each.0)
+  if misread and not shards.is_empty() { shards[0].reverse() }
+  reading = recover(pot.layout, shards)
+  rng.shuffle(edit shards)
+  expect recover(pot.layout, shards) == reading
+}
+
+test "short shards are used when the long ones aren't enough" {
+  pot = anns_pot()
+  pot.expect_recovery(List.filled_by(8, at => pot.cut(at * 35, 35)))
+}
+
+test "losing more than the parity is reported" {
+  pot = anns_pot()
+  expect recover(pot.layout, [pot.cut(0, 140)]).verdict == :too_much_lost
+  expect recover(pot.layout, []).verdict == :too_much_lost
+}
+
+test "a misread mark doesn't give wrong words" {
+  pot = anns_pot()
+  var shard = pot.cut(17, 250)
+  wrong = each(0..250)
+  shard[wrong] = not shard[wrong]
+  is_marker = pot.layout.grid.markers()[17 + wrong] is not none
+  expect recover(pot.layout, [shard]).verdict
+    == if is_marker { :too_much_lost } else { :disagreement }
+}
