@@ -9,8 +9,21 @@ pub type Loss = Int where 0 <= it <= max_marks
 // `loss` of them. It's written as in 280-40-30.
 pub data Pattern { marks: Length, min_shard: Length, loss: Loss }
 
-Pattern is Shown {
+pub Pattern is Shown {
   fn text(self) -> Text { "{@marks}-{@min_shard}-{@loss}" }
+}
+
+pub Pattern is FromText {
+  misfit = "must be the code from the band's card, such as 280-40-30"
+
+  fn read(text: Str) -> Pattern? {
+    [marks, min_shard, loss] = text.split('-').list() else return none
+    Pattern {
+      marks: try Length.of(try marks.parse_digits(10)),
+      min_shard: try Length.of(try min_shard.parse_digits(10)),
+      loss: try Loss.of(try loss.parse_digits(10)),
+    }
+  }
 }
 
 pub type Layout { pub readonly pattern: Pattern, pub readonly grid: Grid, pub readonly code: Code }

@@ -3,6 +3,15 @@ import random
 expect divisors(36) == [1, 2, 3, 4, 6, 9, 12, 18, 36]
 expect "{Pattern { marks: 280, min_shard: 40, loss: 30 }}" == "280-40-30"
 
+test "a pattern reads back from its code" (pattern: Pattern) {
+  expect Pattern.read("{pattern}") == pattern
+}
+
+test "other codes are refused" {
+  code = each("", "280-40", "280-40-30-1", "280-0-30", "10001-40-30", "280-40--3", "280-40-x")
+  expect Pattern.read(code) is none
+}
+
 test "a worked example" {
   layout = Layout.of(Pattern { marks: 280, min_shard: 40, loss: 30 }) else panic("it has room")
   expect (layout.grid.period, layout.grid.blocks) == (40, 7)

@@ -5,13 +5,17 @@ import system
 import ./band
 import ./card
 import ./inscription { Inscription }
-import ./layout { Loss }
+import ./layout { Layout, Loss, Pattern }
 import ./markers { Length, max_marks }
+import ./marks
 import ./plan { Distance, Pot }
+import ./recovery
+import ./report
 
 // Stamps words round a pot's rim so that they can be read from its shards.
 type Command =
-  | encode(words: Inscription, Encode)  // print the band of marks for an inscription
+  | encode(words: Inscription, Encode)         // print the band of marks for an inscription
+  | decode(pattern: Pattern, file: cli.File?)  // read shards, one on each line, and print the words
 
 data Encode {
   circumference: Distance,  // the distance round the pot, where the band goes
@@ -31,6 +35,7 @@ Encode is cli.Cli {
 
 table Exit    | code: u8 {
   impossible  | 1
+  bad_input   | 2
   lost_output | 3
 }
 
@@ -56,6 +61,26 @@ fn why_too_long(pot: Pot, needs: Length?) -> Text {
   "{problem}: try fewer words, a longer --min-shard or a smaller --loss"
 }
 
+fn decode(pattern: Pattern, file: cli.File?) {
+  layout = Layout.of(pattern) else fail bad_input("no band has the pattern {pattern}")
+  input = io.reader_or_stdin(file?.path()).read_all() catch e { fail bad_input("{e}") }
+  shards = marks.parse_shards(input) catch e {
+    fail bad_input("line {e.line}: a shard can only have the marks o and x")
+  }
+
+  reading = recovery.recover(layout, shards)
+  print(report.text(reading))
+  message = match reading.verdict {
+    :recovered(_, _) => return
+    :too_much_lost => "too few marks could be placed to recover the words"
+    :disagreement => "the shards disagree: check the pattern, and look for a misread or stray shard"
+  }
+
+  fail Failure { exit: :impossible, message }
+}
+
+fn bad_input(message: Str) -> Failure { Failure { exit: :bad_input, message } }
+
 fn print(text: Str) {
   io.write_stdout(text) catch e {
     fail Failure { exit: :lost_output, message: "the output is incomplete: {e}" }
@@ -66,6 +91,7 @@ fn main() -> u8 {
   command = cli.read<Command>("rim") catch e { return cli.report(e) }
   match command {
     :encode(words, options) => encode(words, options)
+    :decode(pattern, file) => decode(pattern, file)
   } catch failure {
     return io.report(failure.exit.code, "rim: {system.unquoted_line(failure.message)}")
   }

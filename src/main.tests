@@ -1,5 +1,5 @@
 // These tests run the real main on a simulated machine.
-import server/scenarios { CommandResult, run_command }
+import server/scenarios { CommandResult, run_command, start_command, write_file }
 
 fn with_tool(scene: fn()) { scenarios.run(main, autostart: false, scene) }
 
@@ -49,4 +49,113 @@ test "encode refuses bad arguments" with scenarios {
     expect run_command(`encode "" --circumference 900 --stamp 3`)
       == failure(2, "WORDS: must be one line of printable text (see --help)")
   })
+}
+
+// Three long shards of a 124-32-12 band, a chip from it, and a chip from some other pot.
+const shards: List<Text> = [
+  "xoxooooxooxooxxxxoxxxoooooooxoxoooxooo",
+  "ooxxoxooxxxxxxxoxxxooxoooooxooxxxxxo",
+  "xox",
+  "xxxoxoxxxxxoxxoooxxxxoxxooxooxxooxxxo",
+  "xxxxxxxxxxxxxx",
+]
+
+const full_report = """
+  ANN & TOM
+
+  Confirmed by 26 spare parity checks.
+  filled    13-17        xoxxx
+  shard     18-54        xxxox oxxxx xoxxo ooxxx xoxxo oxoox xooxx xo
+  filled    55-58        oxoo
+  shard     59-96        xoxoo ooxoo xooxx xxoxx xoooo oooxo xooox ooo
+  filled    97-100       xxox
+  shard     101-12       ooxxo xooxx xxxxx oxxxo oxooo ooxoo xxxxx o
+  unplaced  several fit  xox
+  unplaced  none fits    xxxxx xxxxx xxxx
+
+  """
+
+const partial_report = """
+  gap       13-58        x..x. ..... ..... ..xxo oox.. x..x. .x..x ..... ..... .
+  shard     59-96        xoxoo ooxoo xooxx xxoxx xoooo oooxo xooox ooo
+  gap       97-100       x..x
+  shard     101-12       ooxxo xooxx xxxxx oxxxo oxooo ooxoo xxxxx o
+  unplaced  several fit  xox
+
+  """
+
+test "decode prints the same words and map, whichever shard comes first" with scenarios {
+  with_tool(() => {
+    for first in 0..shards.size {
+      input = (shards[first..] + shards[..first]).join("\n")
+      expect run_command("decode 124-32-12", input: input) == CommandResult { stdout: full_report }
+    }
+
+    write_file("shards.txt", shards.reversed().join("\r\n"))
+    expect run_command("decode 124-32-12 shards.txt") == CommandResult { stdout: full_report }
+  })
+}
+
+test "decode shows what's missing when too much is lost" with scenarios {
+  too_few = failure(1, "too few marks could be placed to recover the words")
+  with_tool(() => {
+    expect run_command("decode 124-32-12", input: shards[..3].join("\n"))
+      == CommandResult { ..too_few, stdout: partial_report }
+    expect run_command("decode 26-13-0", input: "") == CommandResult {
+      ..too_few,
+      stdout: "gap       1-26         oox.x .x... ..xoo x.x.x ..... o\n",
+    }
+  })
+}
+
+test "decode prints no words when the pattern is wrong" with scenarios {
+  with_tool(() => {
+    result = run_command("decode 124-32-11", input: shards.join("\n"))
+    expect result.exit_code == 1 and result.stdout.starts_with("gap ")
+    expect result.stderr
+      == "rim: the shards disagree: check the pattern, and look for a misread or stray shard\n"
+  })
+}
+
+test "the card reads as shards" with scenarios {
+  with_tool(() => {
+    expect run_command("decode 280-40-30", input: ann_card).stdout
+      .starts_with("Made by Ann, 2027\n\nConfirmed by 90 spare parity checks.\nshard     1-40 ")
+  })
+}
+
+test "decode warns when no parity was left to check the words" with scenarios {
+  with_tool(() => {
+    input = "oooxxoxoxxxxxxxxoxooxoxoxoooxoxxoxxooxxxooxoxooxxo"
+    expect run_command("decode 50-25-0", input: input).stdout
+      .starts_with("Hi!\n\nWith 0 spare parity checks, a misread mark or a wrong pattern could")
+  })
+}
+
+test "decode refuses bad input" with scenarios {
+  with_tool(() => {
+    expect run_command("decode 124-32-12", input: "xo\nx?o")
+      == failure(2, "line 2: a shard can only have the marks o and x")
+    expect run_command("decode 124-32-12 lost.txt")
+      == failure(2, `"lost.txt": no such file or folder`)
+    expect run_command("decode 124-3-12") == failure(2, "no band has the pattern 124-3-12")
+    expect run_command("decode 124")
+      == failure(2, "PATTERN must be the code from the band's card, such as 280-40-30 (see --help)")
+  })
+}
+
+test "output that can't be written is reported" with scenarios {
+  with_tool(() => {
+    process = start_command("{encode_ann} --circumference 900")
+    process.close_output()
+    expect process.wait_for_exit(1m) == 3
+  })
+}
+
+test "no shards cause a panic, under any small pattern" (given: List<marks.Shard>, loss: u8) {
+  for size in 1..=60 {
+    some(layout) =
+      Layout.of(Pattern { marks: size, min_shard: size.ceil_div(2), loss: loss % 12 }) else continue
+    _ = report.text(recovery.recover(layout, given))
+  }
 }

@@ -32,7 +32,7 @@ fn recover_sorted(layout: Layout, shards: [Shard]) -> Reading {
 
 // Adds to `known` what the shards show, and then the rest of the band if the parity gives it.
 fn attempt(layout: Layout, shards: [Shard], edit known: List<Mark?>) -> Verdict {
-  known = placing.settle(known, shards) catch _ { return :disagreement }
+  known = placing.settle(copy known, shards) catch _ { return :disagreement }
   Restored { words, marks, spare_checks } = band.restore(layout, known) catch e {
     return match e {
       :too_few_bits => :too_much_lost

@@ -1,0 +1,72 @@
+// What's printed after a reading: the words, and a map of the shards and gaps round the rim.
+import ./marks
+import ./recovery { Piece, Reading }
+
+// With fewer spare checks than this, a misreading has a fair chance of passing them all.
+const reassuring_checks = 8
+
+data Stretch { start: Size, size: Size, kind: Str, marks: Text }
+
+pub fn text(reading: Reading) -> Text {
+  var report = ""
+  if reading.verdict is :recovered(words, spare_checks) {
+    report.add("{words}\n\n{confidence(spare_checks)}\n")
+  }
+
+  size = reading.known.size
+  shards = reading.pieces.filter_map(piece => placed(piece))
+  for stretch in (shards + gaps(reading, shards)).sorted_by(stretch => stretch.start) {
+    // People count marks from 1.
+    span = "{stretch.start + 1}-{(stretch.start + stretch.size - 1) % size + 1}"
+    report.add(row(stretch.kind, span, stretch.marks))
+  }
+
+  for piece in reading.pieces {
+    match piece.fit {
+      :only(_) => {}
+      :several => report.add(row("unplaced", "several fit", marks.show(piece.shard)))
+      :nowhere => report.add(row("unplaced", "none fits", marks.show(piece.shard)))
+    }
+  }
+
+  report
+}
+
+fn confidence(spare_checks: Int) -> Text {
+  checks = spare_checks.with_noun("spare parity check", "spare parity checks")
+  if spare_checks >= reassuring_checks { return "Confirmed by {checks}." }
+  "With {checks}, a misread mark or a wrong pattern could have changed these words unnoticed."
+}
+
+fn row(kind: Str, place: Str, shown: Str) -> Text {
+  "{kind.pad_end(10)}{place.pad_end(13)}{shown}\n"
+}
+
+fn placed(piece: Piece) -> Stretch? {
+  :only(start) = piece.fit else return none
+  Stretch { start, size: piece.shard.size, kind: "shard", marks: marks.show(piece.shard) }
+}
+
+// The stretches that no placed shard covers. One may run on past the band's last mark.
+fn gaps(reading: Reading, shards: [Stretch]) -> List<Stretch> {
+  size = reading.known.size
+  var is_covered = List.filled(size, false)
+  for shard in shards {
+    for step in 0..shard.size { is_covered[(shard.start + step) % size] = true }
+  }
+
+  kind = if reading.verdict is :recovered(_, _) { "filled" } else { "gap" }
+  var found = List<Stretch>()
+  for start in 0..size {
+    can_begin = if shards.is_empty() { start == 0 } else { is_covered[(start + size - 1) % size] }
+    if is_covered[start] or not can_begin { continue }
+    var known = List<marks.Mark?>()
+    while known.size < size and not is_covered[(start + known.size) % size] {
+      known.push(reading.known[(start + known.size) % size])
+    }
+
+    found.push(Stretch { start, size: known.size, kind, marks: marks.show_known(known) })
+  }
+
+  found
+}
