@@ -20,6 +20,18 @@ expect_text() {
 
 expect_exit 0 "$PROGRAM" encode 'Made by Ann, 2027' --circumference 900 --stamp 3
 expect_text out 'Loss allowance: 30 marks'
+pattern=$(sed -n 's/^# Pattern \([0-9-]*\).*/\1/p' out)
+mv out card
+
+# The card's rows are shards too. Sorting them jumbles their places.
+sort card | expect_exit 0 "$PROGRAM" decode "$pattern"
+expect_text out 'Made by Ann, 2027'
+
+head -n 6 card | expect_exit 1 "$PROGRAM" decode "$pattern"
+expect_text err 'too few marks'
+
+expect_exit 2 "$PROGRAM" decode "$pattern" missing
+expect_text err 'no such file or folder'
 
 expect_exit 1 "$PROGRAM" encode 'Made by Ann, 2027' --circumference 90 --stamp 3
 expect_text err 'the pot has room for 30'

@@ -1,0 +1,29 @@
+#!/bin/sh
+# Makes and breaks the longest bands: one that's mostly words, and one that's mostly parity.
+set -eu
+
+# Prints the shards that are left if the band on `card` breaks into as many as its pattern allows,
+# with the whole allowance lost between them. They're sorted, which jumbles their places.
+break_band() {
+  sed 's/#.*//' card | tr -d ' \n' | awk -v pattern="$1" '{
+    split(pattern, part, "-"); size = part[1]; shortest = part[2]; loss = part[3]
+    count = int((size - loss) / shortest); extra = size - loss - count * shortest; at = 8
+    for (i = 0; i < count; i++) {
+      length_here = shortest + (i == 0 ? extra : 0)
+      print substr($0 $0, at, length_here)
+      at += length_here + int(loss / count) + (i < loss % count)
+    }
+  }' | sort
+}
+
+round_trip() {
+  "$PROGRAM" encode "$1" --circumference 10000 --stamp 1 --loss "$2" > card
+  pattern=$(sed -n 's/^# Pattern \([0-9-]*\).*/\1/p' card)
+  [ "${pattern%%-*}" -gt 9500 ] || { echo "$pattern isn't one of the longest bands"; exit 1; }
+  break_band "$pattern" > shards
+  "$PROGRAM" decode "$pattern" shards > out
+  [ "$(head -n 1 out)" = "$1" ] || { echo "$pattern gave the wrong words"; exit 1; }
+}
+
+round_trip "$(awk 'BEGIN { for (i = 0; i < 150; i++) printf "Salz %d!", i % 10 }')" 1000
+round_trip "Ann" 9000
