@@ -43,3 +43,25 @@ fn attempt(layout: Layout, shards: [Shard], edit known: List<Mark?>) -> Verdict 
   known = marks.map(mark => some(mark))
   :recovered(words, spare_checks)
 }
+
+// The order in which shards are entered never changes the result.
+pub proof fn order_is_ignored(layout: Layout, entered: [Shard], reordered: [Shard]) {
+  require is_permutation(entered, reordered)
+
+  claim if recover(layout, entered) returns first and recover(layout, reordered) returns second {
+    first == second
+  }
+
+  one_sorted_order(entered, reordered)
+}
+
+proof fn one_sorted_order(first: [Shard], second: [Shard]) {
+  require is_permutation(first, second)
+
+  claim first.sorted() == second.sorted()
+
+  prove is_permutation(first.sorted(), second.sorted())
+  prove first.sorted().is_sorted()
+
+  permutation_sorted(first.sorted(), second.sorted(), (left, right) => left < right)
+}
