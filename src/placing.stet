@@ -19,6 +19,23 @@ spec fn round(at: Int, size: Int) -> Int {
   if at < size { at } else { at - size }
 }
 
+// No known mark differs from the band that was really stamped.
+spec fn is_true_to(known: [Mark?], band: [Mark]) -> Bool {
+  known.size == band.size and every at in 0..band.size { known[at] != some(not band[at]) }
+}
+
+spec fn broke_from(shard: [Mark], band: [Mark], place: Int) -> Bool {
+  0 <= place < band.size
+    and shard.size <= band.size
+    and every step in 0..shard.size { band[round(place + step, band.size)] == shard[step] }
+}
+
+spec fn all_broke_from(shards: [Shard], band: [Mark]) -> Bool {
+  every shard in shards {
+    any place in 0..band.size { broke_from(shard, band, place) }
+  }
+}
+
 pub fn fit(known: [Mark?], shard: [Mark]) -> Fit {
   // A shard is given a place just when it fits there and nowhere else.
   claim if result is :only(chosen) {
@@ -34,6 +51,15 @@ pub fn fit(known: [Mark?], shard: [Mark]) -> Fit {
   claim if result is :several {
     any first in 0..known.size {
       any second in 0..first { fits(known, shard, first) and fits(known, shard, second) }
+    }
+  }
+
+  // A shard is never put anywhere but where it came from, nor said to belong nowhere.
+  claim every band: List<Mark> {
+    every place in 0..band.size {
+      if is_true_to(known, band) and broke_from(shard, band, place) {
+        result == :only(place) or result == :several
+      }
     }
   }
 
@@ -62,12 +88,29 @@ fn agrees(known: [Mark?], shard: [Mark], place: Size) -> Bool {
 // Adds the marks of each shard that has just one place. Those may rule out places for the others,
 // so it goes on until no more can be placed.
 pub fn settle(take markers: List<Mark?>, shards: [Shard]) -> List<Mark?> {
+  // Shards that were read correctly never clash, and never give a wrong mark.
+  claim every band: List<Mark> {
+    if is_true_to(old markers, band) and all_broke_from(shards, band) {
+      succeeds and is_true_to(result, band)
+    }
+  }
+
   var known = markers, waiting = List.filled_by(shards.size, index => index)
   loop {
+    invariant every band: List<Mark> {
+      if is_true_to(old markers, band) and all_broke_from(shards, band) { is_true_to(known, band) }
+    }
+
     // Every shard in a round is judged by the same marks, so none gains from coming first.
     before = copy known
     var undecided = List<Int>()
     for index in waiting {
+      invariant every band: List<Mark> {
+        if is_true_to(old markers, band) and all_broke_from(shards, band) {
+          is_true_to(known, band)
+        }
+      }
+
       match fit(before, shards[index]) {
         :only(place) => lay(edit known, shards[index], place)
         :several => undecided.push(index)
@@ -81,7 +124,17 @@ pub fn settle(take markers: List<Mark?>, shards: [Shard]) -> List<Mark?> {
 }
 
 fn lay(edit known: List<Mark?>, shard: [Mark], place: Size) {
+  claim every band: List<Mark> {
+    if is_true_to(old known, band) and broke_from(shard, band, place) {
+      succeeds and is_true_to(known, band)
+    }
+  }
+
   for step, mark in shard {
+    invariant every band: List<Mark> {
+      if is_true_to(old known, band) and broke_from(shard, band, place) { is_true_to(known, band) }
+    }
+
     at = wrapped(place + step, known.size)
     if known[at] == some(not mark) { fail Clash {} }
     known[at] = mark
