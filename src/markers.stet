@@ -13,6 +13,8 @@
 // since counting up would be ambiguous where the circle closes.
 import ./marks { Mark }
 
+part proofs/markers
+
 pub const max_marks = 10_000
 
 pub type Length = Int where 1 <= it <= max_marks
@@ -24,6 +26,9 @@ pub type Grid {
   crosses: Length,
   number_width: Int,
 }
+  // The comb reaches half way along a block, and ends before the number begins.
+  claim @rings * @crosses >= @period / 2 and @rings * @crosses + @number_width < @period
+  claim 0 <= @number_width <= 14 and @blocks <= 1 << @number_width
 
 // Returns none if the markers don't fit in a block.
 pub fn Grid.of(period: Length, blocks: Length) -> Grid? {
@@ -40,12 +45,36 @@ pub fn Grid.size(self) -> Int { @period * @blocks }
 // How many of the band's marks aren't markers.
 pub fn Grid.data_size(self) -> Int { (@period - @rings - @crosses - @number_width) * @blocks }
 
+// Going on from `first` and from `second`, the markers differ within `reach` marks.
+pub spec fn tells_apart(markers: [Mark?], first: Int, second: Int, reach: Int) -> Bool {
+  any step in 0..reach {
+    are_opposite(markers[(first + step) % markers.size], markers[(second + step) % markers.size])
+  }
+}
+
+pub spec fn are_opposite(one: Mark?, other: Mark?) -> Bool {
+  one is not none and other is not none and one != other
+}
+
 // The whole band, with none wherever data goes.
 pub fn Grid.markers(self) -> List<Mark?> {
+  claim result.size == @size()
+
+  // No run of a block's length can fit two places, whatever the data is.
+  claim every first in 0..result.size {
+    every second in 0..result.size {
+      if first != second { tells_apart(result, first, second, @period) }
+    }
+  } by {
+    places_differ(self, result, first, second)
+  }
+
   List.filled_by(@size(), at => @marker(at / @period, at % @period))
 }
 
 fn Grid.marker(self, block: Int, offset: Int) -> Mark? {
+  require 0 <= block < @blocks, 0 <= offset < @period
+
   if offset < @rings { return false }
   if offset % @rings == 0 and offset <= @rings * @crosses { return true }
   bit = @period - 1 - offset
