@@ -3,10 +3,14 @@ import ./inscription { Inscription }
 import ./layout { Layout, Pattern }
 import ./marks { Mark }
 import ./parity { Unsolved }
+import ./placing
 
 pub data Restored { words: Inscription, marks: List<Mark>, spare_checks: Int }
 
 pub fn encode(layout: Layout, words: Inscription) -> List<Mark> {
+  // The band is as long as its pattern says, and has all of its markers.
+  claim result.size == layout.pattern.marks and placing.is_true_to(layout.grid.markers(), result)
+
   var message = inscription.to_bits(words)
   if message.size > layout.capacity() { panic("the layout was chosen to hold the words") }
   message.grow_to(layout.capacity(), false)

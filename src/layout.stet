@@ -27,6 +27,7 @@ pub Pattern is FromText {
 }
 
 pub type Layout { pub readonly pattern: Pattern, pub readonly grid: Grid, pub readonly code: Code }
+  claim @grid.period * @grid.blocks == @pattern.marks and @grid.period <= @pattern.min_shard
 
 // Returns the layout with the most room for words, and of those the one with the shortest blocks.
 // Returns none if the pattern leaves no room for its own markers and parity.
@@ -45,6 +46,8 @@ pub fn Layout.of(pattern: Pattern) -> Layout? {
 pub fn Layout.capacity(self) -> Int { @code.message_size() }
 
 fn with_period(pattern: Pattern, period: Length) -> Layout? {
+  require pattern.marks % period == 0, period <= pattern.min_shard
+
   grid = try Grid.of(period, pattern.marks / period)
   data_size = try BitCount.of(grid.data_size())
   Layout { pattern, grid, code: try Code.of(data_size, most_symbols_lost(pattern, data_size)) }

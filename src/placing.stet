@@ -1,5 +1,6 @@
 // Places shards round the circle, by the markers and by the marks of shards that are already
 // placed.
+import ./markers { tells_apart }
 import ./marks { Mark, Shard }
 
 // A place is the position of a shard's first mark, counted from 0.
@@ -20,11 +21,11 @@ spec fn round(at: Int, size: Int) -> Int {
 }
 
 // No known mark differs from the band that was really stamped.
-spec fn is_true_to(known: [Mark?], band: [Mark]) -> Bool {
+pub spec fn is_true_to(known: [Mark?], band: [Mark]) -> Bool {
   known.size == band.size and every at in 0..band.size { known[at] != some(not band[at]) }
 }
 
-spec fn broke_from(shard: [Mark], band: [Mark], place: Int) -> Bool {
+pub spec fn broke_from(shard: [Mark], band: [Mark], place: Int) -> Bool {
   0 <= place < band.size
     and shard.size <= band.size
     and every step in 0..shard.size { band[round(place + step, band.size)] == shard[step] }
@@ -72,6 +73,30 @@ pub fn fit(known: [Mark?], shard: [Mark]) -> Fit {
   }
 
   found
+}
+
+// A shard that's long enough to tell every two places apart is put where it came from.
+pub proof fn long_shard_is_placed(
+  known: [Mark?],
+  band: [Mark],
+  shard: [Mark],
+  place: Int,
+  reach: Int,
+) {
+  require is_true_to(known, band), broke_from(shard, band, place), shard.size >= reach
+  require every first in 0..known.size {
+    every second in 0..known.size {
+      if first != second { tells_apart(known, first, second, reach) }
+    }
+  }
+
+  claim if fit(known, shard) returns found { found == :only(place) }
+
+  prove every first in 0..known.size {
+    every second in 0..first {
+      not (fits(known, shard, first) and fits(known, shard, second))
+    }
+  }
 }
 
 fn agrees(known: [Mark?], shard: [Mark], place: Size) -> Bool {

@@ -65,3 +65,13 @@ proof fn one_sorted_order(first: [Shard], second: [Shard]) {
 
   permutation_sorted(first.sorted(), second.sorted(), (left, right) => left < right)
 }
+
+// The markers alone place every shard that has the stated minimum length, wherever it broke from.
+pub proof fn long_shards_are_placed(layout: Layout, stamped: [Mark], shard: [Mark], place: Int) {
+  require layout.grid.markers() returns _, placing.is_true_to(layout.grid.markers(), stamped)
+  require shard.size >= layout.pattern.min_shard, placing.broke_from(shard, stamped, place)
+
+  claim if placing.fit(layout.grid.markers(), shard) returns found { found == :only(place) }
+
+  placing.long_shard_is_placed(layout.grid.markers(), stamped, shard, place, layout.grid.period)
+}
