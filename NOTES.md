@@ -17,3 +17,14 @@
 4. Shards that I read correctly never give the wrong words. If too much is lost, I'm told so.
 5. The band fits round my pot, or else I'm told that it can't.
 6. A pot that's been fired stays readable: the same words and pattern always give the same marks.
+
+## Other rules that a user would notice
+- A shard fits a place if it differs from no marker and no mark that's known there. Lying over another
+  shard doesn't rule a place out, so a shard may be entered twice, and pots with the same band mixed.
+- Short shards are only used for the words if the long ones aren't enough.
+- A shard that fits nowhere, or is longer than the band, is listed as unplaced and otherwise ignored.
+- If placed shards contradict each other or the parity, no words are printed. Nothing is corrected.
+- The words come with a warning if fewer than 8 parity checks were spare.
+- A band is at least as long as its minimum shard and its loss allowance together.
+- An inscription can't be empty, or have control characters or marks that change the text's direction.
+- Lengths may have two decimal places. Marks may be typed in either case.
