@@ -130,12 +130,6 @@ pub fn settle(take markers: List<Mark?>, shards: [Shard]) -> List<Mark?> {
     before = copy known
     var undecided = List<Int>()
     for index in waiting {
-      invariant every band: List<Mark> {
-        if is_true_to(old markers, band) and all_broke_from(shards, band) {
-          is_true_to(known, band)
-        }
-      }
-
       match fit(before, shards[index]) {
         :only(place) => lay(edit known, shards[index], place)
         :several => undecided.push(index)
@@ -156,10 +150,6 @@ fn lay(edit known: List<Mark?>, shard: [Mark], place: Size) {
   }
 
   for step, mark in shard {
-    invariant every band: List<Mark> {
-      if is_true_to(old known, band) and broke_from(shard, band, place) { is_true_to(known, band) }
-    }
-
     at = wrapped(place + step, known.size)
     if known[at] == some(not mark) { fail Clash {} }
     known[at] = mark

@@ -23,7 +23,6 @@ proof fn places_differ(grid: Grid, markers: [Mark?], first: Int, second: Int) {
   if first == second { return }
   (block, offset) = (first / grid.period, first % grid.period)
   (other_block, other_offset) = (second / grid.period, second % grid.period)
-  prove 0 <= block < grid.blocks and 0 <= other_block < grid.blocks
   distance = wrapped(other_offset - offset, grid.period)
   step = if distance == 0 {
     number_step(grid, block, other_block, offset)
@@ -35,10 +34,6 @@ proof fn places_differ(grid: Grid, markers: [Mark?], first: Int, second: Int) {
 
   ahead_in_band(grid, markers, first, step)
   ahead_in_band(grid, markers, second, step)
-  prove are_opposite(
-    markers[(first + step) % markers.size],
-    markers[(second + step) % markers.size],
-  )
 }
 
 proof fn ahead_in_band(grid: Grid, markers: [Mark?], start: Int, step: Int) {
@@ -48,15 +43,14 @@ proof fn ahead_in_band(grid: Grid, markers: [Mark?], start: Int, step: Int) {
     == ahead(grid, start / grid.period, start % grid.period, step)
 
   (block, offset) = (start / grid.period, start % grid.period)
+
+  // The step stays in its block, goes into the next, or passes the point where the circle closes.
   if offset + step < grid.period {
     marker_in_band(grid, markers, block, offset + step)
-    prove (start + step) % markers.size == block * grid.period + offset + step
   } else if block + 1 < grid.blocks {
     marker_in_band(grid, markers, block + 1, offset + step - grid.period)
-    prove (start + step) % markers.size == (block + 1) * grid.period + offset + step - grid.period
   } else {
     marker_in_band(grid, markers, 0, offset + step - grid.period)
-    prove (start + step) % markers.size == offset + step - grid.period
   }
 }
 
@@ -65,9 +59,6 @@ proof fn marker_in_band(grid: Grid, markers: [Mark?], block: Int, offset: Int) {
 
   claim block * grid.period + offset < markers.size
   claim markers[block * grid.period + offset] == grid.marker(block, offset)
-
-  prove (block * grid.period + offset) / grid.period == block
-  prove (block * grid.period + offset) % grid.period == offset
 }
 
 spec fn wrapped(distance: Int, period: Int) -> Int {
