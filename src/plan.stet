@@ -11,7 +11,7 @@ pub data Pot { circumference: Distance, stamp: Distance }
 pub data TooLong { needs: Length? }
 
 // The most marks that can go round the pot.
-pub fn Pot.room(self) -> Loss { min(@circumference.units / @stamp.units, max_marks) }
+pub fn Pot.room(self) -> Size { min(@circumference.units / @stamp.units, max_marks) }
 
 // Without a `min_shard`, this uses the pot's spare room to allow for shorter shards.
 pub fn choose(pot: Pot, bits: Size, min_shard: Length?, loss: Loss) -> Layout {
@@ -41,7 +41,7 @@ fn shortest(bits: Size, min_shard: Length?, loss: Loss) -> Layout? {
 }
 
 // The band whose minimum shard is the smallest share of the rim, and of those the shortest.
-fn sturdiest(bits: Size, loss: Loss, room: Loss) -> Layout? {
+fn sturdiest(bits: Size, loss: Loss, room: Size) -> Layout? {
   var best: Layout? = none
   for marks in loss + 1..=room {
     // Asking for shorter shards never leaves more room for words, so stop at the first that fails.
