@@ -1,0 +1,44 @@
+// A pot that's been fired stays readable.
+//
+// Each file in fired/ is a band from the first version of the program. It's named for its pattern,
+// and begins with its words. Between them they have every printable character of the narrow
+// alphabets, and every symbol width that can hold a word. They stand for pots that exist, so never
+// make them again.
+import ./band
+import ./inscription { Inscription }
+import ./layout { Layout, Pattern }
+import ./marks { Mark }
+import ./parity
+import ./recovery
+
+const files = embed "fired/"
+
+data Pot { layout: Layout, words: Inscription, marks: List<Mark> }
+
+fn fired_pot(index: Int) -> Pot {
+  (name, bytes) = files[index]
+  pattern = Pattern.read(name.trim_suffix(".txt")) else panic("it's named for its pattern")
+  Pot {
+    layout: Layout.of(pattern) else panic("{pattern} had a layout when it was fired"),
+    words: bytes.utf8_lossy().lines()[0].trim_prefix("# "),
+    marks: marks.parse_shards(bytes).flat_map(row => row),
+  }
+}
+
+test "the same words and pattern give the marks that were fired" {
+  set_time_limit(120s)
+  pot = fired_pot(each(0..files.size))
+  expect marks.show(band.encode(pot.layout, pot.words)) == marks.show(pot.marks)
+}
+
+test "a fired pot is read, with its whole allowance lost" {
+  set_time_limit(120s)
+  pot = fired_pot(each(0..files.size))
+  reading = recovery.recover(pot.layout, [copy pot.marks[pot.layout.pattern.loss..]])
+  expect reading.verdict is :recovered(words, _) and words == pot.words
+}
+
+test "there's a fired pot for every symbol width from 3 up" {
+  widths = List.filled_by(files.size, at => parity.symbol_width(fired_pot(at).layout.code.size))
+  expect Set.of(widths) == Set.of([3, 4, 5, 6, 7, 8, 9, 10])
+}

@@ -1,0 +1,3 @@
+# ANN & TOM
+oooxooxxxxxoxoxxxxxxoxoxxxxxoxxoooxxxxoxxooxooxxooxxxooxooxoxooooxooxooxxxxoxxxoooooooxoxoooxoooxxox
+ooxxoxooxxxxxxxoxxxooxoo

@@ -1,0 +1,6 @@
+# abcdefghijklmnopqrstuvwxyz .,'&-
+oooooxxxxoxxxxoxooooxoxxxxxxxoxooooxxxoxxxoooxxxoxooxooxoxxooooooxooxoxooxxxxooxxxoooxxxxxxooxooxxxo
+xoxooxxooxxooooxxxoxoooooxoxxxxoxooxoxxoxoxxxxoxxoxxxoxxoxooooooxxxxxxxooxxoxxoooooooxoxooxooxxxxoxo
+xoxoxxoooxxoxooooxxxoxoooxxoxxxoooxxxoxxoooooxxoxxxxoxoxooxoxxxxoxooxoxxoxxoxxooxxxxoxxxxooxxxooxoxo
+oooooxoxxoxxoooxxooxxoxxoxooooxxooxxxoxooxooxoxxoooooxxooooxoooooxoooxxooxoxxxoxxxxooxooxxxoxoooxxoo
+ooooxoxxxooooxoxoooo

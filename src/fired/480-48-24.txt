@@ -1,0 +1,6 @@
+# ABCDEFGHIJKLMNOPQRSTUVWXYZ .,'&-
+ooooxxooxxxxxxxoxoooxxxxxoooooxxxxxxoooxxxooxooxooooxxooxxxoxxxoxoooxxxoxxooxxxxxoxxooooxoxoxooooooo
+xoooxoxoxoxoxoxxxooxxooxoooxxoxxoxxxxxxxoxxxooooxoooxoxxxxoxxxooxxoxxxxoxxxoxxoxxoxooxoooxxoooooxoxx
+xxooxxxxxooxxoxxxooooooxxooxxoxoxxoxoxoxooooxxxxxoxoxoooxoxoxooxxxooxoxooxxxoooxoxxooxooooooxooxxxoo
+xxoxxxooxoxoxxxooxxoxxxxxxooxxooooxxooooxxxxxxooxxooxxxoxxxoxooxxoxxoxooxxxoooxxooxoooooxoxxxooxxooo
+xoooxoooxoxooxoxoxxxxoooxxoooooxooooxxxoxxxoxoxxxoxxxxooxoooxxxxxooxoooooooooooo
