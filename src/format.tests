@@ -4,6 +4,7 @@ import random
 import ./band
 import ./inscription { Inscription }
 import ./layout { Layout, Pattern }
+import ./parity { Code }
 
 const capitals = "ABCDEFGHIJKLMNOPQRSTUVWXYZ"
 const small_letters = "abcdefghijklmnopqrstuvwxyz"
@@ -177,6 +178,15 @@ test "each character has the format's bits, beside one that needs each alphabet"
 
 test "any words have the format's bits" (words: Inscription) {
   expect inscription.to_bits(words) == spelled(words)
+}
+
+test "the parity is the format's in every field" {
+  width = each(3..=10)
+  var rng = random.new(each(0..8))
+  shape = Shape { period: 0, rings: 0, crosses: 0, data_size: width << width, width, parity: 4 }
+  code = Code.of(shape.data_size, shape.parity) else panic("it has room for its parity")
+  message = List.filled_by(shape.capacity(), _ => rng.chance(0.5))
+  expect message_of(code.encode(message), shape) == message
 }
 
 test "a band of any length has the format's marks" (seed: u64) {
