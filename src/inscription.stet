@@ -3,6 +3,8 @@
 // The bits are an alphabet's number, then each byte's place in that alphabet, and then a 1. Any
 // number of 0s may follow. Numbers are written with their highest bit first.
 
+part proofs/inscription
+
 pub type Inscription = Text where is_one_line(it), "must be one line of printable text"
 
 fn is_one_line(text: Str) -> Bool {
@@ -22,6 +24,9 @@ table Alphabet       | width: Int {
 const header_width = 3
 
 fn Alphabet.bytes(self) -> List<u8> {
+  claim result.size == 1 << @width
+  claim never panics
+
   match self {
     :capitals => copy "ABCDEFGHIJKLMNOPQRSTUVWXYZ .,'&-".bytes
     :small_letters => copy "abcdefghijklmnopqrstuvwxyz .,'&-".bytes
@@ -33,23 +38,45 @@ fn Alphabet.bytes(self) -> List<u8> {
   }
 }
 
+// These are the bits of `text`, with any number of 0s after them.
+pub spec fn spells(bits: [Bool], text: [u8]) -> Bool {
+  bits.size > header_width
+    and Alphabet.all.get(value_of(bits[..header_width])) is some(alphabet)
+    and has_letters(bits, alphabet.bytes(), alphabet.width, text)
+    and ends_at(bits, header_width + text.size * alphabet.width)
+}
+
 pub fn to_bits(inscription: Inscription) -> List<Bool> {
+  claim spells(result, inscription)
+
   alphabet = Alphabet.all.first_where(each => can_spell(each.bytes(), inscription))
     else panic("the last alphabet has every byte")
   bytes = alphabet.bytes()
   var bits = List<Bool>()
   push_number(edit bits, Int(alphabet), header_width)
-  for byte in inscription.bytes {
+  for at, byte in inscription.bytes {
+    invariant bits.size == header_width + at * alphabet.width
+    invariant value_of(bits[..header_width]) == Int(alphabet)
+    invariant has_letters(bits, bytes, alphabet.width, inscription.bytes[..at])
+
     place = bytes.find(byte) else panic("the alphabet was chosen to have this byte")
+    spec before = bits
     push_number(edit bits, place, alphabet.width)
+    proof letters_stay(before, bits, bytes, alphabet.width, inscription.bytes[..at])
   }
 
+  proof letters_stay(bits, bits + [true], bytes, alphabet.width, inscription.bytes)
   bits.push(true)
   bits
 }
 
 // Returns none if the bits don't spell an inscription.
 pub fn from_bits(bits: [Bool]) -> Inscription? {
+  // Words always read back from their bits.
+  claim every words: Inscription {
+    if spells(bits, words) { result == words }
+  }
+
   end = try bits.find_last_where(bit => bit)
   if end < header_width { return none }
   alphabet = try Alphabet.all.get(number_of(bits[..header_width]))
@@ -59,16 +86,33 @@ pub fn from_bits(bits: [Bool]) -> Inscription? {
   bytes = alphabet.bytes()
   var spelled = List<u8>()
   for character in body.chunks(alphabet.width) { spelled.push(bytes[number_of(character)]) }
+  prove spelled.size * alphabet.width == body.size
+  prove every at in 0..spelled.size { bytes.get(place_of(bits, alphabet.width, at)) == spelled[at] }
+  prove every words: Inscription {
+    if spells(bits, words) { spelled.size == words.size and spelled == words.bytes }
+  }
+
   Inscription.of(try spelled.into_text())
 }
 
 fn can_spell(alphabet: [u8], text: [u8]) -> Bool { text.all(byte => alphabet.has(byte)) }
 
 fn push_number(edit bits: List<Bool>, number: Int, width: Int) {
-  for place in reverse 0..width { bits.push(((number >> place) & 1) == 1) }
+  proved require 0 <= width <= 8, 0 <= number < 1 << width
+  claim bits.size == old bits.size + width and bits[..old bits.size] == old bits
+  claim value_of(bits[old bits.size..]) == number
+
+  for place in reverse 0..width {
+    invariant bits.size == old bits.size + width - place and bits[..old bits.size] == old bits
+    invariant value_of(bits[old bits.size..]) == number >> place
+
+    bits.push(((number >> place) & 1) == 1)
+  }
 }
 
 fn number_of(bits: [Bool]) -> Int {
+  claim result == value_of(bits)
+
   var number = 0
   for bit in bits { number = number * 2 + Int(bit) }
   number
