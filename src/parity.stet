@@ -10,6 +10,8 @@
 // equations that are left over check the bits that were read.
 import bitset { BitSet }
 
+part proofs/field, proofs/distance
+
 const max_width = 10
 
 // An irreducible polynomial for each symbol width, from 1 up.
@@ -17,15 +19,37 @@ const field_polynomials = [0x3, 0x7, 0xb, 0x13, 0x25, 0x43, 0x83, 0x11d, 0x211, 
 
 pub type BitCount = Int where 1 <= it <= max_width << max_width
 
-pub type Code { pub readonly size: BitCount, width: Int, parity_symbols: Size }
+pub type Width = Int where 1 <= it <= max_width
+
+pub type Code { pub readonly size: BitCount, width: Width, parity_symbols: Size }
+  // The field has a number for each symbol.
+  claim @size <= @width << @width
+  claim @parity_symbols * @width <= @size
 
 // `spare_checks` counts the equations that weren't needed, all of which held.
 pub data Filled { bits: List<Bool>, spare_checks: Int }
 
 pub type Unsolved = too_few_bits | contradiction
 
+// Every one of the code's sums is 0.
+pub spec fn Code.is_codeword(self, bits: [Bool]) -> Bool {
+  bits.size == @size
+    and every sum in 0..@parity_symbols { sum_of_bits(bits, @width, sum, @size) == 0 }
+}
+
+// How many symbols have a bit that's unknown.
+pub spec fn symbols_lost(bits: [Bool?], width: Width) -> Int {
+  range_list(0, bits.size.ceil_div(width)).count(symbol => is_lost(bits, width, symbol))
+}
+
+pub spec fn is_lost(bits: [Bool?], width: Width, symbol: Int) -> Bool {
+  any at in symbol * width..symbol * width + width { 0 <= at < bits.size and bits[at] is none }
+}
+
 // The narrowest symbols whose field has a number for each of them.
-pub fn symbol_width(size: BitCount) -> Int {
+pub fn symbol_width(size: BitCount) -> Width {
+  claim size <= result << result
+
   var width = 1
   while size > width << width { width += 1 }
   width
@@ -100,8 +124,12 @@ pub fn Code.fill(self, bits: [Bool?]) -> Filled {
 
 // The equations that change when one bit is flipped.
 fn Code.effect(self, at: Int) -> BitSet {
+  proved require 0 <= at < @size
+
   var equations = BitSet.new(), term = 1 << (at % @width)
   for sum in 0..@parity_symbols {
+    invariant 0 <= term < 1 << @width
+
     for place in 0..@width {
       if ((term >> place) & 1) == 1 { equations.add(sum * @width + place) }
     }
@@ -112,10 +140,16 @@ fn Code.effect(self, at: Int) -> BitSet {
   equations
 }
 
-fn field_product(left: Int, right: Int, width: Int) -> Int {
+fn field_product(left: Int, right: Int, width: Width) -> Int {
+  proved require 0 <= left < 1 << width, 0 <= right < 1 << width
+  claim result == times(u16(left), u16(right), width)
+
   polynomial = field_polynomials[width - 1]
   var product = 0
   for place in reverse 0..width {
+    invariant product == times(u16(left), u16(right) >> place, width)
+
+    proof times_by_halves(u16(left), u16(right) >> place, width)
     product = (product << 1) ^ (polynomial * (product >> (width - 1)))
     product ^= left * ((right >> place) & 1)
   }
