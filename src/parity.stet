@@ -10,7 +10,7 @@
 // equations that are left over check the bits that were read.
 import bitset { BitSet }
 
-part proofs/field, proofs/distance
+part proofs/field, proofs/distance, proofs/elimination
 
 const max_width = 10
 
@@ -35,6 +35,11 @@ pub type Unsolved = too_few_bits | contradiction
 pub spec fn Code.is_codeword(self, bits: [Bool]) -> Bool {
   bits.size == @size
     and every sum in 0..@parity_symbols { sum_of_bits(bits, @width, sum, @size) == 0 }
+}
+
+// No bit that's known differs from the codeword.
+pub spec fn agrees(bits: [Bool?], codeword: [Bool]) -> Bool {
+  bits.size == codeword.size and every at in 0..bits.size { bits[at] != some(not codeword[at]) }
 }
 
 // How many symbols have a bit that's unknown.
@@ -106,31 +111,73 @@ pub fn Code.message(self, codeword: [Bool]) -> List<Bool> {
 // Returns the codeword that has the given bits. Fails unless there's exactly one.
 pub fn Code.fill(self, bits: [Bool?]) -> Filled {
   require bits.size == @size
+  claim if succeeds { @is_codeword(result.bits) and agrees(bits, result.bits) }
 
+  // It never picks one codeword of several, or misses the one that there is.
+  claim every codeword: List<Bool> {
+    if @is_codeword(codeword) and agrees(bits, codeword) {
+      (succeeds and result.bits == codeword) or fails :too_few_bits
+    }
+  }
+
+  // The loss of as many symbols as there is parity always leaves enough.
+  claim if symbols_lost(bits, @width) <= @parity_symbols { never fails :too_few_bits }
+
+  proof few_symbols_have_few_bits(bits, @width)
   spare_checks = @parity_size() - bits.count(bit => bit is none)
   if spare_checks < 0 { fail Unsolved.too_few_bits }
 
-  var unknowns = Basis.new(@parity_size()), known_effect = BitSet.new()
+  var unknowns = Basis.new(self), known_effect = BitSet.new()
+  proof zeros_upset_nothing(self, known_ones(bits, 0))
   for at, bit in bits {
+    invariant unknowns.code == self and holds_the_gaps(unknowns.is_added, bits, at)
+    invariant is_effect(self, known_ones(bits, at), known_effect)
+
+    proof one_more_known(self, bits, at)
     match bit {
-      none => if not unknowns.add(at, @effect(at)) { fail Unsolved.too_few_bits }
+      none => if not unknowns.add(at, @effect(at)) {
+        proof gaps_hide_nothing(self, bits)
+        fail Unsolved.too_few_bits
+      }
       some(is_set) => if is_set { known_effect.toggle_all(@effect(at)) }
     }
   }
 
+  prove every codeword: List<Bool> {
+    if @is_codeword(codeword) and agrees(bits, codeword) {
+      is_within(gap_ones(bits, codeword), unknowns.is_added)
+        and is_effect(self, gap_ones(bits, codeword), known_effect)
+    }
+  } by {
+    gaps_cancel_the_rest(self, bits, codeword, known_effect)
+  }
+
+  spec wanted = known_effect
   ones = unknowns.bits_with_effect(known_effect) else fail Unsolved.contradiction
-  Filled { bits: List.filled_by(@size, at => bits[at] else ones.has(at)), spare_checks }
+  filled = List.filled_by(@size, at => bits[at] else ones.has(at))
+  proof gaps_cancel_the_rest(self, bits, filled, wanted)
+  prove gap_ones(bits, filled) == flags(ones, @size)
+  Filled { bits: filled, spare_checks }
 }
 
 // The equations that change when one bit is flipped.
 fn Code.effect(self, at: Int) -> BitSet {
   proved require 0 <= at < @size
+  claim every equation: Int { result.has(equation) == changes(self, at, equation) }
 
   var equations = BitSet.new(), term = 1 << (at % @width)
   for sum in 0..@parity_symbols {
-    invariant 0 <= term < 1 << @width
+    invariant term == term_of(at, @width, sum) and term < 1 << @width
+    invariant every equation: Int {
+      equations.has(equation) == (equation < sum * @width and changes(self, at, equation))
+    }
 
     for place in 0..@width {
+      invariant every equation: Int {
+        equations.has(equation) == (equation < sum * @width + place and changes(self, at, equation))
+      }
+
+      proof equation_of(self, at, sum, place)
       if ((term >> place) & 1) == 1 { equations.add(sum * @width + place) }
     }
 
@@ -161,32 +208,105 @@ fn field_product(left: Int, right: Int, width: Width) -> Int {
 data Combination { bits: BitSet, effect: BitSet }
 
 // Gaussian elimination. Each combination is kept under the first equation that it changes.
-type Basis { by_first_equation: List<Combination?> }
+type Basis {
+  by_first_equation: List<Combination?>,
+  code: ProofOnly<Code>,
+  is_added: ProofOnly<List<Bool>>,
+}
+  claim @by_first_equation.size == @code.parity_symbols * @code.width
+    and @is_added.size == @code.size
+  claim every first, slot in @by_first_equation {
+    if slot is some(kept) { is_kept_under(@code, @is_added, kept, first) }
+  }
+  // Flipping any of the bits that were added first changes an equation that has a combination.
+  claim every flips: List<Bool> {
+    if is_within(flips, @is_added) and has_a_one(flips) {
+      is_caught(@code, @by_first_equation, flips)
+    }
+  }
 
-fn Basis.new(equations: Size) -> Basis {
-  Basis { by_first_equation: List.filled_by(equations, _ => none) }
+fn Basis.new(code: Code) -> Basis {
+  claim result.code == code and not has_a_one(result.is_added)
+
+  Basis {
+    by_first_equation: List.filled_by(code.parity_size(), _ => none),
+    code: proof_only(code),
+    is_added: proof_only(range_list(0, code.size).map(_ => false)),
+  }
 }
 
 // Returns false if earlier bits can have the same effect, so that no equation tells them apart.
 fn Basis.add(edit self, bit: Size, take effect: BitSet) -> Bool {
-  rest = @reduced(Combination { bits: BitSet.of([bit]), effect })
+  proved require bit < @is_added.size and not @is_added[bit]
+  proved require every equation: Int { effect.has(equation) == changes(@code, bit, equation) }
+  claim @code == old @code
+  claim if result { @is_added == (old @is_added).with_item_at(bit, true) }
+  claim if not result {
+    hides_a_codeword(@code, (old @is_added).with_item_at(bit, true))
+  }
+
+  start = Combination { bits: BitSet.of([bit]), effect }
+  proof one_bit_upsets(@code, flags(start.bits, @code.size), bit)
+  rest = @reduced(start)
+  spec flips = flags(rest.bits, @code.size)
+  spec now_added = @is_added.with_item_at(bit, true)
+  prove is_effect(@code, flips, rest.effect) and is_within(flips, now_added) and flips[bit]
+  proof codewords_upset_nothing(@code, flips)
   first = rest.effect.first_from(0) else return false
+  prove is_kept_under(@code, now_added, rest, first)
+  proof still_caught(@code, @by_first_equation, @is_added, bit, rest, first)
   @by_first_equation[first] = rest
+  @is_added = proof_only(now_added)
   true
 }
 
 fn Basis.bits_with_effect(self, take effect: BitSet) -> BitSet? {
-  rest = @reduced(Combination { bits: BitSet.new(), effect })
-  if rest.effect.is_empty() { rest.bits } else { none }
+  proved require is_in_range(@code, effect)
+  claim if result is some(found) {
+    is_within(flags(found, @code.size), @is_added)
+      and is_effect(@code, flags(found, @code.size), old effect)
+  }
+
+  // If any of the added bits have that effect, they're the ones that are returned.
+  claim every flips: List<Bool> {
+    if is_within(flips, @is_added) and is_effect(@code, flips, old effect) {
+      result is some(found) and flags(found, @code.size) == flips
+    }
+  }
+
+  start = Combination { bits: BitSet.new(), effect }
+  proof zeros_upset_nothing(@code, flags(start.bits, @code.size))
+  rest = @reduced(start)
+  spec ones = flags(rest.bits, @code.size)
+  prove is_within(ones, @is_added)
+  prove every flips: List<Bool> {
+    if is_within(flips, @is_added) and is_effect(@code, flips, old effect) {
+      rest.effect.first_from(0) is none and ones == flips
+    }
+  } by {
+    upsets_add(@code, flips, ones, difference(flips, ones))
+    nothing_is_left(self, difference(flips, ones), rest.effect)
+  }
+
+  if rest.effect.first_from(0) is none { rest.bits } else { none }
 }
 
 // Cancels the first equation that's changed, for as long as the basis has a way to.
 fn Basis.reduced(self, take start: Combination) -> Combination {
+  proved require is_in_range(@code, start.effect)
+  claim is_reduced_from(@code, @is_added, result, old start)
+  claim if result.effect.first_from(0) is some(first) { @by_first_equation[first] is none }
+
   var rest = start, from = 0
   loop {
+    invariant is_reduced_from(@code, @is_added, rest, old start)
+    invariant from >= 0 and every equation in 0..from { not rest.effect.has(equation) }
+
     from = rest.effect.first_from(from) else return rest
     some(other) = @by_first_equation[from] else return rest
+    spec before = flags(rest.bits, @code.size)
     rest.bits.toggle_all(other.bits)
     rest.effect.toggle_all(other.effect)
+    proof upsets_add(@code, before, flags(other.bits, @code.size), flags(rest.bits, @code.size))
   }
 }

@@ -13,12 +13,15 @@ spec fn scaled(value: u16, point: Int, power: Int, width: Width) -> u16 {
 // What one bit adds to a sum, if it's set.
 spec fn term_of(at: Int, width: Width, sum: Int) -> u16 {
   require at >= 0
+  claim result < 1 << width
 
   scaled(u16(1) <<% (at % width), at / width, sum, width)
 }
 
 // One of the code's sums, over the first `count` bits.
 spec fn sum_of_bits(bits: [Bool], width: Width, sum: Int, count: Int) -> u16 {
+  claim result < 1 << width
+
   if count <= 0 { return 0 }
   earlier = sum_of_bits(bits, width, sum, count - 1)
   if bits.get(count - 1) == true { earlier ^ term_of(count - 1, width, sum) } else { earlier }
@@ -200,7 +203,7 @@ proof fn distance_scales(value: u16, point: u16, other: u16, width: Width) {
 }
 
 // No codeword but 0 can hide in as few symbols as there is parity.
-pub proof fn none_hides_in_gaps(code: Code, bits: [Bool?], hidden: [Bool]) {
+proof fn none_hides_in_gaps(code: Code, bits: [Bool?], hidden: [Bool]) {
   require bits.size == code.size, symbols_lost(bits, code.width) <= code.parity_symbols
   require code.is_codeword(hidden),
     every at in 0..code.size {
@@ -229,4 +232,25 @@ pub proof fn none_hides_in_gaps(code: Code, bits: [Bool?], hidden: [Bool]) {
     prove 0 <= at / width < count and at / width * width <= at < at / width * width + width
     prove symbols[at / width] == 0
   }
+}
+
+proof fn few_symbols_have_few_bits(bits: [Bool?], width: Width) {
+  claim bits.count(bit => bit is none) <= symbols_lost(bits, width) * width
+
+  gaps_in_first_symbols(bits, width, bits.size.ceil_div(width))
+}
+
+proof fn gaps_in_first_symbols(bits: [Bool?], width: Width, count: Int) {
+  require count >= 0
+
+  claim bits[..min(count * width, bits.size)].count(bit => bit is none)
+    <= range_list(0, count).count(symbol => is_lost(bits, width, symbol)) * width
+
+  if count == 0 { return }
+  gaps_in_first_symbols(bits, width, count - 1)
+  (start, end) = (min((count - 1) * width, bits.size), min(count * width, bits.size))
+  prove bits[..end] == bits[..start] + bits[start..end]
+  count_join(bits[..start], bits[start..end], bit => bit is none)
+  count_range(bits[start..end], bit => bit is none)
+  prove is_lost(bits, width, count - 1) or bits[start..end].count(bit => bit is none) == 0
 }
