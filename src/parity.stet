@@ -10,7 +10,7 @@
 // equations that are left over check the bits that were read.
 import bitset { BitSet }
 
-part proofs/field, proofs/distance, proofs/elimination
+part proofs/field, proofs/distance, proofs/elimination, proofs/message
 
 const max_width = 10
 
@@ -74,16 +74,30 @@ fn Code.parity_size(self) -> Int { @parity_symbols * @width }
 
 // The parity is spread evenly among the whole symbols.
 fn Code.is_parity(self, at: Int) -> Bool {
+  proved require 0 <= at < @size
+  claim result == is_parity_symbol(self, at / @width)
+
   whole_symbols = @size / @width
   symbol = at / @width
   symbol < whole_symbols and (symbol * @parity_symbols) % whole_symbols < @parity_symbols
 }
 
+// The message is in the bits that aren't parity, in order.
+pub spec fn Code.carries(self, codeword: [Bool], message: [Bool]) -> Bool {
+  @is_codeword(codeword) and message_in(self, codeword, @size) == message
+}
+
 pub fn Code.encode(self, message: [Bool]) -> List<Bool> {
   require message.size == @message_size()
+  claim @carries(result, message)
 
   var bits = List<Bool?>(), next = 0
   for at in 0..@size {
+    invariant bits.size == at and next == message_bits(self, at)
+    invariant is_laid_out(self, bits, message)
+
+    proof all_message_bits(self)
+    proof message_bits_grow(self, at + 1, @size)
     if @is_parity(at) {
       bits.push(none)
     } else {
@@ -96,12 +110,19 @@ pub fn Code.encode(self, message: [Bool]) -> List<Bool> {
     panic("the parity can always be worked out from the message")
   }
 
+  proof all_message_bits(self)
+  proof message_is_kept(self, bits, message, filled.bits, @size)
   filled.bits
 }
 
 pub fn Code.message(self, codeword: [Bool]) -> List<Bool> {
+  proved require codeword.size == @size
+  claim result == message_in(self, codeword, @size)
+
   var message = List<Bool>()
   for at, bit in codeword {
+    invariant message == message_in(self, codeword, at)
+
     if not @is_parity(at) { message.push(bit) }
   }
 
