@@ -1,32 +1,77 @@
 // Weaves markers, inscription and parity into one band, and restores a band that has gaps.
 import ./inscription { Inscription }
 import ./layout { Layout, Pattern }
+import ./markers { data_before }
 import ./marks { Mark }
 import ./parity { Unsolved }
-import ./placing
+import ./placing { is_true_to }
 
 pub data Restored { words: Inscription, marks: List<Mark>, spare_checks: Int }
 
+// The band has the layout's markers, and between them a codeword whose message spells the words.
+pub spec fn is_band_for(layout: Layout, words: Inscription, stamped: [Mark]) -> Bool {
+  opaque
+
+  claim if result { is_true_to(layout.grid.markers(), stamped) }
+
+  is_true_to(layout.grid.markers(), stamped) and any codeword: List<Bool> {
+    layout.code.is_codeword(codeword)
+      and inscription.spells(layout.code.message_of(codeword), words)
+      and is_woven(layout.pattern, layout.grid.markers(), codeword, stamped)
+  }
+}
+
+// Each of these marks is its marker, or else the codeword's next bit.
+spec fn is_woven(pattern: Pattern, markers: [Mark?], codeword: [Bool], marks: [Mark]) -> Bool {
+  marks.size <= markers.size <= pattern.marks and every at in 0..marks.size {
+    next = data_before(markers, at)
+    if markers[at] is some(mark) {
+      marks[at] == mark
+    } else {
+      codeword.get(next) == (marks[at] != is_flipped(pattern, next))
+    }
+  }
+}
+
 pub fn encode(layout: Layout, words: Inscription) -> List<Mark> {
   // The band is as long as its pattern says, and has all of its markers.
-  claim result.size == layout.pattern.marks and placing.is_true_to(layout.grid.markers(), result)
+  claim result.size == layout.pattern.marks and is_true_to(layout.grid.markers(), result)
+  claim is_band_for(layout, words, result)
 
   var message = inscription.to_bits(words)
+  spec unpadded = message
   if message.size > layout.capacity() { panic("the layout was chosen to hold the words") }
   message.grow_to(layout.capacity(), false)
+  proof inscription.padding_is_ignored(unpadded, message, words)
   weave(layout, layout.code.encode(message))
 }
 
 // `known` has an item for each mark of the band.
 pub fn restore(layout: Layout, known: [Mark?]) -> Restored {
+  // Marks that are true never give any words or marks but those that were stamped.
+  claim every stamped_words: Inscription {
+    every stamped: List<Mark> {
+      if is_band_for(layout, stamped_words, stamped) and is_true_to(known, stamped) {
+        (succeeds and result.words == stamped_words and result.marks == stamped)
+          or fails :too_few_bits
+      }
+    }
+  }
+
   filled = layout.code.fill(unweave(layout, known))
   words = inscription.from_bits(layout.code.message(filled.bits)) else fail Unsolved.contradiction
   Restored { words, marks: weave(layout, filled.bits), spare_checks: filled.spare_checks }
 }
 
 fn weave(layout: Layout, codeword: [Bool]) -> List<Mark> {
+  claim result.size == layout.pattern.marks
+  claim is_woven(layout.pattern, layout.grid.markers(), codeword, result)
+
   var marks = List<Mark>(), next = 0
-  for marker in layout.grid.markers() {
+  for at, marker in layout.grid.markers() {
+    invariant marks.size == at and next == data_before(layout.grid.markers(), at)
+    invariant is_woven(layout.pattern, layout.grid.markers(), codeword, marks)
+
     if marker is some(mark) {
       marks.push(mark)
     } else {
@@ -39,8 +84,30 @@ fn weave(layout: Layout, codeword: [Bool]) -> List<Mark> {
 }
 
 fn unweave(layout: Layout, known: [Mark?]) -> List<Bool?> {
+  claim result.size == layout.code.size
+
+  // It undoes `weave`.
+  claim every codeword: List<Bool> {
+    every stamped: List<Mark> {
+      if is_woven(layout.pattern, layout.grid.markers(), codeword, stamped)
+          and is_true_to(known, stamped) {
+        every next in 0..result.size { result[next] is none or result[next] == codeword.get(next) }
+      }
+    }
+  }
+
   var bits = List<Bool?>()
   for at, marker in layout.grid.markers() {
+    invariant bits.size == data_before(layout.grid.markers(), at)
+    invariant every codeword: List<Bool> {
+      every stamped: List<Mark> {
+        if is_woven(layout.pattern, layout.grid.markers(), codeword, stamped)
+            and is_true_to(known, stamped) {
+          every next in 0..bits.size { bits[next] is none or bits[next] == codeword.get(next) }
+        }
+      }
+    }
+
     if marker is not none { continue }
     flipped = is_flipped(layout.pattern, bits.size)
     bits.push(known[at].map(mark => mark != flipped))

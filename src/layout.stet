@@ -28,6 +28,7 @@ pub Pattern is FromText {
 
 pub type Layout { pub readonly pattern: Pattern, pub readonly grid: Grid, pub readonly code: Code }
   claim @grid.period * @grid.blocks == @pattern.marks and @grid.period <= @pattern.min_shard
+  claim @code.size == @grid.data_size()
 
 // Returns the layout with the most room for words, and of those the one with the shortest blocks.
 // Returns none if the pattern leaves no room for its own markers and parity.

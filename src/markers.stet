@@ -56,9 +56,25 @@ pub spec fn are_opposite(one: Mark?, other: Mark?) -> Bool {
   one is not none and other is not none and one != other
 }
 
+// How many of the marks before `end` aren't markers.
+pub spec fn data_before(markers: [Mark?], end: Int) -> Int {
+  require end <= markers.size
+  claim 0 <= result <= max(end, 0)
+
+  if end <= 0 {
+    0
+  } else {
+    data_before(markers, end - 1) + Int(markers[end - 1] is none)
+  }
+}
+
 // The whole band, with none wherever data goes.
 pub fn Grid.markers(self) -> List<Mark?> {
+  claim never panics
   claim result.size == @size()
+  claim data_before(result, result.size) == @data_size() by {
+    data_in_blocks(self, result, @blocks, 0)
+  }
 
   // No run of a block's length can fit two places, whatever the data is.
   claim every first in 0..result.size {

@@ -63,6 +63,8 @@ pub fn symbol_width(size: BitCount) -> Width {
 // A code of `size` bits that survives the loss of any `parity_symbols` of its symbols. Returns none
 // if it doesn't have that many whole ones.
 pub fn Code.of(size: BitCount, parity_symbols: Size) -> Code? {
+  claim if result is some(code) { code.size == size }
+
   width = symbol_width(size)
   if parity_symbols > size / width { return none }
   Code { size, width, parity_symbols }
@@ -82,14 +84,16 @@ fn Code.is_parity(self, at: Int) -> Bool {
   symbol < whole_symbols and (symbol * @parity_symbols) % whole_symbols < @parity_symbols
 }
 
-// The message is in the bits that aren't parity, in order.
-pub spec fn Code.carries(self, codeword: [Bool], message: [Bool]) -> Bool {
-  @is_codeword(codeword) and message_in(self, codeword, @size) == message
+// The bits that aren't parity, in order.
+pub spec fn Code.message_of(self, codeword: [Bool]) -> [Bool] {
+  require codeword.size == @size
+
+  message_in(self, codeword, @size)
 }
 
 pub fn Code.encode(self, message: [Bool]) -> List<Bool> {
   require message.size == @message_size()
-  claim @carries(result, message)
+  claim @is_codeword(result) and @message_of(result) == message
 
   var bits = List<Bool?>(), next = 0
   for at in 0..@size {
@@ -117,7 +121,7 @@ pub fn Code.encode(self, message: [Bool]) -> List<Bool> {
 
 pub fn Code.message(self, codeword: [Bool]) -> List<Bool> {
   proved require codeword.size == @size
-  claim result == message_in(self, codeword, @size)
+  claim result == @message_of(codeword)
 
   var message = List<Bool>()
   for at, bit in codeword {

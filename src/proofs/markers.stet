@@ -136,3 +136,43 @@ proof fn some_bit_differs(last: u16, width: u8, number: u16, other: u16, low_bit
     bit < width and seen(number, last, low_bits, bit) != seen(other, last, low_bits, bit)
   } by bits
 }
+
+// How many of a block's marks before `offset` aren't markers.
+spec fn data_in_block(grid: Grid, offset: Int) -> Int {
+  rings = min(offset, grid.rings)
+  crosses = min(max(offset - 1, 0) / grid.rings, grid.crosses)
+  offset - rings - crosses - max(offset - (grid.period - grid.number_width), 0)
+}
+
+proof fn one_more_in_block(grid: Grid, block: Int, offset: Int) {
+  require 0 <= block < grid.blocks, 0 <= offset < grid.period
+
+  claim data_in_block(grid, offset + 1)
+    == data_in_block(grid, offset) + Int(grid.marker(block, offset) is none)
+
+  if offset == 0 { return }
+  prove offset / grid.rings == (offset - 1) / grid.rings + Int(offset % grid.rings == 0)
+  prove ((offset - 1) / grid.rings >= grid.crosses) == (offset > grid.rings * grid.crosses)
+  prove grid.rings <= grid.rings * grid.crosses
+}
+
+proof fn data_in_blocks(grid: Grid, markers: [Mark?], block: Int, offset: Int) {
+  require is_band_of(markers, grid), 0 <= block <= grid.blocks, 0 <= offset <= grid.period
+  require block < grid.blocks or offset == 0
+  decreases (block, offset)
+
+  spec in_each = grid.period - grid.rings - grid.crosses - grid.number_width
+  claim block * grid.period + offset <= markers.size
+  claim data_before(markers, block * grid.period + offset)
+    == in_each * block + data_in_block(grid, offset)
+
+  if offset > 0 {
+    data_in_blocks(grid, markers, block, offset - 1)
+    marker_in_band(grid, markers, block, offset - 1)
+    one_more_in_block(grid, block, offset - 1)
+  } else if block > 0 {
+    data_in_blocks(grid, markers, block - 1, grid.period)
+    prove (grid.period - 1) / grid.rings >= grid.crosses
+    prove data_in_block(grid, grid.period) == in_each
+  }
+}
