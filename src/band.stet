@@ -1,6 +1,6 @@
 // Weaves markers, inscription and parity into one band, and restores a band that has gaps.
 import ./inscription { Inscription }
-import ./layout { Layout, Pattern }
+import ./layout { Layout, Pattern, parity_covers_break }
 import ./markers { data_before }
 import ./marks { Mark }
 import ./parity { Unsolved }
@@ -33,6 +33,21 @@ spec fn is_woven(pattern: Pattern, markers: [Mark?], codeword: [Bool], marks: [M
   }
 }
 
+pub spec fn has_kept_marks(known: [Mark?], is_kept: [Bool]) -> Bool {
+  known.size == is_kept.size and every at in 0..known.size {
+    if is_kept[at] { known[at] is not none }
+  }
+}
+
+// Each known mark before `end` that isn't a marker has given its bit.
+spec fn has_known_bits(markers: [Mark?], known: [Mark?], bits: [Bool?], end: Int) -> Bool {
+  end <= markers.size and every at in 0..end {
+    if markers[at] is none and known.get(at) is some(some(_)) {
+      bits.get(data_before(markers, at)) is some(some(_))
+    }
+  }
+}
+
 pub fn encode(layout: Layout, words: Inscription) -> List<Mark> {
   // The band is as long as its pattern says, and has all of its markers.
   claim result.size == layout.pattern.marks and is_true_to(layout.grid.markers(), result)
@@ -58,7 +73,23 @@ pub fn restore(layout: Layout, known: [Mark?]) -> Restored {
     }
   }
 
-  filled = layout.code.fill(unweave(layout, known))
+  // The parity is enough for every break that the pattern allows.
+  claim every is_kept: List<Bool> {
+    if layout.pattern.allows(is_kept) and has_kept_marks(known, is_kept) {
+      never fails :too_few_bits
+    }
+  }
+
+  bits = unweave(layout, known)
+  prove every is_kept: List<Bool> {
+    if layout.pattern.allows(is_kept) and has_kept_marks(known, is_kept) {
+      parity.symbols_lost(bits, layout.code.width) <= layout.code.parity_symbols
+    }
+  } by {
+    parity_covers_break(layout, is_kept, bits)
+  }
+
+  filled = layout.code.fill(bits)
   words = inscription.from_bits(layout.code.message(filled.bits)) else fail Unsolved.contradiction
   Restored { words, marks: weave(layout, filled.bits), spare_checks: filled.spare_checks }
 }
@@ -85,6 +116,7 @@ fn weave(layout: Layout, codeword: [Bool]) -> List<Mark> {
 
 fn unweave(layout: Layout, known: [Mark?]) -> List<Bool?> {
   claim result.size == layout.code.size
+  claim has_known_bits(layout.grid.markers(), known, result, layout.pattern.marks)
 
   // It undoes `weave`.
   claim every codeword: List<Bool> {
@@ -99,6 +131,7 @@ fn unweave(layout: Layout, known: [Mark?]) -> List<Bool?> {
   var bits = List<Bool?>()
   for at, marker in layout.grid.markers() {
     invariant bits.size == data_before(layout.grid.markers(), at)
+    invariant has_known_bits(layout.grid.markers(), known, bits, at)
     invariant every codeword: List<Bool> {
       every stamped: List<Mark> {
         if is_woven(layout.pattern, layout.grid.markers(), codeword, stamped)

@@ -1,7 +1,10 @@
 // Works out where a band's markers go and how much parity it needs, from its pattern alone.
 // Fired pots depend on every choice that's made here.
-import ./markers { Grid, Length, max_marks }
-import ./parity { BitCount, Code }
+import ./markers { Grid, Length, data_before, is_in_run, max_marks }
+import ./marks { Mark }
+import ./parity { BitCount, Code, Width, is_lost, symbols_lost }
+
+part proofs/breaks
 
 pub type Loss = Int where 0 <= it <= max_marks
 
@@ -29,6 +32,45 @@ pub Pattern is FromText {
 pub type Layout { pub readonly pattern: Pattern, pub readonly grid: Grid, pub readonly code: Code }
   claim @grid.period * @grid.blocks == @pattern.marks and @grid.period <= @pattern.min_shard
   claim @code.size == @grid.data_size()
+  claim covers_all_gaps(@pattern, @code.size, @code.width, @code.parity_symbols)
+
+// What's left of a band keeps within its pattern: no more than the allowance is lost, and the rest
+// is in runs of at least the minimum length.
+pub spec fn Pattern.allows(self, is_kept: [Bool]) -> Bool {
+  is_kept.size == @marks and is_kept.count(kept => not kept) <= @loss and every at in 0..@marks {
+    if is_kept[at] {
+      any start in 0..@marks {
+        any size in @min_shard..@marks + 1 {
+          is_in_run(at, start, size, @marks) and is_whole(is_kept, start, size)
+        }
+      }
+    }
+  }
+}
+
+pub spec fn is_whole(is_kept: [Bool], start: Int, size: Int) -> Bool {
+  every at in 0..is_kept.size { is_kept[at] or not is_in_run(at, start, size, is_kept.size) }
+}
+
+// Each mark that's kept and isn't a marker gives its bit.
+pub spec fn has_kept_bits(markers: [Mark?], is_kept: [Bool], bits: [Bool?]) -> Bool {
+  is_kept.size == markers.size
+    and bits.size == data_before(markers, markers.size)
+    and every at in 0..markers.size {
+      if is_kept[at] and markers[at] is none { bits.get(data_before(markers, at)) is some(some(_)) }
+    }
+}
+
+// No break that a pattern allows touches more symbols than there is parity.
+pub proof fn parity_covers_break(layout: Layout, is_kept: [Bool], bits: [Bool?]) {
+  require layout.pattern.allows(is_kept), has_kept_bits(layout.grid.markers(), is_kept, bits)
+
+  claim symbols_lost(bits, layout.code.width) <= layout.code.parity_symbols
+
+  gaps_are_parted(layout.pattern, is_kept, is_kept.size)
+  gaps_touch_few_symbols(layout.grid.markers(), is_kept, bits, layout.code.width)
+  prove lost_before(is_kept, is_kept.size) <= layout.pattern.loss
+}
 
 // Returns the layout with the most room for words, and of those the one with the shortest blocks.
 // Returns none if the pattern leaves no room for its own markers and parity.
@@ -48,6 +90,7 @@ pub fn Layout.capacity(self) -> Int { @code.message_size() }
 
 fn with_period(pattern: Pattern, period: Length) -> Layout? {
   require pattern.marks % period == 0, period <= pattern.min_shard
+  proved require pattern.loss <= pattern.marks
 
   grid = try Grid.of(period, pattern.marks / period)
   data_size = try BitCount.of(grid.data_size())
@@ -60,6 +103,9 @@ fn with_period(pattern: Pattern, period: Length) -> Layout? {
 // the symbols that it touches have at most 2 × (width - 1) bits more than it has. Gaps are parted
 // by shards, which limits how many there are.
 fn most_symbols_lost(pattern: Pattern, data_size: BitCount) -> Size {
+  proved require pattern.loss <= pattern.marks
+  claim covers_all_gaps(pattern, data_size, parity.symbol_width(data_size), result)
+
   width = parity.symbol_width(data_size)
   last_symbol_lacks = data_size.round_up(width) - data_size
 
@@ -67,11 +113,16 @@ fn most_symbols_lost(pattern: Pattern, data_size: BitCount) -> Size {
   fewest_gaps = (pattern.marks - pattern.loss) / pattern.min_shard
   var most = 0
   for gaps in fewest_gaps..=pattern.marks / pattern.min_shard {
+    invariant every fewer in fewest_gaps..gaps {
+      most_touched(pattern, data_size, width, fewer) <= most
+    }
+
     lost = min(pattern.loss, pattern.marks - gaps * pattern.min_shard)
     touched = (lost + gaps * 2 * (width - 1) + last_symbol_lacks) / width
     most = max(most, min(touched, lost))
   }
 
+  proof fewer_gaps_are_covered(pattern, data_size, width, most)
   most
 }
 

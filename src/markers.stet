@@ -56,6 +56,11 @@ pub spec fn are_opposite(one: Mark?, other: Mark?) -> Bool {
   one is not none and other is not none and one != other
 }
 
+// A run may go on past the band's last mark.
+pub spec fn is_in_run(at: Int, start: Int, size: Int, marks: Int) -> Bool {
+  start <= at < start + size or at + marks < start + size
+}
+
 // How many of the marks before `end` aren't markers.
 pub spec fn data_before(markers: [Mark?], end: Int) -> Int {
   require end <= markers.size

@@ -21,7 +21,11 @@ pub type BitCount = Int where 1 <= it <= max_width << max_width
 
 pub type Width = Int where 1 <= it <= max_width
 
-pub type Code { pub readonly size: BitCount, width: Width, parity_symbols: Size }
+pub type Code {
+  pub readonly size: BitCount,
+  pub readonly width: Width,
+  pub readonly parity_symbols: Size,
+}
   // The field has a number for each symbol.
   claim @size <= @width << @width
   claim @parity_symbols * @width <= @size
@@ -63,7 +67,9 @@ pub fn symbol_width(size: BitCount) -> Width {
 // A code of `size` bits that survives the loss of any `parity_symbols` of its symbols. Returns none
 // if it doesn't have that many whole ones.
 pub fn Code.of(size: BitCount, parity_symbols: Size) -> Code? {
-  claim if result is some(code) { code.size == size }
+  claim if result is some(code) {
+    code.size == size and code.parity_symbols == parity_symbols and code.width == symbol_width(size)
+  }
 
   width = symbol_width(size)
   if parity_symbols > size / width { return none }
