@@ -31,20 +31,21 @@ pub spec fn broke_from(shard: [Mark], band: [Mark], place: Int) -> Bool {
     and every step in 0..shard.size { band[round(place + step, band.size)] == shard[step] }
 }
 
-spec fn all_broke_from(shards: [Shard], band: [Mark]) -> Bool {
+pub spec fn all_broke_from(shards: [Shard], band: [Mark]) -> Bool {
   every shard in shards {
     any place in 0..band.size { broke_from(shard, band, place) }
   }
 }
 
+pub spec fn has_one_place(known: [Mark?], shard: [Mark], place: Int) -> Bool {
+  fits(known, shard, place) and every other in 0..known.size {
+    if fits(known, shard, other) { other == place }
+  }
+}
+
 pub fn fit(known: [Mark?], shard: [Mark]) -> Fit {
   // A shard is given a place just when it fits there and nowhere else.
-  claim if result is :only(chosen) {
-    fits(known, shard, chosen) and every place in 0..known.size {
-      if fits(known, shard, place) { place == chosen }
-    }
-  }
-
+  claim if result is :only(chosen) { has_one_place(known, shard, chosen) }
   claim if result is :nowhere {
     every place in 0..known.size { not fits(known, shard, place) }
   }

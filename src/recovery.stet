@@ -1,9 +1,9 @@
 // Recovers an inscription from shards.
-import ./band { Restored }
+import ./band { Restored, is_band_for }
 import ./inscription { Inscription }
 import ./layout { Layout }
 import ./marks { Mark, Shard }
-import ./placing { Fit }
+import ./placing { Fit, all_broke_from, broke_from, has_one_place, is_true_to }
 
 pub type Verdict =
   | recovered(words: Inscription, spare_checks: Int)
@@ -15,7 +15,35 @@ pub data Piece { shard: Shard, fit: Fit }
 // `known` is the band as far as it was worked out, and each piece's fit is judged by it.
 pub data Reading { verdict: Verdict, known: List<Mark?>, pieces: List<Piece> }
 
+// The verdict has the true words, or else says that too much is lost.
+pub spec fn is_honest(verdict: Verdict, words: Inscription) -> Bool {
+  verdict is :too_much_lost or (verdict is :recovered(found, _) and found == words)
+}
+
 pub fn recover(layout: Layout, shards: [Shard]) -> Reading {
+  // Shards that were read correctly never give the wrong words, or a wrong mark or place.
+  claim every words: Inscription {
+    every stamped: List<Mark> {
+      if is_band_for(layout, words, stamped) and all_broke_from(shards, stamped) {
+        is_honest(result.verdict, words)
+          and is_true_to(result.known, stamped)
+          and every piece in result.pieces {
+            every place in 0..stamped.size {
+              if broke_from(piece.shard, stamped, place) {
+                piece.fit == :only(place) or piece.fit == :several
+              }
+            }
+          }
+      }
+    }
+  }
+
+  // Every shard is reported, and none that fits several places is given one.
+  claim is_permutation(result.pieces.map(piece => piece.shard), shards)
+  claim every piece in result.pieces {
+    if piece.fit is :only(place) { has_one_place(result.known, piece.shard, place) }
+  }
+
   recover_sorted(layout, shards.sorted())
 }
 
@@ -32,6 +60,16 @@ fn recover_sorted(layout: Layout, shards: [Shard]) -> Reading {
 
 // Adds to `known` what the shards show, and then the rest of the band if the parity gives it.
 fn attempt(layout: Layout, shards: [Shard], edit known: List<Mark?>) -> Verdict {
+  claim every words: Inscription {
+    every stamped: List<Mark> {
+      if is_band_for(layout, words, stamped)
+          and all_broke_from(shards, stamped)
+          and is_true_to(old known, stamped) {
+        is_honest(result, words) and is_true_to(known, stamped)
+      }
+    }
+  }
+
   known = placing.settle(copy known, shards) catch _ { return :disagreement }
   Restored { words, marks, spare_checks } = band.restore(layout, known) catch e {
     return match e {
@@ -68,8 +106,8 @@ proof fn one_sorted_order(first: [Shard], second: [Shard]) {
 
 // The markers alone place every shard that has the stated minimum length, wherever it broke from.
 pub proof fn long_shards_are_placed(layout: Layout, stamped: [Mark], shard: [Mark], place: Int) {
-  require layout.grid.markers() returns _, placing.is_true_to(layout.grid.markers(), stamped)
-  require shard.size >= layout.pattern.min_shard, placing.broke_from(shard, stamped, place)
+  require layout.grid.markers() returns _, is_true_to(layout.grid.markers(), stamped)
+  require shard.size >= layout.pattern.min_shard, broke_from(shard, stamped, place)
 
   claim if placing.fit(layout.grid.markers(), shard) returns found { found == :only(place) }
 
