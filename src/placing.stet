@@ -1,6 +1,6 @@
 // Places shards round the circle, by the markers and by the marks of shards that are already
 // placed.
-import ./markers { tells_apart }
+import ./markers { is_in_run, tells_apart }
 import ./marks { Mark, Shard }
 
 // A place is the position of a shard's first mark, counted from 0.
@@ -41,6 +41,25 @@ pub spec fn has_one_place(known: [Mark?], shard: [Mark], place: Int) -> Bool {
   fits(known, shard, place) and every other in 0..known.size {
     if fits(known, shard, other) { other == place }
   }
+}
+
+// Every mark of a run is known.
+pub spec fn has_run(known: [Mark?], start: Int, size: Int) -> Bool {
+  every at in 0..known.size {
+    if is_in_run(at, start, size, known.size) { known[at] is not none }
+  }
+}
+
+// If `markers` leave the shard just one place, then its marks are known there.
+pub spec fn is_laid(markers: [Mark?], shard: [Mark], known: [Mark?]) -> Bool {
+  every place in 0..markers.size {
+    if has_one_place(markers, shard, place) { has_run(known, place, shard.size) }
+  }
+}
+
+spec fn forgets_nothing(before: [Mark?], after: [Mark?]) -> Bool {
+  after.size == before.size
+    and every at in 0..before.size { before[at] is none or after[at] == before[at] }
 }
 
 pub fn fit(known: [Mark?], shard: [Mark]) -> Fit {
@@ -91,6 +110,7 @@ pub proof fn long_shard_is_placed(
     }
   }
 
+  claim has_one_place(known, shard, place)
   claim if fit(known, shard) returns found { found == :only(place) }
 
   prove every first in 0..known.size {
@@ -121,16 +141,28 @@ pub fn settle(take markers: List<Mark?>, shards: [Shard]) -> List<Mark?> {
     }
   }
 
+  // No shard that the markers place is left out.
+  claim if succeeds {
+    every shard in shards { is_laid(old markers, shard, result) }
+  }
+
   var known = markers, waiting = List.filled_by(shards.size, index => index)
   loop {
     invariant every band: List<Mark> {
       if is_true_to(old markers, band) and all_broke_from(shards, band) { is_true_to(known, band) }
     }
 
+    invariant known.size == (old markers).size
+    invariant (known == old markers and waiting == range_list(0, shards.size))
+      or every shard in shards { is_laid(old markers, shard, known) }
+
     // Every shard in a round is judged by the same marks, so none gains from coming first.
     before = copy known
     var undecided = List<Int>()
-    for index in waiting {
+    for done, index in waiting {
+      invariant forgets_nothing(before, known)
+      invariant every earlier in 0..done { is_laid(before, shards[waiting[earlier]], known) }
+
       match fit(before, shards[index]) {
         :only(place) => lay(edit known, shards[index], place)
         :several => undecided.push(index)
@@ -138,6 +170,7 @@ pub fn settle(take markers: List<Mark?>, shards: [Shard]) -> List<Mark?> {
       }
     }
 
+    prove every shard in shards { is_laid(old markers, shard, known) }
     if known == before { return known }
     waiting = undecided
   }
@@ -150,7 +183,14 @@ fn lay(edit known: List<Mark?>, shard: [Mark], place: Size) {
     }
   }
 
+  proved require place < known.size, shard.size <= known.size
+  claim if succeeds {
+    forgets_nothing(old known, known) and has_run(known, place, shard.size)
+  }
+
   for step, mark in shard {
+    invariant forgets_nothing(old known, known) and has_run(known, place, step)
+
     at = wrapped(place + step, known.size)
     if known[at] == some(not mark) { fail Clash {} }
     known[at] = mark

@@ -1,9 +1,12 @@
 // Recovers an inscription from shards.
-import ./band { Restored, is_band_for }
+import ./band { Restored, has_kept_marks, is_band_for }
 import ./inscription { Inscription }
-import ./layout { Layout }
+import ./layout { Layout, Pattern, is_whole }
+import ./markers { is_in_run }
 import ./marks { Mark, Shard }
-import ./placing { Fit, all_broke_from, broke_from, has_one_place, is_true_to }
+import ./placing { Fit, all_broke_from, broke_from, has_one_place, is_laid, is_true_to }
+
+part proofs/recovery
 
 pub type Verdict =
   | recovered(words: Inscription, spare_checks: Int)
@@ -20,7 +23,35 @@ pub spec fn is_honest(verdict: Verdict, words: Inscription) -> Bool {
   verdict is :too_much_lost or (verdict is :recovered(found, _) and found == words)
 }
 
+// The shards of at least the minimum length were read correctly, and cover all of the band but the
+// loss allowance. They may overlap, and the shorter ones may be anything at all.
+pub spec fn is_within_promise(pattern: Pattern, stamped: [Mark], shards: [Shard]) -> Bool {
+  all_broke_from(shards.filter(shard => shard.size >= pattern.min_shard), stamped)
+    and range_list(0, stamped.size).count(at => not is_covered(pattern, stamped, shards, at))
+      <= pattern.loss
+}
+
+spec fn is_covered(pattern: Pattern, stamped: [Mark], shards: [Shard], at: Int) -> Bool {
+  any shard in shards {
+    shard.size >= pattern.min_shard and any place in 0..stamped.size {
+      broke_from(shard, stamped, place) and is_in_run(at, place, shard.size, stamped.size)
+    }
+  }
+}
+
 pub fn recover(layout: Layout, shards: [Shard]) -> Reading {
+  // The words come back from every break within the promise, and so does the whole band.
+  claim every words: Inscription {
+    every stamped: List<Mark> {
+      if is_band_for(layout, words, stamped)
+          and is_within_promise(layout.pattern, stamped, shards) {
+        result.verdict is :recovered(found, _)
+          and found == words
+          and result.known == stamped.map(mark => some(mark))
+      }
+    }
+  }
+
   // Shards that were read correctly never give the wrong words, or a wrong mark or place.
   claim every words: Inscription {
     every stamped: List<Mark> {
@@ -42,6 +73,18 @@ pub fn recover(layout: Layout, shards: [Shard]) -> Reading {
   claim is_permutation(result.pieces.map(piece => piece.shard), shards)
   claim every piece in result.pieces {
     if piece.fit is :only(place) { has_one_place(result.known, piece.shard, place) }
+  }
+
+  prove every stamped: List<Mark> {
+    if is_within_promise(layout.pattern, stamped, shards) {
+      is_enough(
+        layout.pattern,
+        stamped,
+        shards.sorted().filter(shard => shard.size >= layout.pattern.min_shard),
+      )
+    }
+  } by {
+    long_shards_are_enough(layout.pattern, stamped, shards, shards.sorted())
   }
 
   recover_sorted(layout, shards.sorted())
@@ -70,7 +113,31 @@ fn attempt(layout: Layout, shards: [Shard], edit known: List<Mark?>) -> Verdict 
     }
   }
 
+  claim every words: Inscription {
+    every stamped: List<Mark> {
+      if is_band_for(layout, words, stamped)
+          and is_enough(layout.pattern, stamped, shards)
+          and old known == layout.grid.markers() {
+        result is :recovered(found, _)
+          and found == words
+          and known == stamped.map(mark => some(mark))
+      }
+    }
+  }
+
   known = placing.settle(copy known, shards) catch _ { return :disagreement }
+  prove every stamped: List<Mark> {
+    if is_true_to(old known, stamped)
+        and is_enough(layout.pattern, stamped, shards)
+        and old known == layout.grid.markers() {
+      layout.pattern.allows(covered(layout.pattern, stamped, shards))
+        and has_kept_marks(known, covered(layout.pattern, stamped, shards))
+    }
+  } by {
+    break_is_allowed(layout.pattern, stamped, shards)
+    covered_marks_are_known(layout, stamped, shards, known)
+  }
+
   Restored { words, marks, spare_checks } = band.restore(layout, known) catch e {
     return match e {
       :too_few_bits => :too_much_lost

@@ -1,5 +1,4 @@
 import random { Rng }
-import ./layout { Pattern }
 import ./plan { Pot }
 
 data Fired { layout: Layout, words: Inscription, marks: List<Mark> }
