@@ -1,7 +1,7 @@
 // Weaves markers, inscription and parity into one band, and restores a band that has gaps.
 import ./inscription { Inscription }
 import ./layout { Layout, Pattern, parity_covers_break }
-import ./markers { data_before }
+import ./markers { data_before, data_only_grows }
 import ./marks { Mark }
 import ./parity { Unsolved }
 import ./placing { is_true_to }
@@ -61,8 +61,9 @@ pub fn encode(layout: Layout, words: Inscription) -> List<Mark> {
   weave(layout, layout.code.encode(message))
 }
 
-// `known` has an item for each mark of the band.
 pub fn restore(layout: Layout, known: [Mark?]) -> Restored {
+  proved require known.size == layout.pattern.marks
+
   // Marks that are true never give any words or marks but those that were stamped.
   claim every stamped_words: Inscription {
     every stamped: List<Mark> {
@@ -95,6 +96,7 @@ pub fn restore(layout: Layout, known: [Mark?]) -> Restored {
 }
 
 fn weave(layout: Layout, codeword: [Bool]) -> List<Mark> {
+  proved require codeword.size == layout.code.size
   claim result.size == layout.pattern.marks
   claim is_woven(layout.pattern, layout.grid.markers(), codeword, result)
 
@@ -103,6 +105,7 @@ fn weave(layout: Layout, codeword: [Bool]) -> List<Mark> {
     invariant marks.size == at and next == data_before(layout.grid.markers(), at)
     invariant is_woven(layout.pattern, layout.grid.markers(), codeword, marks)
 
+    proof data_only_grows(layout.grid.markers(), at + 1, layout.pattern.marks)
     if marker is some(mark) {
       marks.push(mark)
     } else {
@@ -115,6 +118,7 @@ fn weave(layout: Layout, codeword: [Bool]) -> List<Mark> {
 }
 
 fn unweave(layout: Layout, known: [Mark?]) -> List<Bool?> {
+  proved require known.size == layout.pattern.marks
   claim result.size == layout.code.size
   claim has_known_bits(layout.grid.markers(), known, result, layout.pattern.marks)
 

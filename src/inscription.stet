@@ -111,9 +111,15 @@ fn push_number(edit bits: List<Bool>, number: Int, width: Int) {
 }
 
 fn number_of(bits: [Bool]) -> Int {
-  claim result == value_of(bits)
+  proved require bits.size <= 8
+  claim result == value_of(bits) and result < 1 << bits.size
 
   var number = 0
-  for bit in bits { number = number * 2 + Int(bit) }
+  for at, bit in bits {
+    invariant number == value_of(bits[..at]) and number < 1 << at
+
+    number = number * 2 + Int(bit)
+  }
+
   number
 }

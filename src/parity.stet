@@ -333,6 +333,8 @@ fn Basis.reduced(self, take start: Combination) -> Combination {
     invariant is_reduced_from(@code, @is_added, rest, old start)
     invariant from >= 0 and every equation in 0..from { not rest.effect.has(equation) }
 
+    decreases @by_first_equation.size - (rest.effect.first_from(0) else @by_first_equation.size)
+
     from = rest.effect.first_from(from) else return rest
     some(other) = @by_first_equation[from] else return rest
     spec before = flags(rest.bits, @code.size)

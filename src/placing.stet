@@ -141,6 +141,8 @@ pub fn settle(take markers: List<Mark?>, shards: [Shard]) -> List<Mark?> {
     }
   }
 
+  claim if succeeds { result.size == (old markers).size }
+
   // No shard that the markers place is left out.
   claim if succeeds {
     every shard in shards { is_laid(old markers, shard, result) }
@@ -155,6 +157,8 @@ pub fn settle(take markers: List<Mark?>, shards: [Shard]) -> List<Mark?> {
     invariant known.size == (old markers).size
     invariant (known == old markers and waiting == range_list(0, shards.size))
       or every shard in shards { is_laid(old markers, shard, known) }
+
+    decreases known.count(mark => mark is none)
 
     // Every shard in a round is judged by the same marks, so none gains from coming first.
     before = copy known
@@ -171,9 +175,19 @@ pub fn settle(take markers: List<Mark?>, shards: [Shard]) -> List<Mark?> {
     }
 
     prove every shard in shards { is_laid(old markers, shard, known) }
+    proof fewer_are_unknown(before, known, known.size)
     if known == before { return known }
     waiting = undecided
   }
+}
+
+proof fn fewer_are_unknown(before: [Mark?], after: [Mark?], end: Int) {
+  require forgets_nothing(before, after), 0 <= end <= before.size
+
+  claim after[..end] == before[..end]
+    or after[..end].count(mark => mark is none) < before[..end].count(mark => mark is none)
+
+  if end > 0 { fewer_are_unknown(before, after, end - 1) }
 }
 
 fn lay(edit known: List<Mark?>, shard: [Mark], place: Size) {

@@ -69,6 +69,10 @@ pub fn recover(layout: Layout, shards: [Shard]) -> Reading {
     }
   }
 
+  // Any shards at all get a verdict.
+  claim never panics
+  claim terminates
+
   // Every shard is reported, and none that fits several places is given one.
   claim is_permutation(result.pieces.map(piece => piece.shard), shards)
   claim every piece in result.pieces {
@@ -103,6 +107,8 @@ fn recover_sorted(layout: Layout, shards: [Shard]) -> Reading {
 
 // Adds to `known` what the shards show, and then the rest of the band if the parity gives it.
 fn attempt(layout: Layout, shards: [Shard], edit known: List<Mark?>) -> Verdict {
+  proved require known.size == layout.pattern.marks
+  claim known.size == layout.pattern.marks
   claim every words: Inscription {
     every stamped: List<Mark> {
       if is_band_for(layout, words, stamped)

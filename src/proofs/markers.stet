@@ -176,3 +176,9 @@ proof fn data_in_blocks(grid: Grid, markers: [Mark?], block: Int, offset: Int) {
     prove data_in_block(grid, grid.period) == in_each
   }
 }
+
+pub proof fn data_only_grows(markers: [Mark?], earlier: Int, later: Int) {
+  require earlier <= later <= markers.size
+
+  claim data_before(markers, earlier) <= data_before(markers, later)
+}
