@@ -25,6 +25,10 @@ const header_width = 3
 
 fn Alphabet.bytes(self) -> List<u8> {
   claim result.size == 1 << @width
+  claim if self is :utf8 {
+    every byte: u8 { result[byte] == byte }
+  }
+
   claim never panics
 
   match self {
@@ -48,10 +52,17 @@ pub spec fn spells(bits: [Bool], text: [u8]) -> Bool {
 
 pub fn to_bits(inscription: Inscription) -> List<Bool> {
   claim spells(result, inscription)
+  claim never panics
 
+  prove every byte in inscription.bytes { Alphabet.utf8.bytes().has(byte) } by {
+    prove Alphabet.utf8.bytes()[byte] == byte
+  }
+
+  prove can_spell(Alphabet.all[5].bytes(), inscription)
   alphabet = Alphabet.all.first_where(each => can_spell(each.bytes(), inscription))
     else panic("the last alphabet has every byte")
   bytes = alphabet.bytes()
+  prove can_spell(bytes, inscription)
   var bits = List<Bool>()
   push_number(edit bits, Int(alphabet), header_width)
   for at, byte in inscription.bytes {
@@ -95,7 +106,11 @@ pub fn from_bits(bits: [Bool]) -> Inscription? {
   Inscription.of(try spelled.into_text())
 }
 
-fn can_spell(alphabet: [u8], text: [u8]) -> Bool { text.all(byte => alphabet.has(byte)) }
+fn can_spell(alphabet: [u8], text: [u8]) -> Bool {
+  claim result == every byte in text { alphabet.has(byte) }
+
+  text.all(byte => alphabet.has(byte))
+}
 
 fn push_number(edit bits: List<Bool>, number: Int, width: Int) {
   proved require 0 <= width <= 8, 0 <= number < 1 << width

@@ -100,11 +100,12 @@ pub spec fn Code.message_of(self, codeword: [Bool]) -> [Bool] {
 pub fn Code.encode(self, message: [Bool]) -> List<Bool> {
   require message.size == @message_size()
   claim @is_codeword(result) and @message_of(result) == message
+  claim never panics
 
   var bits = List<Bool?>(), next = 0
   for at in 0..@size {
     invariant bits.size == at and next == message_bits(self, at)
-    invariant is_laid_out(self, bits, message)
+    invariant is_laid_out(self, bits, message) and bits.count(bit => bit is none) == at - next
 
     proof all_message_bits(self)
     proof message_bits_grow(self, at + 1, @size)
@@ -116,11 +117,12 @@ pub fn Code.encode(self, message: [Bool]) -> List<Bool> {
     }
   }
 
+  proof all_message_bits(self)
+  proof only_parity_is_unknown(self, bits, message)
   filled = @fill(bits) catch _ {
     panic("the parity can always be worked out from the message")
   }
 
-  proof all_message_bits(self)
   proof message_is_kept(self, bits, message, filled.bits, @size)
   filled.bits
 }
@@ -154,6 +156,9 @@ pub fn Code.fill(self, bits: [Bool?]) -> Filled {
   // The loss of as many symbols as there is parity always leaves enough.
   claim if symbols_lost(bits, @width) <= @parity_symbols { never fails :too_few_bits }
 
+  // It takes a spare check to find a contradiction.
+  claim if bits.count(bit => bit is none) == @parity_size() { never fails :contradiction }
+
   proof few_symbols_have_few_bits(bits, @width)
   spare_checks = @parity_size() - bits.count(bit => bit is none)
   if spare_checks < 0 { fail Unsolved.too_few_bits }
@@ -163,6 +168,7 @@ pub fn Code.fill(self, bits: [Bool?]) -> Filled {
   for at, bit in bits {
     invariant unknowns.code == self and holds_the_gaps(unknowns.is_added, bits, at)
     invariant is_effect(self, known_ones(bits, at), known_effect)
+    invariant unknowns.is_added.count(added => added) == bits[..at].count(bit => bit is none)
 
     proof one_more_known(self, bits, at)
     match bit {
@@ -249,6 +255,7 @@ type Basis {
   claim every first, slot in @by_first_equation {
     if slot is some(kept) { is_kept_under(@code, @is_added, kept, first) }
   }
+  claim @by_first_equation.count(slot => slot is not none) == @is_added.count(added => added)
   // Flipping any of the bits that were added first changes an equation that has a combination.
   claim every flips: List<Bool> {
     if is_within(flips, @is_added) and has_a_one(flips) {
@@ -304,6 +311,9 @@ fn Basis.bits_with_effect(self, take effect: BitSet) -> BitSet? {
       result is some(found) and flags(found, @code.size) == flips
     }
   }
+
+  // With a bit for each equation, every effect can be had.
+  claim if @is_added.count(added => added) == @by_first_equation.size { result is not none }
 
   start = Combination { bits: BitSet.new(), effect }
   proof zeros_upset_nothing(@code, flags(start.bits, @code.size))

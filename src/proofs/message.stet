@@ -105,3 +105,27 @@ proof fn all_message_bits(code: Code) {
   prove parity_symbols_before(code, whole) == code.parity_symbols
   bits_by_symbols(code, whole, code.size % code.width)
 }
+
+proof fn only_parity_is_unknown(code: Code, bits: [Bool?], message: [Bool]) {
+  require bits.size == code.size, is_laid_out(code, bits, message)
+
+  claim symbols_lost(bits, code.width) <= code.parity_symbols
+
+  whole = code.size / code.width
+  parity_is_spread(code, whole)
+  prove parity_symbols_before(code, whole) == code.parity_symbols
+  prove parity_symbols_before(code, code.size.ceil_div(code.width)) == code.parity_symbols
+  lost_symbols_are_parity(code, bits, message, code.size.ceil_div(code.width))
+}
+
+proof fn lost_symbols_are_parity(code: Code, bits: [Bool?], message: [Bool], end: Int) {
+  require is_laid_out(code, bits, message), end >= 0
+
+  claim range_list(0, end).count(symbol => is_lost(bits, code.width, symbol))
+    <= parity_symbols_before(code, end)
+
+  if end == 0 { return }
+  lost_symbols_are_parity(code, bits, message, end - 1)
+  prove every at in (end - 1) * code.width..end * code.width { at / code.width == end - 1 }
+  prove if is_lost(bits, code.width, end - 1) { is_parity_symbol(code, end - 1) }
+}
