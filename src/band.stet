@@ -51,6 +51,7 @@ spec fn has_known_bits(markers: [Mark?], known: [Mark?], bits: [Bool?], end: Int
 pub fn encode(layout: Layout, words: Inscription) -> List<Mark> {
   proved require inscription.to_bits(words).size <= layout.capacity()
   claim never panics
+  claim terminates
 
   // The band is as long as its pattern says, and has all of its markers.
   claim result.size == layout.pattern.marks and is_true_to(layout.grid.markers(), result)

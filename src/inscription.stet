@@ -53,6 +53,7 @@ pub spec fn spells(bits: [Bool], text: [u8]) -> Bool {
 pub fn to_bits(inscription: Inscription) -> List<Bool> {
   claim spells(result, inscription)
   claim never panics
+  claim terminates
 
   prove every byte in inscription.bytes { Alphabet.utf8.bytes().has(byte) } by {
     prove Alphabet.utf8.bytes()[byte] == byte

@@ -76,6 +76,8 @@ pub proof fn parity_covers_break(layout: Layout, is_kept: [Bool], bits: [Bool?])
 // Returns none if the pattern leaves no room for its own markers and parity.
 pub fn Layout.of(pattern: Pattern) -> Layout? {
   claim if result is some(layout) { layout.pattern == pattern }
+  claim never panics
+  claim terminates
 
   // Otherwise no shard could be long enough once the allowance was lost.
   if pattern.min_shard + pattern.loss > pattern.marks { return none }
@@ -128,8 +130,12 @@ fn most_symbols_lost(pattern: Pattern, data_size: BitCount) -> Size {
 
 // In ascending order.
 fn divisors(number: Length) -> List<Length> {
+  claim every divisor in result { number % divisor == 0 }
+
   var found = List<Length>()
   for small in 1..=number.isqrt() {
+    invariant every divisor in found { number % divisor == 0 }
+
     if number % small != 0 { continue }
     found.push(small)
     found.push_unique(number / small)

@@ -13,6 +13,10 @@ pub data TooLong { needs: Length? }
 // The most marks that can go round the pot.
 pub fn Pot.room(self) -> Size { min(@circumference.units / @stamp.units, max_marks) }
 
+spec fn would_do(pattern: Pattern, bits: Int) -> Bool {
+  Layout.of(pattern) is some(found) and found.capacity() >= bits
+}
+
 // Without a `min_shard`, this uses the pot's spare room to allow for shorter shards.
 pub fn choose(pot: Pot, bits: Size, min_shard: Length?, loss: Loss) -> Layout {
   // The band goes round the pot without overlapping itself.
@@ -23,6 +27,19 @@ pub fn choose(pot: Pot, bits: Size, min_shard: Length?, loss: Loss) -> Layout {
   // It holds the words, and makes the promise that was asked for.
   claim if succeeds { result.capacity() >= bits and result.pattern.loss == loss }
   claim if succeeds and min_shard is some(asked) { result.pattern.min_shard == asked }
+
+  // A reader who has only the pattern works out the same layout.
+  claim if succeeds { Layout.of(result.pattern) == result }
+
+  // With a minimum shard, it's the shortest band that would do, and it's only refused if none fits.
+  claim if min_shard is some(asked) {
+    every marks in 1..max_marks + 1 {
+      if would_do(Pattern { marks, min_shard: asked, loss }, bits)
+          and marks * pot.stamp.units <= pot.circumference.units {
+        succeeds and result.pattern.marks <= marks
+      }
+    }
+  }
 
   if min_shard is none and sturdiest(bits, loss, pot.room()) is some(found) { return found }
   found = shortest(bits, min_shard, loss) else fail TooLong { needs: none }
