@@ -155,6 +155,20 @@ fn attempt(layout: Layout, shards: [Shard], edit known: List<Mark?>) -> Verdict 
   :recovered(words, spare_checks)
 }
 
+// The promise isn't empty: a band that has lost its whole allowance is still within it.
+pub proof fn allowance_can_be_lost(pattern: Pattern, stamped: [Mark]) {
+  require stamped.size == pattern.marks, pattern.min_shard + pattern.loss <= pattern.marks
+
+  claim is_within_promise(pattern, stamped, [stamped[pattern.loss..]])
+
+  shard = stamped[pattern.loss..]
+  prove broke_from(shard, stamped, pattern.loss)
+  prove every at in pattern.loss..stamped.size { is_covered(pattern, stamped, [shard], at) }
+  prove range_list(pattern.loss, stamped.size)
+      .count(at => not is_covered(pattern, stamped, [shard], at))
+    == 0
+}
+
 // The order in which shards are entered never changes the result.
 pub proof fn order_is_ignored(layout: Layout, entered: [Shard], reordered: [Shard]) {
   require is_permutation(entered, reordered)

@@ -8,6 +8,9 @@ const reassuring_checks = 8
 data Stretch { start: Size, size: Size, kind: Str, marks: Text }
 
 pub fn text(reading: Reading) -> Text {
+  // The first line is the words that were recovered.
+  claim if reading.verdict is :recovered(words, _) { result.starts_with(words + "\n") }
+
   var report = ""
   if reading.verdict is :recovered(words, spare_checks) {
     report.add("{words}\n\n{confidence(spare_checks)}\n")
