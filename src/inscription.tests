@@ -26,6 +26,11 @@ test "any inscription reads back the same, however it's padded" (text: Inscripti
   expect from_bits(to_bits(text) + List.filled(padding, false)) == text
 }
 
+test "an inscription has no line break, control character or mark that turns the text round" {
+  char = each(Char('\n'), '\t', '\u{7f}', '\u{85}', '\u{2028}', '\u{200f}', '\u{202e}', '\u{2066}')
+  expect Inscription.of("Ann{char}Tom") is none
+}
+
 test "bits that spell no inscription are refused" {
   digits = each(
     "",

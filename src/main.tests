@@ -1,4 +1,6 @@
 // These tests run the real main on a simulated machine.
+import random
+import shlex
 import server/scenarios { CommandResult, run_command, start_command, write_file }
 
 fn with_tool(scene: fn()) { scenarios.run(main, autostart: false, scene) }
@@ -123,6 +125,42 @@ test "the card reads as shards" with scenarios {
   with_tool(() => {
     expect run_command("decode 280-40-30", input: ann_card).stdout
       .starts_with("Made by Ann, 2027\n\nConfirmed by 90 spare parity checks.\nshard     1-40 ")
+  })
+}
+
+type ShortWords = Inscription where it.size <= 40
+
+// This goes by nothing but what the card says, as a potter and a reader would.
+test "any words come back from the card's band, once it's broken as the card allows" (
+  words: ShortWords,
+  seed: u64,
+) with scenarios {
+  set_time_limit(120s)
+  var rng = random.new(seed)
+  asked = if rng.chance(0.5) { "--min-shard {rng.between(40, 90)}" } else { "" }
+  options = "--circumference 1800 --stamp 2 --loss {rng.below(30)} {asked}"
+  with_tool(() => {
+    card = run_command("encode {options} -- {shlex.join([words])}")
+    expect (card.exit_code, card.stderr) == (0, "")
+    code = card.stdout.cut('.').0.trim_prefix("# Pattern ")
+    [size, min_shard, loss] =
+      code.split('-').filter_map(part => part.to_int()) else panic("it's a pattern")
+    stamped = card.stdout.lines().map(line => line.cut('#').0.replace(" ", "")).join("")
+    expect stamped.size == size and size <= 900
+
+    // The last shard takes what's left over, and the last gap the rest of the allowance.
+    var pieces = List<Text>(), start = rng.below(size), to_keep = size - loss, to_lose = loss
+    while to_keep > 0 {
+      length = if to_keep < 2 * min_shard { to_keep } else { min_shard }
+      gap = rng.below(min(to_lose, 3) + 1)
+      pieces.push(stamped.repeat(2)[start..start + length])
+      (start, to_keep, to_lose) = (start + length + gap, to_keep - length, to_lose - gap)
+    }
+
+    result = run_command("decode {code}", input: pieces.join("\n"))
+    expect result.exit_code == 0 and result.stdout.starts_with("{words}\n\n")
+    rng.shuffle(edit pieces)
+    expect run_command("decode {code}", input: pieces.join("\n")) == result
   })
 }
 

@@ -1,0 +1,54 @@
+import random
+import ./band
+import ./layout { Layout, Pattern }
+
+fn confidence_line(spare_checks: Int) -> Text {
+  text(Reading { verdict: :recovered("Ann", spare_checks), known: [], pieces: [] }).lines()[2]
+}
+
+test "the words come with a warning just if fewer than 8 checks were spare" {
+  expect confidence_line(7).starts_with("With 7 spare parity checks, a misread mark")
+  expect confidence_line(8) == "Confirmed by 8 spare parity checks."
+}
+
+test "the map covers the whole band, and each row has the marks that were stamped there" (
+  seed: u64,
+) {
+  var rng = random.new(seed)
+  layout = Layout.of(Pattern { marks: 124, min_shard: 32, loss: 12 }) else panic("it has room")
+  stamped = band.encode(layout, "ANN & TOM")
+
+  // These may overlap, and may or may not be enough.
+  shards = List.filled_by(rng.below(8), _ => {
+    start = rng.below(124)
+    copy (stamped + stamped)[start..start + rng.between(1, 124 >> rng.below(3))]
+  })
+
+  reading = recovery.recover(layout, shards)
+  is_recovered = reading.verdict is :recovered(_, _)
+  var in_shards = List.filled(124, 0), in_gaps = List.filled(124, 0), listed = List<Text>()
+  for line in text(reading).lines()[if is_recovered { 3 } else { 0 }..] {
+    (kind, span, shown) = (line[..10].trim(), line[10..23].trim(), line[23..].replace(" ", ""))
+    if kind == "shard" or kind == "unplaced" {
+      listed.push(shown)
+    } else {
+      expect kind == if is_recovered { "filled" } else { "gap" }
+    }
+
+    if kind == "unplaced" {
+      expect span == "several fit"
+      continue
+    }
+
+    [first, last] = span.split('-').filter_map(number => number.to_int()) else panic("it's a span")
+    expect 1 <= first <= 124 and last == (first + shown.size - 2) % 124 + 1
+    for step, byte in shown.bytes {
+      at = (first - 1 + step) % 124
+      expect byte == (if stamped[at] { 'x' } else { 'o' }) or (byte == '.' and kind == "gap")
+      if kind == "shard" { in_shards[at] += 1 } else { in_gaps[at] += 1 }
+    }
+  }
+
+  expect in_gaps == in_shards.map(count => Int(count == 0))
+  expect listed.sorted() == shards.map(shard => marks.show(shard).replace(" ", "")).sorted()
+}
