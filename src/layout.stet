@@ -91,12 +91,13 @@ pub fn Layout.of(pattern: Pattern) -> Layout? {
 pub fn Layout.capacity(self) -> Int { @code.message_size() }
 
 fn with_period(pattern: Pattern, period: Length) -> Layout? {
-  require pattern.marks % period == 0, period <= pattern.min_shard
+  proved require pattern.marks % period == 0, period <= pattern.min_shard
   proved require pattern.loss <= pattern.marks
 
   grid = try Grid.of(period, pattern.marks / period)
   data_size = try BitCount.of(grid.data_size())
-  Layout { pattern, grid, code: try Code.of(data_size, most_symbols_lost(pattern, data_size)) }
+  code = try Code.of(data_size, most_symbols_lost(pattern, data_size))
+  Layout { pattern, grid, code }
 }
 
 // A limit on how many symbols can lose a mark, in any break that the pattern allows.

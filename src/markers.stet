@@ -32,6 +32,8 @@ pub type Grid {
 
 // Returns none if the markers don't fit in a block.
 pub fn Grid.of(period: Length, blocks: Length) -> Grid? {
+  claim if result is some(grid) { grid.period == period and grid.blocks == blocks }
+
   reach = period / 2
   rings = try Length.of(reach.isqrt())
   crosses = reach.ceil_div(rings)

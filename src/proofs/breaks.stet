@@ -16,6 +16,8 @@ spec fn most_touched(pattern: Pattern, size: Int, width: Width, gaps: Int) -> In
 }
 
 spec fn covers_all_gaps(pattern: Pattern, size: Int, width: Width, symbols: Int) -> Bool {
+  opaque
+
   every gaps in 0..pattern.marks + 1 {
     every lost in 0..pattern.loss + 1 {
       if gaps * pattern.min_shard + lost <= pattern.marks {
