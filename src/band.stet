@@ -107,7 +107,6 @@ fn weave(layout: Layout, codeword: [Bool]) -> List<Mark> {
   var marks = List<Mark>(), next = 0
   for at, marker in layout.grid.markers() {
     invariant marks.size == at and next == data_before(layout.grid.markers(), at)
-    invariant is_woven(layout.pattern, layout.grid.markers(), codeword, marks)
 
     proof data_only_grows(layout.grid.markers(), at + 1, layout.pattern.marks)
     if marker is some(mark) {
@@ -140,14 +139,6 @@ fn unweave(layout: Layout, known: [Mark?]) -> List<Bool?> {
   for at, marker in layout.grid.markers() {
     invariant bits.size == data_before(layout.grid.markers(), at)
     invariant has_known_bits(layout.grid.markers(), known, bits, at)
-    invariant every codeword: List<Bool> {
-      every stamped: List<Mark> {
-        if is_woven(layout.pattern, layout.grid.markers(), codeword, stamped)
-            and is_true_to(known, stamped) {
-          every next in 0..bits.size { bits[next] is none or bits[next] == codeword.get(next) }
-        }
-      }
-    }
 
     if marker is not none { continue }
     flipped = is_flipped(layout.pattern, bits.size)

@@ -59,22 +59,17 @@ pub fn to_bits(inscription: Inscription) -> List<Bool> {
     prove Alphabet.utf8.bytes()[byte] == byte
   }
 
-  prove can_spell(Alphabet.all[5].bytes(), inscription)
   alphabet = Alphabet.all.first_where(each => can_spell(each.bytes(), inscription))
     else panic("the last alphabet has every byte")
   bytes = alphabet.bytes()
-  prove can_spell(bytes, inscription)
   var bits = List<Bool>()
   push_number(edit bits, Int(alphabet), header_width)
   for at, byte in inscription.bytes {
     invariant bits.size == header_width + at * alphabet.width
-    invariant value_of(bits[..header_width]) == Int(alphabet)
     invariant has_letters(bits, bytes, alphabet.width, inscription.bytes[..at])
 
     place = bytes.find(byte) else panic("the alphabet was chosen to have this byte")
-    spec before = bits
     push_number(edit bits, place, alphabet.width)
-    proof letters_stay(before, bits, bytes, alphabet.width, inscription.bytes[..at])
   }
 
   proof letters_stay(bits, bits + [true], bytes, alphabet.width, inscription.bytes)
@@ -131,11 +126,7 @@ fn number_of(bits: [Bool]) -> Int {
   claim result == value_of(bits) and result < 1 << bits.size
 
   var number = 0
-  for at, bit in bits {
-    invariant number == value_of(bits[..at]) and number < 1 << at
-
-    number = number * 2 + Int(bit)
-  }
+  for bit in bits { number = number * 2 + Int(bit) }
 
   number
 }

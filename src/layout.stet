@@ -69,7 +69,6 @@ pub proof fn parity_covers_break(layout: Layout, is_kept: [Bool], bits: [Bool?])
 
   gaps_are_parted(layout.pattern, is_kept, is_kept.size)
   gaps_touch_few_symbols(layout.grid.markers(), is_kept, bits, layout.code.width)
-  prove lost_before(is_kept, is_kept.size) <= layout.pattern.loss
 }
 
 // Returns the layout with the most room for words, and of those the one with the shortest blocks.
@@ -135,8 +134,6 @@ fn divisors(number: Length) -> List<Length> {
 
   var found = List<Length>()
   for small in 1..=number.isqrt() {
-    invariant every divisor in found { number % divisor == 0 }
-
     if number % small != 0 { continue }
     found.push(small)
     found.push_unique(number / small)

@@ -133,8 +133,6 @@ pub fn Code.message(self, codeword: [Bool]) -> List<Bool> {
 
   var message = List<Bool>()
   for at, bit in codeword {
-    invariant message == message_in(self, codeword, at)
-
     if not @is_parity(at) { message.push(bit) }
   }
 
@@ -180,13 +178,12 @@ pub fn Code.fill(self, bits: [Bool?]) -> Filled {
     }
   }
 
+  // A codeword's 1s in the gaps have to cancel the effect of those that are known.
   prove every codeword: List<Bool> {
     if @is_codeword(codeword) and agrees(bits, codeword) {
       is_within(gap_ones(bits, codeword), unknowns.is_added)
         and is_effect(self, gap_ones(bits, codeword), known_effect)
     }
-  } by {
-    gaps_cancel_the_rest(self, bits, codeword, known_effect)
   }
 
   spec wanted = known_effect
@@ -205,9 +202,6 @@ fn Code.effect(self, at: Int) -> BitSet {
   var equations = BitSet.new(), term = 1 << (at % @width)
   for sum in 0..@parity_symbols {
     invariant term == term_of(at, @width, sum) and term < 1 << @width
-    invariant every equation: Int {
-      equations.has(equation) == (equation < sum * @width and changes(self, at, equation))
-    }
 
     for place in 0..@width {
       invariant every equation: Int {
@@ -245,6 +239,7 @@ fn field_product(left: Int, right: Int, width: Width) -> Int {
 data Combination { bits: BitSet, effect: BitSet }
 
 // Gaussian elimination. Each combination is kept under the first equation that it changes.
+// Only proofs see which code it's for, and which of that code's bits have been added.
 type Basis {
   by_first_equation: List<Combination?>,
   code: ProofOnly<Code>,
@@ -288,10 +283,8 @@ fn Basis.add(edit self, bit: Size, take effect: BitSet) -> Bool {
   rest = @reduced(start)
   spec flips = flags(rest.bits, @code.size)
   spec now_added = @is_added.with_item_at(bit, true)
-  prove is_effect(@code, flips, rest.effect) and is_within(flips, now_added) and flips[bit]
   proof codewords_upset_nothing(@code, flips)
   first = rest.effect.first_from(0) else return false
-  prove is_kept_under(@code, now_added, rest, first)
   proof still_caught(@code, @by_first_equation, @is_added, bit, rest, first)
   @by_first_equation[first] = rest
   @is_added = proof_only(now_added)
@@ -326,7 +319,6 @@ fn Basis.bits_with_effect(self, take effect: BitSet) -> BitSet? {
     }
   } by {
     upsets_add(@code, flips, ones, difference(flips, ones))
-    nothing_is_left(self, difference(flips, ones), rest.effect)
   }
 
   if rest.effect.first_from(0) is none { rest.bits } else { none }

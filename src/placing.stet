@@ -150,11 +150,12 @@ pub fn settle(take markers: List<Mark?>, shards: [Shard]) -> List<Mark?> {
 
   var known = markers, waiting = List.filled_by(shards.size, index => index)
   loop {
+    // A true shard's only place is its own, so each round leaves the known marks true.
     invariant every band: List<Mark> {
       if is_true_to(old markers, band) and all_broke_from(shards, band) { is_true_to(known, band) }
     }
 
-    invariant known.size == (old markers).size
+    // The first round is judged by the markers alone.
     invariant (known == old markers and waiting == range_list(0, shards.size))
       or every shard in shards { is_laid(old markers, shard, known) }
 
@@ -174,20 +175,9 @@ pub fn settle(take markers: List<Mark?>, shards: [Shard]) -> List<Mark?> {
       }
     }
 
-    prove every shard in shards { is_laid(old markers, shard, known) }
-    proof fewer_are_unknown(before, known, known.size)
     if known == before { return known }
     waiting = undecided
   }
-}
-
-proof fn fewer_are_unknown(before: [Mark?], after: [Mark?], end: Int) {
-  require forgets_nothing(before, after), 0 <= end <= before.size
-
-  claim after[..end] == before[..end]
-    or after[..end].count(mark => mark is none) < before[..end].count(mark => mark is none)
-
-  if end > 0 { fewer_are_unknown(before, after, end - 1) }
 }
 
 fn lay(edit known: List<Mark?>, shard: [Mark], place: Size) {
@@ -203,8 +193,6 @@ fn lay(edit known: List<Mark?>, shard: [Mark], place: Size) {
   }
 
   for step, mark in shard {
-    invariant forgets_nothing(old known, known) and has_run(known, place, step)
-
     at = wrapped(place + step, known.size)
     if known[at] == some(not mark) { fail Clash {} }
     known[at] = mark

@@ -163,7 +163,6 @@ pub proof fn allowance_can_be_lost(pattern: Pattern, stamped: [Mark]) {
 
   shard = stamped[pattern.loss..]
   prove broke_from(shard, stamped, pattern.loss)
-  prove every at in pattern.loss..stamped.size { is_covered(pattern, stamped, [shard], at) }
   prove range_list(pattern.loss, stamped.size)
       .count(at => not is_covered(pattern, stamped, [shard], at))
     == 0

@@ -27,21 +27,6 @@ spec fn covers_all_gaps(pattern: Pattern, size: Int, width: Width, symbols: Int)
   }
 }
 
-proof fn more_touch_more(
-  size: Int,
-  width: Width,
-  gaps: Int,
-  lost: Int,
-  more_gaps: Int,
-  more_lost: Int,
-) {
-  require size >= 0, 0 <= gaps <= more_gaps, 0 <= lost <= more_lost
-
-  claim touched_by(size, width, gaps, lost) <= touched_by(size, width, more_gaps, more_lost) by {
-    cases width
-  }
-}
-
 proof fn fewer_gaps_are_covered(pattern: Pattern, size: Int, width: Width, symbols: Int) {
   spec fewest = (pattern.marks - pattern.loss) / pattern.min_shard
 
@@ -60,15 +45,6 @@ proof fn fewer_gaps_are_covered(pattern: Pattern, size: Int, width: Width, symbo
     tried = max(gaps, fewest)
     prove tried <= pattern.marks / pattern.min_shard
       and tried * pattern.min_shard + lost <= pattern.marks
-    prove most_touched(pattern, size, width, tried) <= symbols
-    more_touch_more(
-      size,
-      width,
-      gaps,
-      lost,
-      tried,
-      min(pattern.loss, pattern.marks - tried * pattern.min_shard),
-    )
   }
 }
 
@@ -124,7 +100,6 @@ proof fn whole_run_counts(is_kept: [Bool], start: Int, size: Int, step: Int, at:
   claim run_before(is_kept, at, limit) == limit
 
   if limit == 0 { return }
-  prove is_kept[previous(at, is_kept.size)]
   whole_run_counts(is_kept, start, size, step - 1, previous(at, is_kept.size), limit - 1)
 }
 
@@ -137,7 +112,6 @@ proof fn gap_follows_a_shard(pattern: Pattern, is_kept: [Bool], at: Int) {
   claim run_before(is_kept, at, pattern.min_shard) == pattern.min_shard
 
   last = previous(at, pattern.marks)
-  prove is_kept[last]
   prove every start in 0..pattern.marks {
     every size in pattern.min_shard..pattern.marks + 1 {
       if is_in_run(last, start, size, pattern.marks) and is_whole(is_kept, start, size) {
@@ -161,8 +135,6 @@ proof fn gaps_are_parted(pattern: Pattern, is_kept: [Bool], end: Int) {
   if end == 0 { return }
   at = end - 1
   gaps_are_parted(pattern, is_kept, at)
-  prove run_before(is_kept, pattern.marks, pattern.min_shard)
-    == run_before(is_kept, 0, pattern.min_shard)
   if is_kept[at] {
     higher_limit(is_kept, at, pattern.min_shard)
   } else if not follows_a_loss(is_kept, at) {
@@ -235,9 +207,6 @@ proof fn gaps_touch_few_symbols(markers: [Mark?], is_kept: [Bool], bits: [Bool?]
   walk(markers, is_kept, bits, width, markers.size, whole, places)
   touched = lost_symbols_before(bits, width, whole) + Int(is_touched(bits, width, whole, places))
   prove bits.size.ceil_div(width) == whole + Int(places > 0)
-  prove is_touched(bits, width, whole, places) == is_touched(bits, width, whole, width)
-  prove symbols_lost(bits, width) == lost_symbols_before(bits, width, whole + Int(places > 0))
   prove symbols_lost(bits, width) == touched
   prove follows_a_loss(is_kept, is_kept.size) == follows_a_loss(is_kept, 0)
-  prove touched * width <= lost + gaps * 2 * (width - 1) + lacking(bits.size, width)
 }

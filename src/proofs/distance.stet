@@ -89,12 +89,10 @@ proof fn symbol_adds_its_bits(bits: [Bool], width: Width, sum: Int, symbol: Int,
   scaled_zero(symbol, sum, width)
   if places == 0 { return }
   at = symbol * width + places - 1
-  prove at / width == symbol and at % width == places - 1
   symbol_adds_its_bits(bits, width, sum, symbol, places - 1)
   lower = symbol_value(bits, width, symbol, places - 1)
   scaled_adds(lower, u16(1) <<% (places - 1), symbol, sum, width)
   earlier = sum_of_bits(bits, width, sum, symbol * width)
-  prove term_of(at, width, sum) == scaled(u16(1) <<% (places - 1), symbol, sum, width)
   sums_regroup(earlier, scaled(lower, symbol, sum, width), term_of(at, width, sum), 0)
 }
 
@@ -143,12 +141,10 @@ proof fn sum_without_point(symbols: [u16], point: u16, width: Width, sum: Int, c
   at = count - 1
   term = scaled(symbols[at], at, sum, width)
   sum_without_point(symbols, point, width, sum, at)
-  prove u16.wrap(at) ^ point < 1 << width
   scaled_times(symbols[at], u16.wrap(at) ^ point, at, sum, width)
   times_adds_right(term, u16.wrap(at), point, width)
   earlier = sum_of_symbols(symbols, width, sum, at)
   times_adds_left(earlier, term, point, width)
-  prove scaled(symbols[at], at, sum + 1, width) == times(term, u16.wrap(at), width)
   sums_regroup(
     sum_of_symbols(symbols, width, sum + 1, at),
     times(earlier, point, width),
@@ -178,7 +174,6 @@ proof fn few_symbols_are_zero(symbols: [u16], width: Width, sums: Int) {
   rest = without_point(symbols, point, width)
   places = range_list(0, symbols.size)
   times_zero(point, width)
-  times_zero(symbols[chosen], width)
   prove every at in 0..symbols.size { (rest[at] != 0) == (at != chosen and symbols[at] != 0) } by {
     distance_scales(symbols[at], u16(at), point, width)
   }
@@ -216,7 +211,6 @@ proof fn none_hides_in_gaps(code: Code, bits: [Bool?], hidden: [Bool]) {
   count = bits.size.ceil_div(width)
   places = range_list(0, count)
   symbols = places.map(symbol => symbol_value(hidden, width, symbol, width))
-  prove count <= 1 << width and count * width >= code.size
   prove every sum in 0..code.parity_symbols { sum_of_symbols(symbols, width, sum, count) == 0 } by {
     sums_agree(hidden, symbols, width, sum, count)
     sum_stops_at_the_end(hidden, width, sum, count * width)
@@ -228,10 +222,7 @@ proof fn none_hides_in_gaps(code: Code, bits: [Bool?], hidden: [Bool]) {
 
   prove places.count(at => symbols[at] != 0) <= places.count(at => is_lost(bits, width, at))
   few_symbols_are_zero(symbols, width, code.parity_symbols)
-  prove every at in 0..code.size { not hidden[at] } by {
-    prove 0 <= at / width < count and at / width * width <= at < at / width * width + width
-    prove symbols[at / width] == 0
-  }
+  prove every at in 0..code.size { not hidden[at] } by { prove symbols[at / width] == 0 }
 }
 
 proof fn few_symbols_have_few_bits(bits: [Bool?], width: Width) {
@@ -251,6 +242,4 @@ proof fn gaps_in_first_symbols(bits: [Bool?], width: Width, count: Int) {
   (start, end) = (min((count - 1) * width, bits.size), min(count * width, bits.size))
   prove bits[..end] == bits[..start] + bits[start..end]
   count_join(bits[..start], bits[start..end], bit => bit is none)
-  count_range(bits[start..end], bit => bit is none)
-  prove is_lost(bits, width, count - 1) or bits[start..end].count(bit => bit is none) == 0
 }

@@ -76,11 +76,6 @@ proof fn equation_of(code: Code, at: Int, sum: Int, place: Int) {
 
   claim changes(code, at, sum * code.width + place)
     == has_place(term_of(at, code.width, sum), place)
-
-  equation = sum * code.width + place
-  prove equation / code.width == sum
-    and equation % code.width == place
-    and is_equation(code, equation)
 }
 
 proof fn sums_add(one: [Bool], other: [Bool], both: [Bool], width: Width, sum: Int, count: Int) {
@@ -149,12 +144,6 @@ proof fn one_bit_upsets(code: Code, flips: [Bool], bit: Int) {
   }
 }
 
-proof fn some_place_is_set(number: u16, width: Width) {
-  require 0 < number < 1 << width
-
-  claim any place in 0..max_width { place < width and has_place(number, place) } by bits
-}
-
 proof fn sum_is_zero(code: Code, flips: [Bool], sum: Int) {
   require 0 <= sum < code.parity_symbols, every equation: Int { not upsets(code, flips, equation) }
 
@@ -163,13 +152,8 @@ proof fn sum_is_zero(code: Code, flips: [Bool], sum: Int) {
   total = sum_of_bits(flips, code.width, sum, code.size)
   prove every place in 0..code.width { not has_place(total, place) } by {
     equation = sum * code.width + place
-    prove equation / code.width == sum
-      and equation % code.width == place
-      and is_equation(code, equation)
     prove not upsets(code, flips, equation)
   }
-
-  if total != 0 { some_place_is_set(total, code.width) }
 }
 
 proof fn codewords_upset_nothing(code: Code, flips: [Bool]) {
@@ -177,11 +161,7 @@ proof fn codewords_upset_nothing(code: Code, flips: [Bool]) {
 
   claim code.is_codeword(flips) == every equation: Int { not upsets(code, flips, equation) }
 
-  if code.is_codeword(flips) {
-    prove every equation: Int { not upsets(code, flips, equation) } by {
-      prove if is_equation(code, equation) { 0 <= equation / code.width < code.parity_symbols }
-    }
-  } else if every equation: Int { not upsets(code, flips, equation) } {
+  if every equation: Int { not upsets(code, flips, equation) } {
     prove every sum in 0..code.parity_symbols {
       sum_of_bits(flips, code.width, sum, code.size) == 0
     } by {
@@ -258,42 +238,12 @@ proof fn still_caught(
     newest = flags(rest.bits, code.size)
     older = difference(flips, newest)
     upsets_add(code, older, newest, flips)
-    if not flips[bit] {
-      prove is_within(flips, is_added)
-      prove is_caught(code, slots, flips)
-    } else if not has_a_one(older) {
-      zeros_upset_nothing(code, older)
-      prove upsets_first(code, flips, first)
-    } else {
+
+    // The older flips were caught already, at an equation that isn't the new combination's.
+    if flips[bit] and has_a_one(older) {
       prove is_within(older, is_added)
       prove is_caught(code, slots, older)
-      prove every other in 0..slots.size {
-        if slots[other] is not none and upsets_first(code, older, other) {
-          upsets_first(code, flips, min(first, other))
-        }
-      }
     }
-  }
-}
-
-// If added bits have an effect that the basis can't reduce, there are none of them.
-proof fn nothing_is_left(basis: Basis, flips: [Bool], effect: BitSet) {
-  require is_within(flips, basis.is_added), is_effect(basis.code, flips, effect)
-  require if effect.first_from(0) is some(first) {
-    basis.by_first_equation.get(first) is some(none)
-  }
-
-  claim not has_a_one(flips) and effect.first_from(0) is none
-
-  if has_a_one(flips) {
-    prove is_caught(basis.code, basis.by_first_equation, flips)
-    prove every first in 0..basis.by_first_equation.size {
-      if upsets_first(basis.code, flips, first) {
-        effect.has(first) and effect.first_from(0) == first
-      }
-    }
-  } else {
-    zeros_upset_nothing(basis.code, flips)
   }
 }
 

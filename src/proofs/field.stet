@@ -75,7 +75,6 @@ proof fn factors_swap(number: u16, first: u16, second: u16, width: Width) {
   half = times(number, second >> 1, width)
   factors_swap(number, first, second >> 1, width)
   times_by_halves(number, second, width)
-  times_by_halves(times(number, first, width), second, width)
   times_adds_left(doubled(half, width), if second & 1 == 1 { number } else { 0 }, first, width)
   times_doubled(half, first, width)
 }

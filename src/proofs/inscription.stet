@@ -35,10 +35,4 @@ pub proof fn padding_is_ignored(bits: [Bool], padded: [Bool], text: [u8]) {
   require every at in bits.size..padded.size { not padded[at] }
 
   claim spells(padded, text)
-
-  prove padded[..header_width] == bits[..header_width]
-
-  if Alphabet.all.get(value_of(bits[..header_width])) is some(alphabet) {
-    letters_stay(bits, padded, alphabet.bytes(), alphabet.width, text)
-  }
 }

@@ -149,11 +149,6 @@ proof fn one_more_in_block(grid: Grid, block: Int, offset: Int) {
 
   claim data_in_block(grid, offset + 1)
     == data_in_block(grid, offset) + Int(grid.marker(block, offset) is none)
-
-  if offset == 0 { return }
-  prove offset / grid.rings == (offset - 1) / grid.rings + Int(offset % grid.rings == 0)
-  prove ((offset - 1) / grid.rings >= grid.crosses) == (offset > grid.rings * grid.crosses)
-  prove grid.rings <= grid.rings * grid.crosses
 }
 
 proof fn data_in_blocks(grid: Grid, markers: [Mark?], block: Int, offset: Int) {
@@ -168,12 +163,9 @@ proof fn data_in_blocks(grid: Grid, markers: [Mark?], block: Int, offset: Int) {
 
   if offset > 0 {
     data_in_blocks(grid, markers, block, offset - 1)
-    marker_in_band(grid, markers, block, offset - 1)
     one_more_in_block(grid, block, offset - 1)
   } else if block > 0 {
     data_in_blocks(grid, markers, block - 1, grid.period)
-    prove (grid.period - 1) / grid.rings >= grid.crosses
-    prove data_in_block(grid, grid.period) == in_each
   }
 }
 

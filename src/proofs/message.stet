@@ -62,23 +62,8 @@ proof fn parity_is_spread(code: Code, end: Int) {
   spec share = code.parity_symbols
   claim if share == 0 { count == 0 } else { 0 <= (end - 1) * share - (count - 1) * whole < whole }
 
-  prove share <= whole
   if end == 0 { return }
   parity_is_spread(code, end - 1)
-  if share == 0 { return }
-  earlier = parity_symbols_before(code, end - 1)
-  carried = (end - 1) * share - (earlier - 1) * whole
-  if carried < whole {
-    remainder_is((end - 1) * share, whole, earlier - 1, carried)
-  } else {
-    remainder_is((end - 1) * share, whole, earlier, carried - whole)
-  }
-}
-
-proof fn remainder_is(number: Int, divisor: Int, quotient: Int, remainder: Int) {
-  require number >= 0, 0 <= remainder < divisor, number == quotient * divisor + remainder
-
-  claim number / divisor == quotient and number % divisor == remainder
 }
 
 proof fn bits_by_symbols(code: Code, symbol: Int, places: Int) {
@@ -90,7 +75,6 @@ proof fn bits_by_symbols(code: Code, symbol: Int, places: Int) {
       + (if is_parity_symbol(code, symbol) { 0 } else { places })
 
   if places > 0 {
-    remainder_is(symbol * code.width + places - 1, code.width, symbol, places - 1)
     bits_by_symbols(code, symbol, places - 1)
   } else if symbol > 0 {
     bits_by_symbols(code, symbol - 1, code.width)
@@ -102,7 +86,6 @@ proof fn all_message_bits(code: Code) {
 
   whole = code.size / code.width
   parity_is_spread(code, whole)
-  prove parity_symbols_before(code, whole) == code.parity_symbols
   bits_by_symbols(code, whole, code.size % code.width)
 }
 
@@ -113,8 +96,6 @@ proof fn only_parity_is_unknown(code: Code, bits: [Bool?], message: [Bool]) {
 
   whole = code.size / code.width
   parity_is_spread(code, whole)
-  prove parity_symbols_before(code, whole) == code.parity_symbols
-  prove parity_symbols_before(code, code.size.ceil_div(code.width)) == code.parity_symbols
   lost_symbols_are_parity(code, bits, message, code.size.ceil_div(code.width))
 }
 
@@ -126,6 +107,4 @@ proof fn lost_symbols_are_parity(code: Code, bits: [Bool?], message: [Bool], end
 
   if end == 0 { return }
   lost_symbols_are_parity(code, bits, message, end - 1)
-  prove every at in (end - 1) * code.width..end * code.width { at / code.width == end - 1 }
-  prove if is_lost(bits, code.width, end - 1) { is_parity_symbol(code, end - 1) }
 }

@@ -27,14 +27,9 @@ proof fn long_shards_are_enough(
   spec long = reordered.filter(shard => shard.size >= pattern.min_shard)
   claim is_enough(pattern, stamped, long)
 
-  permutation_filter(shards, reordered, shard => shard.size >= pattern.min_shard)
-  prove all_broke_from(long, stamped)
   prove every at in 0..stamped.size {
     is_covered(pattern, stamped, long, at) == is_covered(pattern, stamped, shards, at)
   }
-
-  prove covered(pattern, stamped, long)
-    == range_list(0, stamped.size).map(at => is_covered(pattern, stamped, shards, at))
 }
 
 proof fn break_is_allowed(pattern: Pattern, stamped: [Mark], shards: [Shard]) {
