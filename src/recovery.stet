@@ -73,10 +73,16 @@ pub fn recover(layout: Layout, shards: [Shard]) -> Reading {
   claim never panics
   claim terminates
 
-  // Every shard is reported, and none that fits several places is given one.
+  // Every shard is reported, and is given a place just when it fits there and nowhere else.
   claim is_permutation(result.pieces.map(piece => piece.shard), shards)
   claim every piece in result.pieces {
     if piece.fit is :only(place) { has_one_place(result.known, piece.shard, place) }
+  }
+
+  claim every piece in result.pieces {
+    every place in 0..result.known.size {
+      if has_one_place(result.known, piece.shard, place) { piece.fit == :only(place) }
+    }
   }
 
   prove every stamped: List<Mark> {
