@@ -1,3 +1,4 @@
+import ./format
 import ./marks
 
 fn layout_of(marks: Int, min_shard: Int, loss: Int) -> Layout {
@@ -30,6 +31,13 @@ test "a band that's read with the wrong pattern is refused" {
 test "a repetitive inscription still makes an even band" {
   band = encode(layout_of(280, 40, 30), "AAAAAAAAAAAA")
   expect 120 <= band.count(mark => mark) <= 160
+}
+
+test "every pattern has the format's flips, even one that's too slow to encode here" (
+  pattern: Pattern,
+) {
+  expect List.filled_by(pattern.marks, at => is_flipped(pattern, at))
+    == format.flips(pattern, pattern.marks)
 }
 
 fn stamped(words: Inscription, layout: Layout) -> Text {

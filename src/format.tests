@@ -95,7 +95,7 @@ fn times(left: Int, right: Int, width: Int) -> Int {
 }
 
 // The top bits of SplitMix64's outputs.
-fn flips(pattern: Pattern, count: Int) -> List<Bool> {
+pub fn flips(pattern: Pattern, count: Int) -> List<Bool> {
   var state = u64((pattern.marks * 65_536 + pattern.min_shard) * 65_536 + pattern.loss)
   List.filled_by(count, _ => {
     state = state +% 11_400_714_819_323_198_485

@@ -11,6 +11,16 @@ test "a band that just fits is accepted, and a pot that's one mark smaller is to
   expect choose(pot_for(279), 106, 40, 30) fails TooLong { needs: 280 }
 }
 
+test "a pot that's too small is told the shortest band that would do" {
+  (room, bits, loss) = (each(1, 20), each(30, 61), each(0, 3, 20))
+  patterns = workable(300, bits, loss)
+  min_shard: Length? = each(none, some(30))
+  best = patterns.first_where(pattern => min_shard is none or pattern.min_shard == min_shard)
+    else panic("300 marks are enough")
+  expect choose(pot_for(room), bits, min_shard, loss) fails TooLong { needs: some(needs) }
+    and needs == best.marks
+}
+
 test "some requests fit no pot" {
   expect choose(pot_for(max_marks), 10, 6, 0) fails TooLong { needs: none }
   expect choose(pot_for(max_marks), max_marks, none, 0) fails TooLong { needs: none }

@@ -27,3 +27,6 @@ round_trip() {
 
 round_trip "$(awk 'BEGIN { for (i = 0; i < 150; i++) printf "Salz %d!", i % 10 }')" 1000
 round_trip "Ann" 9000
+
+# That band has more parity than any in src/fired/. This is its checksum in the first version.
+[ "$(sed 's/#.*//' card | tr -d ' \n' | cksum)" = "3285093772 9990" ] || { echo "the format has changed"; exit 1; }
