@@ -64,22 +64,40 @@ Reed-Solomon parity spread among them (src/parity.stet), enough for the worst br
 allows (src/layout.stet).
 
 ## What's proved, and what's tested
-Proved, for every run that finishes:
+The proofs go from the words to the band's marks, and from a list of shards back to the words. They
+suppose that the reader is given the band's own pattern, and that memory doesn't run out.
+
+Proved:
+- **The promise.** If the shards of at least the minimum length were read correctly, and cover all but
+  the loss allowance, the words and the whole band come back. That holds for every pattern and every
+  break, even if shards overlap, and whatever the shorter shards say.
+- Shards that were read correctly never give the wrong words, a wrong mark or a wrong place, however
+  much is lost. You get the true words, or are told that too much is lost.
 - The order of the shards never changes the words, the marks or the places that are worked out.
-  Reading the lines and printing the map are only tested.
-- A shard is given a place just when it agrees with the known marks there and nowhere else.
-- Placing shards that were read correctly never puts one in the wrong place, or gives a wrong mark.
-- The markers alone place every correctly read shard of the minimum length.
+- Every shard is in the reading, and is given a place just when it agrees with the known marks there and
+  nowhere else. The markers alone place every correctly read shard of the minimum length.
+- Working out a reading always ends, and never crashes, whatever the shards are. The same goes for
+  making a band's marks, once its pattern has been chosen.
 - A band that's accepted fits round the pot, has room for the words, and has the minimum shard and the
-  loss allowance that were asked for.
+  loss allowance that were asked for. Its pattern is all that's needed to work out its layout again.
+- With `--min-shard`, you get the shortest band whose layout holds the words, and are only refused if
+  no such band of up to 10,000 marks fits the pot.
+- If words were recovered, they're the first line of the report.
+
+The first two are claims of `recover`, in src/recovery.stet. The reasons are in src/proofs/.
 
 Only tested:
-- That the parity fills the gaps of every break within the promise, and gives the right words. It's
-  tested on every such break of one small band, on random breaks of others, on the longest bands, and
-  against a search for the worst break.
-- That the band is the shortest, or allows the shortest shards, and is only refused if none would fit.
-  It's compared with a search of every pattern on small pots.
-- That words read back from their bits, and that the format matches a separately written encoder's.
+- **That a fired pot stays readable.** The proofs would hold just as well for another format, so tests
+  pin this one. src/fired/ has bands from the first version, of every symbol width and with every
+  printable character of the narrow alphabets. src/format.tests has a second, plain copy of the format,
+  which is compared on every pattern of up to 100 marks, and on random patterns and words of all
+  lengths. If one of those tests fails, mend the program and leave the test as it is.
+- Reading the arguments, the pattern's code and the lines of shards, printing the card and the map, and
+  the exit codes. One test takes random words through all of that, by way of a broken band.
+- Without `--min-shard`, that the band allows the shortest shards, and is only refused if none would
+  fit. That's compared with a search of every pattern on small pots, as is the choice with it.
+- That a pattern gets the layout with the most room, and the number of marks that a refusal asks for.
+- The count of spare parity checks, and the warning when there are few.
 
-A misread mark is outside the promise. The spare parity checks usually catch it, and the report warns
-you when there are too few of them.
+A misread mark in a shard that's used, or a wrong pattern, is outside the promise. The spare parity
+checks usually catch it, and the report warns you when there are too few of them.
