@@ -72,7 +72,6 @@ pub fn to_bits(inscription: Inscription) -> List<Bool> {
     push_number(edit bits, place, alphabet.width)
   }
 
-  proof letters_stay(bits, bits + [true], bytes, alphabet.width, inscription.bytes)
   bits.push(true)
   bits
 }

@@ -220,7 +220,6 @@ proof fn none_hides_in_gaps(code: Code, bits: [Bool?], hidden: [Bool]) {
     if symbols[at] != 0 { is_lost(bits, width, at) }
   }
 
-  prove places.count(at => symbols[at] != 0) <= places.count(at => is_lost(bits, width, at))
   few_symbols_are_zero(symbols, width, code.parity_symbols)
   prove every at in 0..code.size { not hidden[at] } by { prove symbols[at / width] == 0 }
 }

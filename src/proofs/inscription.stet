@@ -23,13 +23,6 @@ spec fn ends_at(bits: [Bool], end: Int) -> Bool {
   0 <= end < bits.size and bits[end] and every at in end + 1..bits.size { not bits[at] }
 }
 
-proof fn letters_stay(bits: [Bool], longer: [Bool], alphabet: [u8], width: Int, text: [u8]) {
-  require has_letters(bits, alphabet, width, text)
-  require bits.size <= longer.size, longer[..bits.size] == bits
-
-  claim has_letters(longer, alphabet, width, text)
-}
-
 pub proof fn padding_is_ignored(bits: [Bool], padded: [Bool], text: [u8]) {
   require spells(bits, text), bits.size <= padded.size, padded[..bits.size] == bits
   require every at in bits.size..padded.size { not padded[at] }
