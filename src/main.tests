@@ -172,6 +172,19 @@ test "decode warns when no parity was left to check the words" with scenarios {
   })
 }
 
+test "a misread mark that slips past a loss allowance of 1 comes with a warning" with scenarios {
+  words: Inscription = "Salt glazed by Ann in 2027. ".repeat(11) + "End"
+  layout = Layout.of(Pattern { marks: 3600, min_shard: 45, loss: 1 }) else panic("it has room")
+  var seen = band.encode(layout, words)
+  seen[213] = not seen[213]
+  with_tool(() => {
+    input = marks.show(seen[204..] + seen[..203])
+    lines = run_command("decode 3600-45-1", input: input).stdout.lines()
+    expect lines[0].starts_with("Salt glazed by A~j in 2027.")
+    expect lines[2].starts_with("With 8 spare parity checks, a misread mark")
+  })
+}
+
 test "decode refuses bad input" with scenarios {
   with_tool(() => {
     expect run_command("decode 124-32-12", input: "xo\nx?o")
