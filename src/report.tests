@@ -1,5 +1,6 @@
 import random
 import ./band
+import ./inscription { Inscription }
 import ./layout { Layout, Pattern }
 
 fn confidence_line(spare_checks: Int) -> Text {
@@ -51,4 +52,31 @@ test "the map covers the whole band, and each row has the marks that were stampe
 
   expect in_gaps == in_shards.map(count => Int(count == 0))
   expect listed.sorted() == shards.map(shard => marks.show(shard).replace(" ", "")).sorted()
+}
+
+// Each allowance is tried with symbols of 5 to 10 bits. The seed is fixed, since a misreading can
+// always pass by luck: with 8 fair checks, about one in 256 does.
+test "a slip in reading seldom gives wrong words that are called confirmed" {
+  set_time_limit(120s)
+  (size, loss) = (each(120, 360, 600, 1800, 3000, 6000), each(0..=3))
+  (lost, slips) = (each(0, loss), each(1, 2))
+  layout = Layout.of(Pattern { marks: size, min_shard: 60, loss }) else panic("it has room")
+
+  // The words fill the band, so that nearly any change to it spells other words.
+  words: Inscription = "A".repeat((layout.capacity() - 4) / 5)
+  stamped = band.encode(layout, words)
+  var rng = random.new(0), misled = 0
+  for _ in 0..60 {
+    start = rng.below(size)
+    var seen = copy (stamped + stamped)[start..start + size - lost]
+    for _ in 0..slips {
+      at = rng.below(seen.size)
+      seen[at] = not seen[at]
+    }
+
+    lines = text(recovery.recover(layout, [seen])).lines()
+    misled += Int(lines[0] != words and lines.any(line => line.starts_with("Confirmed")))
+  }
+
+  expect misled <= 1
 }
