@@ -24,7 +24,7 @@
 - Short shards are only used for the words if the long ones aren't enough.
 - A shard that fits nowhere, or is longer than the band, is listed as unplaced and otherwise ignored.
 - If placed shards contradict each other or the parity, no words are printed. Nothing is corrected.
-- The words come with a warning if fewer than 8 parity checks were spare.
+- The words come with a warning if fewer than 8 parity checks were spare, or the loss allowance is 1.
 - A band is at least as long as its minimum shard and its loss allowance together.
 - An inscription can't be empty, or have control characters or marks that change the text's direction.
 - Lengths may have two decimal places. Marks may be typed in either case.

@@ -69,7 +69,7 @@ fn decode(pattern: Pattern, file: cli.File?) {
   }
 
   reading = recovery.recover(layout, shards)
-  print(report.text(reading))
+  print(report.text(layout, reading))
   message = match reading.verdict {
     :recovered(_, _) => return
     :too_much_lost => "too few marks could be placed to recover the words"

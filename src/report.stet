@@ -1,4 +1,5 @@
 // What's printed after a reading: the words, and a map of the shards and gaps round the rim.
+import ./layout { Layout }
 import ./marks
 import ./recovery { Piece, Reading }
 
@@ -7,13 +8,13 @@ const reassuring_checks = 8
 
 data Stretch { start: Size, size: Size, kind: Str, marks: Text }
 
-pub fn text(reading: Reading) -> Text {
+pub fn text(layout: Layout, reading: Reading) -> Text {
   // The first line is the words that were recovered.
   claim if reading.verdict is :recovered(words, _) { result.starts_with(words + "\n") }
 
   var report = ""
   if reading.verdict is :recovered(words, spare_checks) {
-    report.add("{words}\n\n{confidence(spare_checks)}\n")
+    report.add("{words}\n\n{confidence(layout, spare_checks)}\n")
   }
 
   size = reading.known.size
@@ -35,9 +36,13 @@ pub fn text(reading: Reading) -> Text {
   report
 }
 
-fn confidence(spare_checks: Int) -> Text {
+fn confidence(layout: Layout, spare_checks: Int) -> Text {
   checks = spare_checks.with_noun("spare parity check", "spare parity checks")
-  if spare_checks >= reassuring_checks { return "Confirmed by {checks}." }
+
+  // A lone parity symbol puts each mark in just one check, so two slips, or a slip and a gap, often
+  // cancel out, however many checks are spare.
+  are_interwoven = layout.code.parity_symbols > 1
+  if are_interwoven and spare_checks >= reassuring_checks { return "Confirmed by {checks}." }
   "With {checks}, a misread mark or a wrong pattern could have changed these words unnoticed."
 }
 

@@ -1,15 +1,18 @@
 import random
 import ./band
 import ./inscription { Inscription }
-import ./layout { Layout, Pattern }
+import ./layout { Layout, Loss, Pattern }
 
-fn confidence_line(spare_checks: Int) -> Text {
-  text(Reading { verdict: :recovered("Ann", spare_checks), known: [], pieces: [] }).lines()[2]
+fn confidence_line(loss: Loss, spare_checks: Int) -> Text {
+  layout = Layout.of(Pattern { marks: 3000, min_shard: 60, loss }) else panic("it has room")
+  reading = Reading { verdict: :recovered("Ann", spare_checks), known: [], pieces: [] }
+  text(layout, reading).lines()[2]
 }
 
-test "the words come with a warning just if fewer than 8 checks were spare" {
-  expect confidence_line(7).starts_with("With 7 spare parity checks, a misread mark")
-  expect confidence_line(8) == "Confirmed by 8 spare parity checks."
+test "the words come with a warning just if fewer than 8 checks were spare, or the allowance is 1" {
+  expect confidence_line(2, 7).starts_with("With 7 spare parity checks, a misread mark")
+  expect confidence_line(2, 8) == "Confirmed by 8 spare parity checks."
+  expect confidence_line(1, 9).starts_with("With 9 spare parity checks, a misread mark")
 }
 
 test "the map covers the whole band, and each row has the marks that were stamped there" (
@@ -28,7 +31,7 @@ test "the map covers the whole band, and each row has the marks that were stampe
   reading = recovery.recover(layout, shards)
   is_recovered = reading.verdict is :recovered(_, _)
   var in_shards = List.filled(124, 0), in_gaps = List.filled(124, 0), listed = List<Text>()
-  for line in text(reading).lines()[if is_recovered { 3 } else { 0 }..] {
+  for line in text(layout, reading).lines()[if is_recovered { 3 } else { 0 }..] {
     (kind, span, shown) = (line[..10].trim(), line[10..23].trim(), line[23..].replace(" ", ""))
     if kind == "shard" or kind == "unplaced" {
       listed.push(shown)
@@ -74,7 +77,7 @@ test "a slip in reading seldom gives wrong words that are called confirmed" {
       seen[at] = not seen[at]
     }
 
-    lines = text(recovery.recover(layout, [seen])).lines()
+    lines = text(layout, recovery.recover(layout, [seen])).lines()
     misled += Int(lines[0] != words and lines.any(line => line.starts_with("Confirmed")))
   }
 
