@@ -32,6 +32,14 @@ test "encode prints the card" with scenarios {
   })
 }
 
+// At 1.01 mm, these marks would take 969.60 mm.
+test "the card's spacing doesn't carry the band past its own start" with scenarios {
+  with_tool(() => {
+    card = run_command(`encode "Made by Ann, 2027" --circumference 964.8 --stamp 1`)
+    expect card.stdout.lines()[1] == "# Stamp 960 marks from left to right, one every 1.00 mm."
+  })
+}
+
 test "encode refuses a band that wouldn't fit" with scenarios {
   advice = "try fewer words, a longer --min-shard or a smaller --loss"
   with_tool(() => {
