@@ -10,7 +10,7 @@ Give the words, the pot's circumference and the room that one stamp needs, in mi
 
     $ rim encode "ANN & TOM" --circumference 450 --stamp 3 --min-shard 32 --loss 12
     # Pattern 124-32-12. Keep this code, since reading the shards needs it.
-    # Stamp 124 marks from left to right, one every 3.63 mm.
+    # Stamp 124 marks from left to right, one every 3.62 mm.
     # Minimum shard: 32 marks (116.13 mm).
     # Loss allowance: 12 marks (43.55 mm).
     oooxo oxxxx xoxox xxxxx oxoxx xxxox x  # from 0.00 mm
@@ -18,8 +18,8 @@ Give the words, the pot's circumference and the room that one stamp needs, in mi
     oooxo oxoox xxxox xxooo oooox oxooo x  # from 225.00 mm
     oooxx oxoox xoxoo xxxxx xxoxx xooxo o  # from 337.50 mm
 
-Stamp the rows one after another, evenly spaced, so that they close the circle. The spaces are only
-there to help you count.
+Stamp the rows one after another, evenly spaced, so that they close the circle. The spacing is rounded
+down, so start each row at its own measure. The spaces are only there to help you count.
 
 **The promise:** the words come back if shards of at least `--min-shard` marks cover all but `--loss`
 marks of the band. Shorter shards count as lost, and so does a mark that a break has ruined.

@@ -7,7 +7,11 @@ import ./plan { Millimetres, Pot }
 // Each row is one block of the band.
 pub fn text(pot: Pot, layout: Layout, band: [Mark]) -> Text {
   pattern = layout.pattern
-  spacing = length(pot, band.size, 1)
+
+  // Any excess would add up mark by mark, and carry the band past its own start.
+  whole: Millimetres = pot.circumference
+  spacing = whole.div(band.size, :floor)
+
   shard_length = length(pot, band.size, pattern.min_shard)
   loss_length = length(pot, band.size, pattern.loss)
   var card = """
