@@ -108,6 +108,13 @@ test "decode prints the same words and map, whichever shard comes first" with sc
   })
 }
 
+test "decode reads a file whose lines end with a carriage return alone" with scenarios {
+  with_tool(() => {
+    write_file("shards.txt", "# Ann's pot\r" + shards.join("\r"))
+    expect run_command("decode 124-32-12 shards.txt") == CommandResult { stdout: full_report }
+  })
+}
+
 test "decode shows what's missing when too much is lost" with scenarios {
   too_few = failure(1, "too few marks could be placed to recover the words")
   with_tool(() => {
