@@ -28,3 +28,4 @@
 - A band is at least as long as its minimum shard and its loss allowance together.
 - An inscription can't be empty, or have control characters or marks that change the text's direction.
 - Lengths may have two decimal places. Marks may be typed in either case.
+- A line of shards may end with LF, CR LF or CR.

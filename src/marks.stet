@@ -10,18 +10,20 @@ pub type Shard = List<Mark>
 pub data NotAMark { line: Int }
 
 const group_size = 5
+const line_ends = ascii_set("\r\n")
 
 // Reads one shard from each line that has marks. Spaces are ignored, and # starts a comment.
 pub fn parse_shards(input: [u8]) -> List<Shard> {
+  text = (input.strip_prefix("\u{feff}") else input).replace("\r\n", "\n")
   var shards = List<Shard>(), line_number = 0
-  for line in (input.strip_prefix("\u{feff}") else input).split('\n') {
+  for line in text.split_in(line_ends) {
     line_number += 1
     var shard = List<Mark>()
     for byte in line.cut('#').0 {
       match byte {
         'x' | 'X' => shard.push(true)
         'o' | 'O' => shard.push(false)
-        ' ' | '\t' | '\r' => {}
+        ' ' | '\t' => {}
         else => fail NotAMark { line: line_number }
       }
     }
