@@ -52,6 +52,16 @@ test "encode refuses a band that wouldn't fit" with scenarios {
   })
 }
 
+test "a minimum shard that's longer than the rim isn't met with advice to lengthen it"
+    with scenarios {
+  with_tool(() => {
+    expect run_command("encode salt --circumference 900 --stamp 3 --min-shard 400") == failure(
+      1,
+      "with --loss 30, the band needs 430 marks, and the pot has room for 300: try --min-shard 23",
+    )
+  })
+}
+
 test "encode refuses bad arguments" with scenarios {
   with_tool(() => {
     expect run_command("encode salt --circumference 900 --stamp 0")
