@@ -62,6 +62,22 @@ test "a minimum shard that's longer than the rim isn't met with advice to length
   })
 }
 
+test "a refusal advises a minimum shard just when one would do, and then it does" with scenarios {
+  room = each(20, 70, 150, 300)
+  request = "encode salt --circumference {room} --stamp 1 --loss {each(0, 30, 200)}"
+  asked = each("", "--min-shard 5", "--min-shard 25", "--min-shard {room + 1}")
+  with_tool(() => {
+    result = run_command("{request} {asked}")
+    if result.exit_code == 0 { return }
+    advice = result.stderr.cut_text(": try ").1 else panic("a refusal gives advice")
+    if run_command(request).exit_code == 0 {
+      expect run_command("{request} {advice.trim()}").exit_code == 0
+    } else {
+      expect advice == "fewer words or a smaller --loss\n"
+    }
+  })
+}
+
 test "encode refuses bad arguments" with scenarios {
   with_tool(() => {
     expect run_command("encode salt --circumference 900 --stamp 0")
