@@ -24,9 +24,10 @@ down, so start each row at its own measure. The spaces are only there to help yo
 **The promise:** the words come back if shards of at least `--min-shard` marks cover all but `--loss`
 marks of the band. Shorter shards count as lost, and so does a mark that a break has ruined.
 
-You get the shortest band that keeps that promise, or are told how many marks it would need. Without
-`--min-shard`, the pot's spare room goes to allowing the shortest shards that it can. Without `--loss`,
-the allowance is a tenth of the marks that the pot has room for.
+You get the shortest band that keeps that promise. If it doesn't fit, you're told how many marks it
+would need, and a `--min-shard` that would fit, if there is one. Without `--min-shard`, the pot's spare
+room goes to allowing the shortest shards that it can. Without `--loss`, the allowance is a tenth of the
+marks that the pot has room for.
 
 Any line of text is kept exactly. Letters of one case, with spaces and `.,'&-`, make the shortest band.
 

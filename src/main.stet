@@ -46,19 +46,25 @@ fn encode(words: Inscription, options: Encode) {
   bits = inscription.to_bits(words).size
   loss = options.loss else (pot.room() / 10)
   layout = plan.choose(pot, bits, options.min_shard, loss) catch e {
-    fail Failure { exit: :impossible, message: why_too_long(pot, loss, e.needs) }
+    fail Failure { exit: :impossible, message: why_too_long(pot, bits, loss, e.needs) }
   }
 
   print(card.text(pot, layout, band.encode(layout, words)))
 }
 
-fn why_too_long(pot: Pot, loss: Loss, needs: Length?) -> Text {
+fn why_too_long(pot: Pot, bits: Size, loss: Loss, needs: Length?) -> Text {
   problem = match needs {
     some(size) => "the band needs {size} marks, and the pot has room for {pot.room()}"
     none => "no band of up to {max_marks} marks can do that"
   }
 
-  "with --loss {loss}, {problem}: try fewer words, a longer --min-shard or a smaller --loss"
+  "with --loss {loss}, {problem}: try {advice(pot, bits, loss)}"
+}
+
+// A minimum shard can be too long as well as too short, so this names one that's known to fit.
+fn advice(pot: Pot, bits: Size, loss: Loss) -> Text {
+  layout = plan.choose(pot, bits, none, loss) catch _ { return "fewer words or a smaller --loss" }
+  "--min-shard {layout.pattern.min_shard}"
 }
 
 fn decode(pattern: Pattern, file: cli.File?) {

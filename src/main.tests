@@ -41,14 +41,13 @@ test "the card's spacing doesn't carry the band past its own start" with scenari
 }
 
 test "encode refuses a band that wouldn't fit" with scenarios {
-  advice = "try fewer words, a longer --min-shard or a smaller --loss"
   with_tool(() => {
     expect run_command("{encode_ann} --circumference 839.99") == failure(
       1,
-      "with --loss 30, the band needs 280 marks, and the pot has room for 279: {advice}",
+      "with --loss 30, the band needs 280 marks, and the pot has room for 279: try --min-shard 43",
     )
     expect run_command("encode salt --circumference 900 --stamp 3 --min-shard 5")
-      == failure(1, "with --loss 30, no band of up to 10000 marks can do that: {advice}")
+      == failure(1, "with --loss 30, no band of up to 10000 marks can do that: try --min-shard 23")
   })
 }
 
