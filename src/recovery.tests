@@ -139,3 +139,21 @@ test "a misread mark doesn't give wrong words" {
   expect recover(pot.layout, [shard]).verdict
     == if is_marker { :too_much_lost } else { :disagreement }
 }
+
+test "two long shards that differ in any data mark where they overlap are a disagreement" {
+  pot = anns_pot()
+  wrong = each(0..60)
+  if pot.layout.grid.markers()[17 + wrong] is not none { return }
+  var misread = pot.cut(17, 60)
+  misread[wrong] = not misread[wrong]
+  expect recover(pot.layout, [pot.marks, misread]).verdict == :disagreement
+}
+
+test "a whole band that spells no words is a disagreement, though it has no parity to break" {
+  pot = fire("Hi!", Pattern { marks: 50, min_shard: 25, loss: 0 })
+
+  // This mark is the middle bit of the alphabet's number, which becomes one that doesn't exist.
+  var misread = pot.cut(0, 50)
+  misread[5] = not misread[5]
+  expect recover(pot.layout, [misread]).verdict == :disagreement
+}
