@@ -4,8 +4,22 @@
 - **Who states the minimum length and the loss allowance?** The potter does, in marks, when the band
   is made. With the band's length they form its *pattern*, such as `280-40-30`, and the reader has to
   be given that. It isn't stamped in the band, so it should be scratched into the foot or written down.
+  If it's lost, the shards can't be read. Decoding could try every likely pattern, but more of the
+  parity would then be needed to rule out the wrong ones.
 - **Can a shard be read upside down?** It's assumed not, since a rim shard shows which way is up. Marks
-  are read from left to right, from outside the pot, with the rim at the top.
+  are read from left to right, from outside the pot, with the rim at the top. A shard that's typed
+  backwards usually fits nowhere and counts as lost, but sometimes it fits and stops the reading.
+- **Should one misread mark or stray shard stop the reading?** It does if that shard is placed, even if
+  the others would be enough, and the map doesn't say which is at fault. Decoding could try leaving out
+  each shard in turn, at a greater risk of wrong words.
+- **Should words that come with a warning exit with 0?** They do. With `--loss 0` there's no parity, so
+  most misread marks give wrong words, and a script that only takes the first line won't see the warning.
+- **Should a mark that glaze hides split its shard?** It does, and the halves count as lost if they're
+  too short. The reader could instead be allowed to type a dot for it.
+- **Is the promise in marks or in millimetres?** In whole marks. A break may ruin a mark at each end, so a
+  shard as long as the card's millimetres can be a mark short. The card could add a margin for that.
+- **What if an unbroken rim is read on past its start?** That line is longer than the band, so it's
+  ignored. The overlap could be checked and dropped instead.
 - **How short is "short"?** A band has at most 10,000 marks, which is 10 metres of rim at a millimetre
   each. The inscription has no limit of its own.
 

@@ -24,10 +24,10 @@ down, so start each row at its own measure. The spaces are only there to help yo
 **The promise:** the words come back if shards of at least `--min-shard` marks cover all but `--loss`
 marks of the band. Shorter shards count as lost, and so does a mark that a break has ruined.
 
-You get the shortest band that keeps that promise. If it doesn't fit, you're told how many marks it
-would need, and a `--min-shard` that would fit, if there is one. Without `--min-shard`, the pot's spare
-room goes to allowing the shortest shards that it can. Without `--loss`, the allowance is a tenth of the
-marks that the pot has room for.
+You get the shortest band that `rim` can lay out to keep that promise. If it doesn't fit, you're told
+how many marks it would need, and a `--min-shard` that would fit, if there is one. Without `--min-shard`,
+the pot's spare room goes to allowing the shortest shards that it can. Without `--loss`, the allowance
+is a tenth of the marks that the pot has room for.
 
 Any line of text is kept exactly. Letters of one case, with spaces and `.,'&-`, make the shortest band.
 
@@ -79,8 +79,9 @@ Proved:
   nowhere else. The markers alone place every correctly read shard of the minimum length.
 - Working out a reading always ends, and never crashes, whatever the shards are. The same goes for
   making a band's marks, once its pattern has been chosen.
-- A band that's accepted fits round the pot, has room for the words, and has the minimum shard and the
-  loss allowance that were asked for. Its pattern is all that's needed to work out its layout again.
+- A band that's accepted has no more marks than the pot has room for, holds the words, and has the
+  minimum shard and the loss allowance that were asked for. Its pattern is all that's needed to work
+  out its layout again.
 - With `--min-shard`, you get the shortest band whose layout holds the words, and are only refused if
   no such band of up to 10,000 marks fits the pot.
 - If words were recovered, they're the first line of the report.
@@ -95,10 +96,14 @@ Only tested:
   lengths. If one of those tests fails, mend the program and leave the test as it is.
 - Reading the arguments, the pattern's code and the lines of shards, printing the card and the map, and
   the exit codes. One test takes random words through all of that, by way of a broken band.
+- That the card's spacing and other millimetres fit the pot.
+- That a break which is worse than the promise can ever be read, and that shards which contradict each
+  other or the parity are reported as disagreeing.
 - Without `--min-shard`, that the band allows the shortest shards, and is only refused if none would
   fit. That's compared with a search of every pattern on small pots, as is the choice with it.
-- That a pattern gets the layout with the most room, and the number of marks that a refusal asks for.
+- That a pattern gets the layout with the most room, and a refusal's number of marks and its advice.
 - The count of spare parity checks, and the warning when there are few.
 
 A misread mark in a shard that's used, or a wrong pattern, is outside the promise. The spare parity
-checks usually catch it, and the report warns you when there are too few of them.
+checks usually catch it, and the report warns you when there are too few of them. It always warns with
+a `--loss` of 0 or 1, which leaves too little parity to check a reading.
