@@ -168,6 +168,35 @@ test "the card reads as shards" with scenarios {
   })
 }
 
+// The whole rim of a mug whose pattern is 86-43-8, from its 11th mark.
+const mug_rim = "oxxxo xxoxo xoxox ooxxo xxoxx oooxo xxxoo ooxoo xxooo xxoxx ooxxo xoxxx oooxo "
+  + "xxoxo xxxxx ooooo xxoox x"
+
+fn mug_report(spare_checks: Int, rows: [Text]) -> CommandResult {
+  map = rows.join("\n")
+  CommandResult { stdout: "ANN & TOM\n\nConfirmed by {spare_checks} spare parity checks.\n{map}\n" }
+}
+
+test "an unbroken rim that's read on past its start is one shard" with scenarios {
+  with_tool(() => {
+    expect run_command("decode 86-43-8", input: "{mug_rim}oxx\n")
+      == mug_report(12, ["shard     11-10        {mug_rim}"])
+  })
+}
+
+test "a line whose turns differ is listed in full, and ignored" with scenarios {
+  map = """
+    gap       1-86         oooox ...x. ..x.. .x... x...x ..... ..... ..... ..xoo oox.. .x... x...x ...x. ..x.. ..... ..... ..... o
+    unplaced  none fits    {mug_rim}oox
+
+    """
+  too_few = failure(1, "too few marks could be placed to recover the words")
+  with_tool(() => {
+    expect run_command("decode 86-43-8", input: "{mug_rim}oox\n")
+      == CommandResult { ..too_few, stdout: map }
+  })
+}
+
 type ShortWords = Inscription where it.size <= 40
 
 // This goes by nothing but what the card says, as a potter and a reader would.
