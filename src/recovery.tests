@@ -119,6 +119,30 @@ test "the order of the shards changes nothing, even if one was misread" (seed: u
   expect recover(pot.layout, shards) == reading
 }
 
+test "a whole rim reads as one turn of it does, from any start and however far it's read" (
+  seed: u64,
+) {
+  var rng = random.new(seed)
+  pot = random_pot(edit rng)
+  (size, start) = (pot.marks.size, rng.below(pot.marks.size))
+  others = if rng.chance(0.5) { pot.smash(edit rng).map(each => each.0) } else { [] }
+  one_turn = recover(pot.layout, others + [pot.cut(start, size)])
+  for extra in [1, size - 1, size, size + 1, rng.between(1, 4 * size)] {
+    lines = others + [pot.cut(start, size + extra)]
+    pot.expect_recovery(lines)
+    expect recover(pot.layout, lines) == one_turn
+  }
+}
+
+test "a line whose turns differ anywhere is kept whole, fits nowhere and adds nothing" {
+  pot = fire("OK", Pattern { marks: 54, min_shard: 20, loss: 5 })
+  var shard = pot.cut(7, 120)
+  wrong = each(0..120)
+  shard[wrong] = not shard[wrong]
+  expect recover(pot.layout, [shard])
+    == Reading { ..recover(pot.layout, []), pieces: [Piece { shard, fit: :nowhere }] }
+}
+
 test "short shards are used when the long ones aren't enough" {
   pot = anns_pot()
   pot.expect_recovery(List.filled_by(8, at => pot.cut(at * 35, 35)))
