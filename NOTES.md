@@ -18,8 +18,6 @@
   too short. The reader could instead be allowed to type a dot for it.
 - **Is the promise in marks or in millimetres?** In whole marks. A break may ruin a mark at each end, so a
   shard as long as the card's millimetres can be a mark short. The card could add a margin for that.
-- **What if an unbroken rim is read on past its start?** That line is longer than the band, so it's
-  ignored. The overlap could be checked and dropped instead.
 - **How short is "short"?** A band has at most 10,000 marks, which is 10 metres of rim at a millimetre
   each. The inscription has no limit of its own.
 
@@ -31,12 +29,17 @@
 4. Shards that I read correctly never give the wrong words. If too much is lost, I'm told so.
 5. The band fits round my pot, or else I'm told that it can't.
 6. A pot that's been fired stays readable: the same words and pattern always give the same marks.
+7. Reading correctly past the start of a whole rim, with no dots, gives the same result as stopping
+   after exactly one turn.
 
 ## Other rules that a user would notice
 - A shard fits a place if it differs from no marker and no mark that's known there. Lying over another
   shard doesn't rule a place out, so a shard may be entered twice, and pots with the same band mixed.
 - Short shards are only used for the words if the long ones aren't enough.
-- A shard that fits nowhere, or is longer than the band, is listed as unplaced and otherwise ignored.
+- A shard that fits nowhere is listed as unplaced and otherwise ignored.
+- A line that's longer than the band has gone round more than once. If its turns agree wherever they
+  overlap, it counts, and is shown, as one shard of the band's length, from the line's first mark. If
+  they differ anywhere, it's listed in full as "none fits" and ignored.
 - If placed shards contradict each other or the parity, no words are printed. Nothing is corrected.
 - The words come with a warning if fewer than 8 parity checks were spare, or the loss allowance is 1.
 - A band is at least as long as its minimum shard and its loss allowance together.

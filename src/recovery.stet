@@ -5,6 +5,7 @@ import ./layout { Layout, Pattern, is_whole }
 import ./markers { is_in_run }
 import ./marks { Mark, Shard }
 import ./placing { Fit, all_broke_from, broke_from, has_one_place, is_laid, is_true_to }
+import ./turns
 
 part proofs/recovery
 
@@ -74,7 +75,7 @@ pub fn recover(layout: Layout, shards: [Shard]) -> Reading {
   claim terminates
 
   // Every shard is reported, and is given a place just when it fits there and nowhere else.
-  claim is_permutation(result.pieces.map(piece => piece.shard), shards)
+  claim is_permutation(result.pieces.map(piece => piece.shard), folded(layout, shards))
   claim every piece in result.pieces {
     if piece.fit is :only(place) { has_one_place(result.known, piece.shard, place) }
   }
@@ -97,7 +98,11 @@ pub fn recover(layout: Layout, shards: [Shard]) -> Reading {
     long_shards_are_enough(layout.pattern, stamped, shards, shards.sorted())
   }
 
-  recover_sorted(layout, shards.sorted())
+  recover_sorted(layout, folded(layout, shards).sorted())
+}
+
+fn folded(layout: Layout, lines: [Shard]) -> List<Shard> {
+  lines.map(line => turns.fold(line, layout.pattern.marks))
 }
 
 fn recover_sorted(layout: Layout, shards: [Shard]) -> Reading {
