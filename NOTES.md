@@ -1,48 +1,48 @@
 # Notes
 
 ## Open questions
-- **Who states the minimum length and the loss allowance?** The potter does, in marks, when the band
-  is made. With the band's length they form its *pattern*, such as `280-40-30`, and the reader has to
-  be given that. It isn't stamped in the band, so it should be scratched into the foot or written down.
-  If it's lost, the shards can't be read. Decoding could try every likely pattern, but more of the
-  parity would then be needed to rule out the wrong ones.
-- **Can a shard be read upside down?** It's assumed not, since a rim shard shows which way is up. Marks
-  are read from left to right, from outside the pot, with the rim at the top. A shard that's typed
-  backwards usually fits nowhere and counts as lost, but sometimes it fits and stops the reading.
-- **Should one misread mark or stray shard stop the reading?** It does if that shard is placed, even if
-  the others would be enough, and the map doesn't say which is at fault. Decoding could try leaving out
-  each shard in turn, at a greater risk of wrong words.
-- **Should words that come with a warning exit with 0?** They do. With `--loss 0` there's no parity, so
-  most misread marks give wrong words, and a script that only takes the first line won't see the warning.
-- **Should a mark that glaze hides split its shard?** It does, and the halves count as lost if they're
-  too short. The reader could instead be allowed to type a dot for it.
-- **Is the promise in marks or in millimetres?** In whole marks. A break may ruin a mark at each end, so a
-  shard as long as the card's millimetres can be a mark short. The card could add a margin for that.
-- **How short is "short"?** A band has at most 10,000 marks, which is 10 metres of rim at a millimetre
-  each. The inscription has no limit of its own.
+None.
 
 ## Rules that always hold
+Rules 1 to 4 cover lines with dots and overlaps too.
 1. The order in which I enter the shards never changes the result.
-2. I get my inscription back whenever the shards of at least the minimum length cover all of the band
-   but the loss allowance, wherever the breaks fall.
+2. I get my inscription back whenever runs of at least the minimum length, with no dot in them, cover
+   all of the band but the loss allowance, wherever the breaks fall. Such a run may be a whole shard, or
+   part of a line that has dots.
 3. A shard that fits several places is never forced into one.
 4. Shards that I read correctly never give the wrong words. If too much is lost, I'm told so.
 5. The band fits round my pot, or else I'm told that it can't.
 6. A pot that's been fired stays readable: the same words and pattern always give the same marks.
 7. Reading correctly past the start of a whole rim, with no dots, gives the same result as stopping
    after exactly one turn.
+8. If correctly read shards give the words when I split them at their hidden marks, they give the words
+   when I type dots instead.
 
 ## Other rules that a user would notice
+- The potter states the minimum shard and the allowance. The pattern isn't stamped, so the reader gives it.
+- A dot stands for a mark that's there but can't be read. It takes one position, agrees with either
+  mark, and says nothing about it. A marker, another shard or the parity may supply that mark.
+- Dots at either end of a line are dropped before anything else, and a line of dots alone is skipped.
+  The other dots count toward the shard's length.
+- Any character but a mark, a dot, a space or a tab, outside a comment, is refused with its line's number.
 - A shard fits a place if it differs from no marker and no mark that's known there. Lying over another
   shard doesn't rule a place out, so a shard may be entered twice, and pots with the same band mixed.
-- Short shards are only used for the words if the long ones aren't enough.
+- Short shards are only used for the words if the long ones aren't enough. A shard is long if it has the
+  minimum length, counting its dots, even if none of its runs counts toward the promise.
 - A shard that fits nowhere is listed as unplaced and otherwise ignored.
 - A line that's longer than the band has gone round more than once. If its turns agree wherever they
   overlap, it counts, and is shown, as one shard of the band's length, from the line's first mark. If
   they differ anywhere, it's listed in full as "none fits" and ignored.
-- If placed shards contradict each other or the parity, no words are printed. Nothing is corrected.
+- Where a line's turns overlap, a mark that was read on any turn replaces a dot. A dot that's left at the
+  end of the one turn stays.
+- The map shows a shard with its dots, placed or not, and gives them no "gap" or "filled" row.
+- Shards that begin at the same place, and unplaced ones, are ordered by their marks: a dot, o, then x.
+- If placed shards contradict each other or the parity, no words are printed. So a misread or stray
+  shard may stop the reading. Nothing is corrected.
 - The words come with a warning if fewer than 8 parity checks were spare, or the loss allowance is 1.
-- A band is at least as long as its minimum shard and its loss allowance together.
+  Just then, `rim: these words are unconfirmed` follows the report, on standard error. The exit code is 0.
+- A band is at least as long as its minimum shard and its loss allowance together, and has at most
+  10,000 marks. The inscription has no limit of its own.
 - An inscription can't be empty, or have control characters or marks that change the text's direction.
 - Lengths may have two decimal places. Marks may be typed in either case.
 - A line of shards may end with LF, CR LF or CR.
