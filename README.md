@@ -55,6 +55,9 @@ mark, leave it out and start a new line. Name a file after the pattern, or use s
 A worse break than the promise allows can often be read too, as this one was, with 13 marks lost. If
 not, you get the map without the words, and a dot for each mark that's still unknown.
 
+If too little parity was left to check the words, the report warns you, and is followed by
+`rim: these words are unconfirmed` on standard error. The exit code is still 0.
+
 The exit code is 1 if the band doesn't fit or the words can't be recovered, 2 for a bad argument or
 input, and 3 if the output couldn't be written.
 

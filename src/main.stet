@@ -77,7 +77,13 @@ fn decode(pattern: Pattern, file: cli.File?) {
   reading = recovery.recover(layout, shards)
   print(report.text(layout, reading))
   message = match reading.verdict {
-    :recovered(_, _) => return
+    :recovered(_, spare_checks) => {
+      if not report.is_confirmed(layout, spare_checks) {
+        Log.line("rim: these words are unconfirmed")
+      }
+
+      return
+    }
     :too_much_lost => "too few marks could be placed to recover the words"
     :disagreement => "the shards disagree: check the pattern, and look for a misread or stray shard"
   }

@@ -241,6 +241,39 @@ test "decode warns when no parity was left to check the words" with scenarios {
   })
 }
 
+const unconfirmed = "rim: these words are unconfirmed\n"
+
+const unchecked_rim = "oooxo oxxox ooxxx xxxox xxxxx xoooo xooxx oxoxx xxxox xoxox xxoxo ooxox "
+  + "xxxxo xxxox xxoxx ooxxo o"
+
+test "unconfirmed words are flagged on standard error, and still exit with 0" with scenarios {
+  stdout = """
+    ANN & TOM
+
+    With 0 spare parity checks, a misread mark or a wrong pattern could have changed these words unnoticed.
+    shard     1-81         {unchecked_rim}
+
+    """
+  with_tool(() => {
+    expect run_command("decode 81-32-0", input: unchecked_rim)
+      == CommandResult { stdout, stderr: unconfirmed }
+  })
+}
+
+// As the shard shrinks, the words are first confirmed, then unconfirmed, and then lost.
+test "standard error says that words are unconfirmed just when the report warns" with scenarios {
+  with_tool(() => {
+    var messages = Set<Text>()
+    for size in 50..=86 {
+      result = run_command("decode 86-43-8", input: mug_rim.replace(" ", "")[..size])
+      expect result.stderr.contains(unconfirmed) == result.stdout.contains("unnoticed")
+      messages.add(result.stderr)
+    }
+
+    expect messages.size == 3
+  })
+}
+
 test "a misread mark that slips past a loss allowance of 1 comes with a warning" with scenarios {
   words: Inscription = "Salt glazed by Ann in 2027. ".repeat(11) + "End"
   layout = Layout.of(Pattern { marks: 3600, min_shard: 45, loss: 1 }) else panic("it has room")
@@ -248,7 +281,9 @@ test "a misread mark that slips past a loss allowance of 1 comes with a warning"
   seen[213] = not seen[213]
   with_tool(() => {
     input = marks.show(seen[204..] + seen[..203])
-    lines = run_command("decode 3600-45-1", input: input).stdout.lines()
+    result = run_command("decode 3600-45-1", input: input)
+    expect (result.exit_code, result.stderr) == (0, unconfirmed)
+    lines = result.stdout.lines()
     expect lines[0].starts_with("Salt glazed by A~j in 2027.")
     expect lines[2].starts_with("With 8 spare parity checks, a misread mark")
   })

@@ -30,6 +30,11 @@ expect_text out 'Made by Ann, 2027'
 head -n 6 card | expect_exit 1 "$PROGRAM" decode "$pattern"
 expect_text err 'too few marks'
 
+# Where both streams go to one place, unconfirmed words are flagged below the map.
+"$PROGRAM" encode 'ANN & TOM' --circumference 450 --stamp 3 --min-shard 32 --loss 0 > unchecked
+"$PROGRAM" decode 81-32-0 unchecked 2>&1 | tail -n 1 > last
+expect_text last 'rim: these words are unconfirmed'
+
 expect_exit 2 "$PROGRAM" decode "$pattern" missing
 expect_text err 'no such file or folder'
 
