@@ -21,8 +21,9 @@ Give the words, the pot's circumference and the room that one stamp needs, in mi
 Stamp the rows one after another, evenly spaced, so that they close the circle. The spacing is rounded
 down, so start each row at its own measure. The spaces are only there to help you count.
 
-**The promise:** the words come back if shards of at least `--min-shard` marks cover all but `--loss`
-marks of the band. Shorter shards count as lost, and so does a mark that a break has ruined.
+**The promise:** the words come back if runs of at least `--min-shard` whole, legible marks cover all but
+`--loss` marks of the band. Shorter runs count as lost, and so does a mark that a break has ruined or
+glaze has hidden. The promise is in marks, and the card's millimetres are only a guide to it.
 
 You get the shortest band that `rim` can lay out to keep that promise. If it doesn't fit, you're told
 how many marks it would need, and a `--min-shard` that would fit, if there is one. Without `--min-shard`,
@@ -32,8 +33,12 @@ is a tenth of the marks that the pot has room for.
 Any line of text is kept exactly. Letters of one case, with spaces and `.,'&-`, make the shortest band.
 
 ## Reading the shards
-Hold each shard rim up, and type its marks from left to right on a line of its own. If glaze hides a
-mark, leave it out and start a new line. Name a file after the pattern, or use standard input:
+Hold each shard rim up, and type its marks from left to right on a line of its own. Type a dot for each
+mark that's there but can't be read, as when glaze fills it. Type one for a doubtful mark too, since a
+misread mark may stop the reading, and nothing is corrected. On an unbroken rim, begin anywhere, and read
+on past your start to be sure of every mark.
+
+Name a file after the pattern, or use standard input:
 
     $ rim decode 124-32-12 <<END
     xoxoo ooxoo xooxx xxoxx xoooo oooxo xooox ooo

@@ -21,7 +21,9 @@ fn fired_pot(index: Int) -> Pot {
   Pot {
     layout: Layout.of(pattern) else panic("{pattern} had a layout when it was fired"),
     words: bytes.utf8_lossy().lines()[0].trim_prefix("# "),
-    marks: marks.parse_shards(bytes).flat_map(row => row),
+    marks: marks.parse_shards(bytes)
+      .flat_map(row => row)
+      .map(mark => mark else panic("a fired band has no dots")),
   }
 }
 
@@ -34,7 +36,8 @@ test "the same words and pattern give the marks that were fired" {
 test "a fired pot is read, with its whole allowance lost" {
   set_time_limit(120s)
   pot = fired_pot(each(0..files.size))
-  reading = recovery.recover(pot.layout, [copy pot.marks[pot.layout.pattern.loss..]])
+  reading =
+    recovery.recover(pot.layout, [pot.marks[pot.layout.pattern.loss..].map(mark => some(mark))])
   expect reading.verdict is :recovered(words, _) and words == pot.words
 }
 

@@ -71,7 +71,9 @@ fn decode(pattern: Pattern, file: cli.File?) {
   layout = Layout.of(pattern) else fail bad_input("no band has the pattern {pattern}")
   input = io.reader_or_stdin(file?.path()).read_all() catch e { fail bad_input("{e}") }
   shards = marks.parse_shards(input) catch e {
-    fail bad_input("line {e.line}: a shard can only have the marks o and x")
+    fail bad_input(
+      "line {e.line}: a shard can only have the marks o and x, and a dot (.) for a hidden one"
+    )
   }
 
   reading = recovery.recover(layout, shards)

@@ -197,6 +197,62 @@ test "a line whose turns differ is listed in full, and ignored" with scenarios {
   })
 }
 
+test "a dot keeps the halves of a shard joined" with scenarios {
+  glazed = "xoxox ooxxo xxoxx oo.xo xxxoo ooxoo xxooo xxoxx oox"
+  clean = "xoxox xxooo xoxxo xoxxx xxooo ooxxo oxxox xxoxx oxo"
+  with_tool(() => {
+    expect run_command("decode 86-43-8", input: "{glazed}\n{clean}\n")
+      == mug_report(11, ["shard     21-63        {glazed}", "shard     64-20        {clean}"])
+    expect run_command("decode 86-43-8", input: "{glazed}\n{clean}\n".replace(".", "\n")).exit_code
+      == 1
+  })
+}
+
+test "the map has a shard's inner dots, and orders a dot before o" with scenarios {
+  input = """
+    ..xox .xxxo ooxox xoxox xxxxo oooox xooxx oxxxo xxoxo .
+    ...
+    xoxox ooxxo xxoxx oo.xo xxxoo ooxoo xxooo xxoxx oox
+    xoo
+    x.o
+    xoxox o.xxo xxoxx oooxo xxxoo ooxoo xxooo xxoxx oox
+
+    """
+  with_tool(() => {
+    expect run_command("decode 86-43-8", input: input) == mug_report(11, [
+      "shard     21-63        xoxox o.xxo xxoxx oooxo xxxoo ooxoo xxooo xxoxx oox",
+      "shard     21-63        xoxox ooxxo xxoxx oo.xo xxxoo ooxoo xxooo xxoxx oox",
+      "shard     64-20        xox.x xxooo xoxxo xoxxx xxooo ooxxo oxxox xxoxx oxo",
+      "unplaced  several fit  x.o",
+      "unplaced  several fit  xoo",
+    ])
+  })
+}
+
+test "a rim's second turn supplies a mark that was hidden on its first" with scenarios {
+  rest = "xxoxo xoxox ooxxo xxoxx oooxo .xxoo ooxoo xxooo xxoxx ooxxo xoxxx oooxo xxoxo xxxxx ooooo"
+  with_tool(() => {
+    expect run_command("decode 86-43-8", input: "o.xxo {rest} xxoox xoxx. o\n")
+      == mug_report(11, ["shard     11-10        oxxxo {rest} xxoox x"])
+  })
+}
+
+test "a long shard that's mostly dots isn't forced into the gap that it would fill" with scenarios {
+  glazed = "xo... ..... ..... ..... ..... ..... ..... ..... .ox"
+  other = "xox.x xxooo xoxxo xoxxx xxooo ooxxo oxxox xxoxx oxo"
+  map = """
+    gap       21-63        x...x ..... ..... ..... ..xoo oox.. .x... x...x ...
+    shard     64-20        {other}
+    unplaced  several fit  {glazed}
+
+    """
+  too_few = failure(1, "too few marks could be placed to recover the words")
+  with_tool(() => {
+    expect run_command("decode 86-43-8", input: "{glazed}\n{other}\n")
+      == CommandResult { ..too_few, stdout: map }
+  })
+}
+
 type ShortWords = Inscription where it.size <= 40
 
 // This goes by nothing but what the card says, as a potter and a reader would.
@@ -291,8 +347,10 @@ test "a misread mark that slips past a loss allowance of 1 comes with a warning"
 
 test "decode refuses bad input" with scenarios {
   with_tool(() => {
-    expect run_command("decode 124-32-12", input: "xo\nx?o")
-      == failure(2, "line 2: a shard can only have the marks o and x")
+    expect run_command("decode 124-32-12", input: each("xo\nx?o", "ox.o\nox?o\n")) == failure(
+      2,
+      "line 2: a shard can only have the marks o and x, and a dot (.) for a hidden one",
+    )
     expect run_command("decode 124-32-12 lost.txt")
       == failure(2, `"lost.txt": no such file or folder`)
     expect run_command("decode 124-3-12") == failure(2, "no band has the pattern 124-3-12")

@@ -1,6 +1,6 @@
 // Places shards round the circle, by the markers and by the marks of shards that are already
 // placed.
-import ./markers { is_in_run, tells_apart }
+import ./markers { are_opposite, tells_apart }
 import ./marks { Mark, Shard }
 
 // A place is the position of a shard's first mark, counted from 0.
@@ -10,9 +10,9 @@ pub type Fit = nowhere | only(Size) | several
 pub data Clash {}
 
 // The shard differs from no known mark if it's put at `place`.
-spec fn fits(known: [Mark?], shard: [Mark], place: Int) -> Bool {
+spec fn fits(known: [Mark?], shard: [Mark?], place: Int) -> Bool {
   0 <= place < known.size and shard.size <= known.size and every step in 0..shard.size {
-    known[round(place + step, known.size)] != some(not shard[step])
+    not are_opposite(known[round(place + step, known.size)], shard[step])
   }
 }
 
@@ -25,10 +25,10 @@ pub spec fn is_true_to(known: [Mark?], band: [Mark]) -> Bool {
   known.size == band.size and every at in 0..band.size { known[at] != some(not band[at]) }
 }
 
-pub spec fn broke_from(shard: [Mark], band: [Mark], place: Int) -> Bool {
-  0 <= place < band.size
-    and shard.size <= band.size
-    and every step in 0..shard.size { band[round(place + step, band.size)] == shard[step] }
+pub spec fn broke_from(shard: [Mark?], band: [Mark], place: Int) -> Bool {
+  0 <= place < band.size and shard.size <= band.size and every step in 0..shard.size {
+    shard[step] != some(not band[round(place + step, band.size)])
+  }
 }
 
 pub spec fn all_broke_from(shards: [Shard], band: [Mark]) -> Bool {
@@ -37,23 +37,23 @@ pub spec fn all_broke_from(shards: [Shard], band: [Mark]) -> Bool {
   }
 }
 
-pub spec fn has_one_place(known: [Mark?], shard: [Mark], place: Int) -> Bool {
+pub spec fn has_one_place(known: [Mark?], shard: [Mark?], place: Int) -> Bool {
   fits(known, shard, place) and every other in 0..known.size {
     if fits(known, shard, other) { other == place }
   }
 }
 
-// Every mark of a run is known.
-pub spec fn has_run(known: [Mark?], start: Int, size: Int) -> Bool {
-  every at in 0..known.size {
-    if is_in_run(at, start, size, known.size) { known[at] is not none }
+// Each mark that can be read on the shard is known, if it's put at `place`.
+spec fn has_marks(known: [Mark?], shard: [Mark?], place: Int) -> Bool {
+  every step in 0..shard.size {
+    shard[step] is none or known.get(round(place + step, known.size)) is some(some(_))
   }
 }
 
 // If `markers` leave the shard just one place, then its marks are known there.
-pub spec fn is_laid(markers: [Mark?], shard: [Mark], known: [Mark?]) -> Bool {
+pub spec fn is_laid(markers: [Mark?], shard: [Mark?], known: [Mark?]) -> Bool {
   every place in 0..markers.size {
-    if has_one_place(markers, shard, place) { has_run(known, place, shard.size) }
+    if has_one_place(markers, shard, place) { has_marks(known, shard, place) }
   }
 }
 
@@ -62,7 +62,7 @@ spec fn forgets_nothing(before: [Mark?], after: [Mark?]) -> Bool {
     and every at in 0..before.size { before[at] is none or after[at] == before[at] }
 }
 
-pub fn fit(known: [Mark?], shard: [Mark]) -> Fit {
+pub fn fit(known: [Mark?], shard: [Mark?]) -> Fit {
   // A shard is given a place just when it fits there and nowhere else.
   claim if result is :only(chosen) { has_one_place(known, shard, chosen) }
   claim if result is :nowhere {
@@ -99,7 +99,7 @@ pub fn fit(known: [Mark?], shard: [Mark]) -> Fit {
 pub proof fn long_shard_is_placed(
   known: [Mark?],
   band: [Mark],
-  shard: [Mark],
+  shard: [Mark?],
   place: Int,
   reach: Int,
 ) {
@@ -120,11 +120,12 @@ pub proof fn long_shard_is_placed(
   }
 }
 
-fn agrees(known: [Mark?], shard: [Mark], place: Size) -> Bool {
+fn agrees(known: [Mark?], shard: [Mark?], place: Size) -> Bool {
   require place < known.size, shard.size <= known.size
   claim result == fits(known, shard, place)
 
-  for step, mark in shard {
+  for step, seen in shard {
+    mark = seen else continue
     if known[wrapped(place + step, known.size)] == some(not mark) { return false }
   }
 
@@ -180,7 +181,7 @@ pub fn settle(take markers: List<Mark?>, shards: [Shard]) -> List<Mark?> {
   }
 }
 
-fn lay(edit known: List<Mark?>, shard: [Mark], place: Size) {
+fn lay(edit known: List<Mark?>, shard: [Mark?], place: Size) {
   claim every band: List<Mark> {
     if is_true_to(old known, band) and broke_from(shard, band, place) {
       succeeds and is_true_to(known, band)
@@ -189,10 +190,11 @@ fn lay(edit known: List<Mark?>, shard: [Mark], place: Size) {
 
   proved require place < known.size, shard.size <= known.size
   claim if succeeds {
-    forgets_nothing(old known, known) and has_run(known, place, shard.size)
+    forgets_nothing(old known, known) and has_marks(known, shard, place)
   }
 
-  for step, mark in shard {
+  for step, seen in shard {
+    mark = seen else continue
     at = wrapped(place + step, known.size)
     if known[at] == some(not mark) { fail Clash {} }
     known[at] = mark

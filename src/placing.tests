@@ -2,7 +2,7 @@ fn known_of(text: Str) -> List<Mark?> {
   text.bytes.map(byte => if byte == '.' { none } else { some(byte == 'x') })
 }
 
-fn shard_of(text: Str) -> Shard { text.bytes.map(byte => byte == 'x') }
+fn shard_of(text: Str) -> Shard { known_of(text) }
 
 expect fit(known_of("xxoxo"), shard_of("xx")) == :only(0)
 expect fit(known_of("xxoxo"), shard_of("oxx")) == :only(4)
@@ -10,6 +10,17 @@ expect fit(known_of("xxoxo"), shard_of("xo")) == :several
 expect fit(known_of("xxoxo"), shard_of("oo")) == :nowhere
 expect fit(known_of("xxo.o"), shard_of("ooo")) == :only(2)
 expect fit(known_of("..."), shard_of("xxxx")) == :nowhere
+
+test "a dot takes one position, and agrees with either mark" {
+  expect fit(known_of("xxoxo"), shard_of("o.o")) == :only(2)
+  expect fit(known_of("xxoxo"), shard_of("xx.x")) == :only(0)
+  expect fit(known_of("xxoxo"), shard_of("x.x")) == :several
+}
+
+test "a dot neither adds a mark nor rubs one out" {
+  expect settle(known_of("xxo..o"), [shard_of("xxoo.o")]) == known_of("xxoo.o")
+  expect settle(known_of("xxo..o"), [shard_of("xx.oxo"), shard_of("xxoo.o")]) == known_of("xxooxo")
+}
 
 test "a shard that fits several places adds nothing" {
   expect settle(known_of("x..x.."), [shard_of("xo")]) == known_of("x..x..")

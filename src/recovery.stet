@@ -91,14 +91,14 @@ pub fn recover(layout: Layout, shards: [Shard]) -> Reading {
       is_enough(
         layout.pattern,
         stamped,
-        shards.sorted().filter(shard => shard.size >= layout.pattern.min_shard),
+        marks.sorted(shards).filter(shard => shard.size >= layout.pattern.min_shard),
       )
     }
   } by {
-    long_shards_are_enough(layout.pattern, stamped, shards, shards.sorted())
+    long_shards_are_enough(layout.pattern, stamped, shards, marks.sorted(shards))
   }
 
-  recover_sorted(layout, folded(layout, shards).sorted())
+  recover_sorted(layout, marks.sorted(folded(layout, shards)))
 }
 
 fn folded(layout: Layout, lines: [Shard]) -> List<Shard> {
@@ -170,9 +170,9 @@ fn attempt(layout: Layout, shards: [Shard], edit known: List<Mark?>) -> Verdict 
 pub proof fn allowance_can_be_lost(pattern: Pattern, stamped: [Mark]) {
   require stamped.size == pattern.marks, pattern.min_shard + pattern.loss <= pattern.marks
 
-  claim is_within_promise(pattern, stamped, [stamped[pattern.loss..]])
+  claim is_within_promise(pattern, stamped, [stamped[pattern.loss..].map(mark => some(mark))])
 
-  shard = stamped[pattern.loss..]
+  shard = stamped[pattern.loss..].map(mark => some(mark))
   prove broke_from(shard, stamped, pattern.loss)
   prove range_list(pattern.loss, stamped.size)
       .count(at => not is_covered(pattern, stamped, [shard], at))
@@ -193,16 +193,13 @@ pub proof fn order_is_ignored(layout: Layout, entered: [Shard], reordered: [Shar
 proof fn one_sorted_order(first: [Shard], second: [Shard]) {
   require is_permutation(first, second)
 
-  claim first.sorted() == second.sorted()
+  claim marks.sorted(first) == marks.sorted(second)
 
-  prove is_permutation(first.sorted(), second.sorted())
-  prove first.sorted().is_sorted()
-
-  permutation_sorted(first.sorted(), second.sorted(), (left, right) => left < right)
+  prove is_permutation(marks.sorted(first), marks.sorted(second))
 }
 
 // The markers alone place every shard that has the stated minimum length, wherever it broke from.
-pub proof fn long_shards_are_placed(layout: Layout, stamped: [Mark], shard: [Mark], place: Int) {
+pub proof fn long_shards_are_placed(layout: Layout, stamped: [Mark], shard: [Mark?], place: Int) {
   require layout.grid.markers() returns _, is_true_to(layout.grid.markers(), stamped)
   require shard.size >= layout.pattern.min_shard, broke_from(shard, stamped, place)
 

@@ -21,8 +21,10 @@ fn random_pot(edit rng: Rng) -> Fired {
 }
 
 fn Fired.cut(self, start: Int, size: Size) -> Shard {
-  List.filled_by(size, step => @marks[(start + step) % @marks.size])
+  List.filled_by(size, step => some(@marks[(start + step) % @marks.size]))
 }
+
+fn flip(edit shard: Shard, step: Int) { shard[step] = shard[step].map(mark => not mark) }
 
 // Shares `total` out among `count` parts, some of which may get none.
 fn share_out(total: Int, count: Size, edit rng: Rng) -> List<Int> {
@@ -89,7 +91,7 @@ test "stray chips and repeats don't spoil a break that's within the limits" (see
   pot = random_pot(edit rng)
   shards = pot.break_within_limits(edit rng)
   chips = List.filled_by(20, _ => {
-    List.filled_by(rng.between(1, pot.layout.pattern.min_shard - 1), _ => rng.chance(0.5))
+    List.filled_by(rng.between(1, pot.layout.pattern.min_shard - 1), _ => some(rng.chance(0.5)))
   })
 
   pot.expect_recovery(shards + chips + [shards[0]])
@@ -138,7 +140,7 @@ test "a line whose turns differ anywhere is kept whole, fits nowhere and adds no
   pot = fire("OK", Pattern { marks: 54, min_shard: 20, loss: 5 })
   var shard = pot.cut(7, 120)
   wrong = each(0..120)
-  shard[wrong] = not shard[wrong]
+  flip(edit shard, wrong)
   expect recover(pot.layout, [shard])
     == Reading { ..recover(pot.layout, []), pieces: [Piece { shard, fit: :nowhere }] }
 }
@@ -158,7 +160,7 @@ test "a misread mark doesn't give wrong words" {
   pot = anns_pot()
   var shard = pot.cut(17, 250)
   wrong = each(0..250)
-  shard[wrong] = not shard[wrong]
+  flip(edit shard, wrong)
   is_marker = pot.layout.grid.markers()[17 + wrong] is not none
   expect recover(pot.layout, [shard]).verdict
     == if is_marker { :too_much_lost } else { :disagreement }
@@ -169,8 +171,8 @@ test "two long shards that differ in any data mark where they overlap are a disa
   wrong = each(0..60)
   if pot.layout.grid.markers()[17 + wrong] is not none { return }
   var misread = pot.cut(17, 60)
-  misread[wrong] = not misread[wrong]
-  expect recover(pot.layout, [pot.marks, misread]).verdict == :disagreement
+  flip(edit misread, wrong)
+  expect recover(pot.layout, [pot.cut(0, 280), misread]).verdict == :disagreement
 }
 
 test "a whole band that spells no words is a disagreement, though it has no parity to break" {
@@ -178,6 +180,6 @@ test "a whole band that spells no words is a disagreement, though it has no pari
 
   // This mark is the middle bit of the alphabet's number, which becomes one that doesn't exist.
   var misread = pot.cut(0, 50)
-  misread[5] = not misread[5]
+  flip(edit misread, 5)
   expect recover(pot.layout, [misread]).verdict == :disagreement
 }

@@ -28,8 +28,8 @@ pub fn text(layout: Layout, reading: Reading) -> Text {
   for piece in reading.pieces {
     match piece.fit {
       :only(_) => {}
-      :several => report.add(row("unplaced", "several fit", marks.show(piece.shard)))
-      :nowhere => report.add(row("unplaced", "none fits", marks.show(piece.shard)))
+      :several => report.add(row("unplaced", "several fit", marks.show_known(piece.shard)))
+      :nowhere => report.add(row("unplaced", "none fits", marks.show_known(piece.shard)))
     }
   }
 
@@ -56,7 +56,7 @@ fn row(kind: Str, place: Str, shown: Str) -> Text {
 
 fn placed(piece: Piece) -> Stretch? {
   :only(start) = piece.fit else return none
-  Stretch { start, size: piece.shard.size, kind: "shard", marks: marks.show(piece.shard) }
+  Stretch { start, size: piece.shard.size, kind: "shard", marks: marks.show_known(piece.shard) }
 }
 
 // The stretches that no placed shard covers. One may run on past the band's last mark.

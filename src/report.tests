@@ -22,10 +22,13 @@ test "the map covers the whole band, and each row has the marks that were stampe
   layout = Layout.of(Pattern { marks: 124, min_shard: 32, loss: 12 }) else panic("it has room")
   stamped = band.encode(layout, "ANN & TOM")
 
-  // These may overlap, and may or may not be enough.
+  // These may overlap or have dots, and may or may not be enough.
   shards = List.filled_by(rng.below(8), _ => {
     start = rng.below(124)
-    copy (stamped + stamped)[start..start + rng.between(1, 124 >> rng.below(3))]
+    glaze = if rng.chance(0.5) { 0.0 } else { 0.1 }
+    (stamped + stamped)[start..start + rng.between(1, 124 >> rng.below(3))].map(
+      mark => if rng.chance(glaze) { none } else { some(mark) }
+    )
   })
 
   reading = recovery.recover(layout, shards)
@@ -48,13 +51,13 @@ test "the map covers the whole band, and each row has the marks that were stampe
     expect 1 <= first <= 124 and last == (first + shown.size - 2) % 124 + 1
     for step, byte in shown.bytes {
       at = (first - 1 + step) % 124
-      expect byte == (if stamped[at] { 'x' } else { 'o' }) or (byte == '.' and kind == "gap")
+      expect byte == (if stamped[at] { 'x' } else { 'o' }) or (byte == '.' and kind != "filled")
       if kind == "shard" { in_shards[at] += 1 } else { in_gaps[at] += 1 }
     }
   }
 
   expect in_gaps == in_shards.map(count => Int(count == 0))
-  expect listed.sorted() == shards.map(shard => marks.show(shard).replace(" ", "")).sorted()
+  expect listed.sorted() == shards.map(shard => marks.show_known(shard).replace(" ", "")).sorted()
 }
 
 // Each allowance is tried with symbols of 5 to 10 bits. The seed is fixed, since a misreading can
@@ -77,7 +80,7 @@ test "a slip in reading seldom gives wrong words that are called confirmed" {
       seen[at] = not seen[at]
     }
 
-    lines = text(layout, recovery.recover(layout, [seen])).lines()
+    lines = text(layout, recovery.recover(layout, [seen.map(mark => some(mark))])).lines()
     misled += Int(lines[0] != words and lines.any(line => line.starts_with("Confirmed")))
   }
 

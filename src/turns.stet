@@ -2,12 +2,15 @@
 import ./markers { Length }
 import ./marks { Mark, Shard }
 
-// Returns the one turn that a line shows, from its first mark. If its turns differ anywhere, it's
-// kept whole, and so is too long to fit any place.
-pub fn fold(line: [Mark], band_size: Length) -> Shard {
+// Returns the one turn that a line shows, from its first mark, with each mark that was read on any
+// turn. If its turns differ anywhere, it's kept whole, and so is too long to fit any place.
+pub fn fold(line: [Mark?], band_size: Length) -> Shard {
+  var turn = copy line.first_items(band_size)
   for step in band_size..line.size {
-    if line[step] != line[step % band_size] { return line }
+    mark = line[step] else continue
+    if turn[step % band_size] == some(not mark) { return line }
+    turn[step % band_size] = mark
   }
 
-  line.first_items(band_size)
+  turn
 }
