@@ -60,6 +60,24 @@ fn Fired.smash(self, edit rng: Rng) -> List<(Shard, Int)> {
   shards
 }
 
+fn glazed(shard: [Mark?], share_hidden: F64, edit rng: Rng) -> Shard {
+  shard.map(mark => if rng.chance(share_hidden) { none } else { mark })
+}
+
+// Correct lines with dots, from a smashed pot or from a whole one that's read for up to three
+// turns.
+fn Fired.read_through_glaze(self, edit rng: Rng) -> List<Shard> {
+  if rng.chance(0.3) {
+    rim = @cut(rng.below(@marks.size), rng.between(@marks.size, 3 * @marks.size))
+    return [glazed(rim, rng.float() / 10.0, edit rng)]
+  }
+
+  // Two pots with the same band are mixed, so that shards overlap.
+  smashed = @smash(edit rng) + @smash(edit rng)
+  share_hidden = rng.float() / 20.0
+  smashed.map(each => glazed(each.0, share_hidden, edit rng))
+}
+
 fn Fired.expect_recovery(self, shards: [Shard]) {
   reading = recover(@layout, shards)
   expect reading.verdict is :recovered(words, _) and words == @words
@@ -143,6 +161,48 @@ test "a line whose turns differ anywhere is kept whole, fits nowhere and adds no
   flip(edit shard, wrong)
   expect recover(pot.layout, [shard])
     == Reading { ..recover(pot.layout, []), pieces: [Piece { shard, fit: :nowhere }] }
+}
+
+test "dots give every word and mark that splitting the shards at them would" (seed: u64) {
+  var rng = random.new(seed)
+  pot = random_pot(edit rng)
+  lines = pot.read_through_glaze(edit rng)
+  runs = lines.flat_map(line => line.split_where(mark => mark is none).map(run => copy run))
+  (split, dotted) = (recover(pot.layout, runs), recover(pot.layout, lines))
+  if split.verdict is :recovered(_, _) { pot.expect_recovery(lines) }
+  expect dotted.verdict is not :disagreement
+  for at, mark in dotted.known {
+    expect mark == some(pot.marks[at]) or (mark is none and split.known[at] is none)
+  }
+}
+
+test "the order of lines with dots and overlaps changes nothing" (seed: u64, misread: Bool) {
+  var rng = random.new(seed)
+  pot = random_pot(edit rng)
+  var lines = pot.read_through_glaze(edit rng) + pot.read_through_glaze(edit rng)
+  if misread and not lines.is_empty() { flip(edit lines[0], rng.below(lines[0].size)) }
+  reading = recover(pot.layout, lines)
+  rng.shuffle(edit lines)
+  expect recover(pot.layout, lines) == reading
+}
+
+test "a long run keeps the promise as part of a line that has dots" (seed: u64) {
+  var rng = random.new(seed)
+  pot = random_pot(edit rng)
+  (start, kept) = (rng.below(pot.marks.size), pot.marks.size - pot.layout.pattern.loss)
+  lead = rng.between(1, 2 * pot.marks.size)
+  pot.expect_recovery([glazed(pot.cut(start, lead), 0.95, edit rng) + pot.cut(start + lead, kept)])
+}
+
+test "a shard's dots count toward the length at which it's used without being needed" {
+  pot = anns_pot()
+  enough = pot.cut(30, 250)
+  var extra = pot.cut(0, 40)
+  extra[35] = none
+  expect recover(pot.layout, [enough, extra]).verdict
+    == recover(pot.layout, [pot.cut(0, 280)]).verdict
+  expect recover(pot.layout, [enough, copy extra[..39]]).verdict
+    == recover(pot.layout, [enough]).verdict
 }
 
 test "short shards are used when the long ones aren't enough" {

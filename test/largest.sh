@@ -16,13 +16,22 @@ break_band() {
   }' | sort
 }
 
+# Prints the band on `card` as one line of two and a half turns, with every seventh mark hidden.
+read_through_glaze() {
+  sed 's/#.*//' card | tr -d ' \n' | awk '{ print substr($0 $0 $0, 8, int(2.5 * length($0))) }' |
+    sed 's/\(......\)./\1./g'
+}
+
 round_trip() {
   "$PROGRAM" encode "$1" --circumference 10000 --stamp 1 --loss "$2" > card
   pattern=$(sed -n 's/^# Pattern \([0-9-]*\).*/\1/p' card)
   [ "${pattern%%-*}" -gt 9500 ] || { echo "$pattern isn't one of the longest bands"; exit 1; }
   break_band "$pattern" > shards
-  "$PROGRAM" decode "$pattern" shards > out
-  [ "$(head -n 1 out)" = "$1" ] || { echo "$pattern gave the wrong words"; exit 1; }
+  read_through_glaze > rim
+  for lines in shards rim; do
+    "$PROGRAM" decode "$pattern" "$lines" > out
+    [ "$(head -n 1 out)" = "$1" ] || { echo "$pattern's $lines gave the wrong words"; exit 1; }
+  done
 }
 
 round_trip "$(awk 'BEGIN { for (i = 0; i < 150; i++) printf "Salz %d!", i % 10 }')" 1000
