@@ -30,7 +30,8 @@ pub Pattern is FromText {
 }
 
 pub type Layout { pub readonly pattern: Pattern, pub readonly grid: Grid, pub readonly code: Code }
-  claim @grid.period * @grid.blocks == @pattern.marks and @grid.period <= @pattern.min_shard
+  claim @grid.period * @grid.blocks == @pattern.marks
+    and @grid.period <= @pattern.min_shard <= @pattern.marks
   claim @code.size == @grid.data_size()
   claim covers_all_gaps(@pattern, @code.size, @code.width, @code.parity_symbols)
 
@@ -90,7 +91,7 @@ pub fn Layout.of(pattern: Pattern) -> Layout? {
 pub fn Layout.capacity(self) -> Int { @code.message_size() }
 
 fn with_period(pattern: Pattern, period: Length) -> Layout? {
-  proved require pattern.marks % period == 0, period <= pattern.min_shard
+  proved require pattern.marks % period == 0, period <= pattern.min_shard <= pattern.marks
   proved require pattern.loss <= pattern.marks
 
   grid = try Grid.of(period, pattern.marks / period)

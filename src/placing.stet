@@ -16,7 +16,7 @@ spec fn fits(known: [Mark?], shard: [Mark?], place: Int) -> Bool {
   }
 }
 
-spec fn round(at: Int, size: Int) -> Int {
+pub spec fn round(at: Int, size: Int) -> Int {
   if at < size { at } else { at - size }
 }
 
@@ -95,15 +95,26 @@ pub fn fit(known: [Mark?], shard: [Mark?]) -> Fit {
   found
 }
 
-// A shard that's long enough to tell every two places apart is put where it came from.
+// The shard shows `size` marks in a row, from its step `start`. On a whole rim, they may go on past
+// its last mark.
+pub spec fn shows_run(shard: [Mark?], start: Int, size: Int, band_size: Int) -> Bool {
+  0 <= start < band_size
+    and size <= band_size
+    and every step in 0..size { shard.get(round(start + step, band_size)) is some(some(_)) }
+}
+
+// A shard with a run that's long enough to tell every two places apart is put where it came from.
 pub proof fn long_shard_is_placed(
   known: [Mark?],
   band: [Mark],
   shard: [Mark?],
   place: Int,
+  start: Int,
   reach: Int,
 ) {
-  require is_true_to(known, band), broke_from(shard, band, place), shard.size >= reach
+  require is_true_to(known, band),
+    broke_from(shard, band, place),
+    shows_run(shard, start, reach, band.size)
   require every first in 0..known.size {
     every second in 0..known.size {
       if first != second { tells_apart(known, first, second, reach) }
@@ -117,6 +128,39 @@ pub proof fn long_shard_is_placed(
     every second in 0..first {
       not (fits(known, shard, first) and fits(known, shard, second))
     }
+  } by {
+    run_rules_one_out(known, shard, start, reach, first, second)
+  }
+}
+
+proof fn run_rules_one_out(
+  known: [Mark?],
+  shard: [Mark?],
+  start: Int,
+  reach: Int,
+  first: Int,
+  second: Int,
+) {
+  spec size = known.size
+
+  require 0 <= first < size, 0 <= second < size, shows_run(shard, start, reach, size)
+
+  spec one = round(first + start, size)
+  spec other = round(second + start, size)
+
+  require tells_apart(known, one, other, reach)
+
+  claim not (fits(known, shard, first) and fits(known, shard, second))
+
+  prove every step in 0..reach {
+    if are_opposite(known[(one + step) % size], known[(other + step) % size]) {
+      not (fits(known, shard, first) and fits(known, shard, second))
+    }
+  } by {
+    at = round(start + step, size)
+    prove (one + step) % size == round(first + at, size)
+    prove (other + step) % size == round(second + at, size)
+    prove at < shard.size and shard[at] is not none
   }
 }
 

@@ -5,7 +5,7 @@ import ./layout { Layout, Pattern, is_whole }
 import ./markers { is_in_run }
 import ./marks { Mark, Shard }
 import ./placing { Fit, all_broke_from, broke_from, has_one_place, is_laid, is_true_to }
-import ./turns
+import ./turns { all_were_read_from, was_read_from }
 
 part proofs/recovery
 
@@ -24,28 +24,38 @@ pub spec fn is_honest(verdict: Verdict, words: Inscription) -> Bool {
   verdict is :too_much_lost or (verdict is :recovered(found, _) and found == words)
 }
 
-// The shards of at least the minimum length were read correctly, and cover all of the band but the
-// loss allowance. They may overlap, and the shorter ones may be anything at all.
-pub spec fn is_within_promise(pattern: Pattern, stamped: [Mark], shards: [Shard]) -> Bool {
-  all_broke_from(shards.filter(shard => shard.size >= pattern.min_shard), stamped)
-    and range_list(0, stamped.size).count(at => not is_covered(pattern, stamped, shards, at))
+// The lines of at least the minimum length were read correctly, and their runs of that length with
+// no dot cover all of the band but the loss allowance. They may overlap or go round more than once,
+// and the shorter lines may be anything at all.
+pub spec fn is_within_promise(pattern: Pattern, stamped: [Mark], lines: [Shard]) -> Bool {
+  all_were_read_from(lines.filter(line => line.size >= pattern.min_shard), stamped)
+    and range_list(0, stamped.size).count(at => not is_covered(pattern, stamped, lines, at))
       <= pattern.loss
 }
 
-spec fn is_covered(pattern: Pattern, stamped: [Mark], shards: [Shard], at: Int) -> Bool {
-  any shard in shards {
-    shard.size >= pattern.min_shard and any place in 0..stamped.size {
-      broke_from(shard, stamped, place) and is_in_run(at, place, shard.size, stamped.size)
+// A longer run counts too, since each of its marks is in a run of just the minimum length.
+spec fn is_covered(pattern: Pattern, stamped: [Mark], lines: [Shard], at: Int) -> Bool {
+  any line in lines {
+    any place in 0..stamped.size {
+      was_read_from(line, stamped, place) and any first in 0..line.size {
+        has_legible_run(line, first, pattern.min_shard)
+          and is_in_run(at, (place + first) % stamped.size, pattern.min_shard, stamped.size)
+      }
     }
   }
 }
 
-pub fn recover(layout: Layout, shards: [Shard]) -> Reading {
+spec fn has_legible_run(line: [Mark?], first: Int, size: Int) -> Bool {
+  0 <= first
+    and first + size <= line.size
+    and every step in first..first + size { line[step] is not none }
+}
+
+pub fn recover(layout: Layout, lines: [Shard]) -> Reading {
   // The words come back from every break within the promise, and so does the whole band.
   claim every words: Inscription {
     every stamped: List<Mark> {
-      if is_band_for(layout, words, stamped)
-          and is_within_promise(layout.pattern, stamped, shards) {
+      if is_band_for(layout, words, stamped) and is_within_promise(layout.pattern, stamped, lines) {
         result.verdict is :recovered(found, _)
           and found == words
           and result.known == stamped.map(mark => some(mark))
@@ -56,7 +66,7 @@ pub fn recover(layout: Layout, shards: [Shard]) -> Reading {
   // Shards that were read correctly never give the wrong words, or a wrong mark or place.
   claim every words: Inscription {
     every stamped: List<Mark> {
-      if is_band_for(layout, words, stamped) and all_broke_from(shards, stamped) {
+      if is_band_for(layout, words, stamped) and all_were_read_from(lines, stamped) {
         is_honest(result.verdict, words)
           and is_true_to(result.known, stamped)
           and every piece in result.pieces {
@@ -74,8 +84,11 @@ pub fn recover(layout: Layout, shards: [Shard]) -> Reading {
   claim never panics
   claim terminates
 
-  // Every shard is reported, and is given a place just when it fits there and nowhere else.
-  claim is_permutation(result.pieces.map(piece => piece.shard), folded(layout, shards))
+  // Every line is reported, and is given a place just when it fits there and nowhere else.
+  claim is_permutation(
+    result.pieces.map(piece => piece.shard),
+    lines.map(line => turns.fold(line, layout.pattern.marks)),
+  )
   claim every piece in result.pieces {
     if piece.fit is :only(place) { has_one_place(result.known, piece.shard, place) }
   }
@@ -86,23 +99,27 @@ pub fn recover(layout: Layout, shards: [Shard]) -> Reading {
     }
   }
 
+  shards = marks.sorted(lines.map(line => turns.fold(line, layout.pattern.marks)))
+  spec long = shards.filter(shard => shard.size >= layout.pattern.min_shard)
   prove every stamped: List<Mark> {
-    if is_within_promise(layout.pattern, stamped, shards) {
-      is_enough(
-        layout.pattern,
-        stamped,
-        marks.sorted(shards).filter(shard => shard.size >= layout.pattern.min_shard),
-      )
+    if is_true_to(layout.grid.markers(), stamped)
+        and is_within_promise(layout.pattern, stamped, lines) {
+      all_broke_from(long, stamped)
+        and is_enough(layout, long, covered(layout.pattern, stamped, lines))
     }
   } by {
-    long_shards_are_enough(layout.pattern, stamped, shards, marks.sorted(shards))
+    long_shards_are_enough(layout, stamped, lines, shards)
   }
 
-  recover_sorted(layout, marks.sorted(folded(layout, shards)))
-}
+  prove every stamped: List<Mark> {
+    if stamped.size == layout.pattern.marks and all_were_read_from(lines, stamped) {
+      all_broke_from(shards, stamped)
+    }
+  } by {
+    true_lines_give_true_shards(layout.pattern, stamped, lines, shards)
+  }
 
-fn folded(layout: Layout, lines: [Shard]) -> List<Shard> {
-  lines.map(line => turns.fold(line, layout.pattern.marks))
+  recover_sorted(layout, shards)
 }
 
 fn recover_sorted(layout: Layout, shards: [Shard]) -> Reading {
@@ -133,7 +150,8 @@ fn attempt(layout: Layout, shards: [Shard], edit known: List<Mark?>) -> Verdict 
   claim every words: Inscription {
     every stamped: List<Mark> {
       if is_band_for(layout, words, stamped)
-          and is_enough(layout.pattern, stamped, shards)
+          and all_broke_from(shards, stamped)
+          and (any is_kept: List<Bool> { is_enough(layout, shards, is_kept) })
           and old known == layout.grid.markers() {
         result is :recovered(found, _)
           and found == words
@@ -143,16 +161,10 @@ fn attempt(layout: Layout, shards: [Shard], edit known: List<Mark?>) -> Verdict 
   }
 
   known = placing.settle(copy known, shards) catch _ { return :disagreement }
-  prove every stamped: List<Mark> {
-    if is_true_to(old known, stamped)
-        and is_enough(layout.pattern, stamped, shards)
-        and old known == layout.grid.markers() {
-      layout.pattern.allows(covered(layout.pattern, stamped, shards))
-        and has_kept_marks(known, covered(layout.pattern, stamped, shards))
+  prove every is_kept: List<Bool> {
+    if is_enough(layout, shards, is_kept) and old known == layout.grid.markers() {
+      has_kept_marks(known, is_kept)
     }
-  } by {
-    break_is_allowed(layout.pattern, stamped, shards)
-    covered_marks_are_known(layout, stamped, shards, known)
   }
 
   Restored { words, marks, spare_checks } = band.restore(layout, known) catch e {
@@ -173,7 +185,12 @@ pub proof fn allowance_can_be_lost(pattern: Pattern, stamped: [Mark]) {
   claim is_within_promise(pattern, stamped, [stamped[pattern.loss..].map(mark => some(mark))])
 
   shard = stamped[pattern.loss..].map(mark => some(mark))
-  prove broke_from(shard, stamped, pattern.loss)
+  prove was_read_from(shard, stamped, pattern.loss)
+  prove every at in pattern.loss..stamped.size { is_covered(pattern, stamped, [shard], at) } by {
+    first = min(at - pattern.loss, shard.size - pattern.min_shard)
+    prove has_legible_run(shard, first, pattern.min_shard)
+  }
+
   prove range_list(pattern.loss, stamped.size)
       .count(at => not is_covered(pattern, stamped, [shard], at))
     == 0
@@ -187,23 +204,79 @@ pub proof fn order_is_ignored(layout: Layout, entered: [Shard], reordered: [Shar
     first == second
   }
 
-  one_sorted_order(entered, reordered)
+  size = layout.pattern.marks
+  permutation_map(entered, reordered, line => turns.fold(line, size))
+  marks.one_sorted_order(
+    entered.map(line => turns.fold(line, size)),
+    reordered.map(line => turns.fold(line, size)),
+  )
 }
 
-proof fn one_sorted_order(first: [Shard], second: [Shard]) {
-  require is_permutation(first, second)
+// Reading correctly past the start of a whole rim, with no dots, gives the same result as stopping
+// after one turn, whatever else is entered.
+pub proof fn overlap_is_ignored(
+  layout: Layout,
+  stamped: [Mark],
+  place: Int,
+  lines: [Shard],
+  index: Int,
+) {
+  require 0 <= index < lines.size, stamped.size == layout.pattern.marks
 
-  claim marks.sorted(first) == marks.sorted(second)
+  spec rim = lines[index]
 
-  prove is_permutation(marks.sorted(first), marks.sorted(second))
+  require was_read_from(rim, stamped, place), rim.size >= stamped.size, not rim.has(none)
+
+  spec stopped = lines.with_item_at(index, rim[..stamped.size])
+  claim if recover(layout, lines) returns first and recover(layout, stopped) returns second {
+    first == second
+  }
+
+  size = layout.pattern.marks
+  turns.true_line_folds(rim, stamped, size, place)
+  turns.true_line_folds(rim[..size], stamped, size, place)
+  prove every at in 0..size {
+    turns.fold(rim, size)[at] == rim[at] and turns.fold(rim[..size], size)[at] == rim[at]
+  } by {
+    prove at % size == at
+  }
+
+  prove turns.fold(rim, size) == turns.fold(rim[..size], size)
+  prove lines.map(line => turns.fold(line, size)) == stopped.map(line => turns.fold(line, size))
 }
 
-// The markers alone place every shard that has the stated minimum length, wherever it broke from.
-pub proof fn long_shards_are_placed(layout: Layout, stamped: [Mark], shard: [Mark?], place: Int) {
+// The markers alone place every line that has a run of the stated minimum length with no dot,
+// wherever it broke from.
+pub proof fn long_shards_are_placed(
+  layout: Layout,
+  stamped: [Mark],
+  line: [Mark?],
+  place: Int,
+  first: Int,
+) {
   require layout.grid.markers() returns _, is_true_to(layout.grid.markers(), stamped)
-  require shard.size >= layout.pattern.min_shard, broke_from(shard, stamped, place)
+  require has_legible_run(line, first, layout.pattern.min_shard),
+    was_read_from(line, stamped, place)
 
+  spec size = layout.pattern.marks
+  spec shard = turns.fold(line, size)
+  claim has_one_place(layout.grid.markers(), shard, place)
   claim if placing.fit(layout.grid.markers(), shard) returns found { found == :only(place) }
 
-  placing.long_shard_is_placed(layout.grid.markers(), stamped, shard, place, layout.grid.period)
+  turns.true_line_folds(line, stamped, size, place)
+  prove every step in 0..layout.grid.period {
+    shard.get(placing.round(first % size + step, size)) is some(some(_))
+  } by {
+    turns.whole_turns_cancel(step, first, size)
+    prove line[first + step] is not none
+  }
+
+  placing.long_shard_is_placed(
+    layout.grid.markers(),
+    stamped,
+    shard,
+    place,
+    first % size,
+    layout.grid.period,
+  )
 }

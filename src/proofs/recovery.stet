@@ -1,66 +1,125 @@
 // Why a break within the promise leaves the marks that the parity needs.
 part of recovery
 
-spec fn covered(pattern: Pattern, stamped: [Mark], shards: [Shard]) -> [Bool] {
+spec fn covered(pattern: Pattern, stamped: [Mark], lines: [Shard]) -> [Bool] {
   opaque
 
   claim result.size == stamped.size
-  claim every at in 0..stamped.size { result[at] == is_covered(pattern, stamped, shards, at) }
+  claim every at in 0..stamped.size { result[at] == is_covered(pattern, stamped, lines, at) }
 
-  range_list(0, stamped.size).map(at => is_covered(pattern, stamped, shards, at))
+  range_list(0, stamped.size).map(at => is_covered(pattern, stamped, lines, at))
 }
 
-// All of these shards were read correctly, and the long ones keep the promise.
-spec fn is_enough(pattern: Pattern, stamped: [Mark], shards: [Shard]) -> Bool {
-  all_broke_from(shards, stamped)
-    and covered(pattern, stamped, shards).count(kept => not kept) <= pattern.loss
-}
-
-proof fn long_shards_are_enough(
-  pattern: Pattern,
-  stamped: [Mark],
-  shards: [Shard],
-  reordered: [Shard],
-) {
-  require is_within_promise(pattern, stamped, shards), is_permutation(shards, reordered)
-
-  spec long = reordered.filter(shard => shard.size >= pattern.min_shard)
-  claim is_enough(pattern, stamped, long)
-
-  prove every at in 0..stamped.size {
-    is_covered(pattern, stamped, long, at) == is_covered(pattern, stamped, shards, at)
-  }
-}
-
-proof fn break_is_allowed(pattern: Pattern, stamped: [Mark], shards: [Shard]) {
-  require stamped.size == pattern.marks, is_enough(pattern, stamped, shards)
-
-  claim pattern.allows(covered(pattern, stamped, shards))
-
-  prove every shard in shards {
-    every place in 0..stamped.size {
-      if shard.size >= pattern.min_shard and broke_from(shard, stamped, place) {
-        is_whole(covered(pattern, stamped, shards), place, shard.size)
+// The markers alone place one of the shards, and it shows the mark at `at`.
+spec fn is_shown(markers: [Mark?], shards: [Shard], at: Int) -> Bool {
+  any shard in shards {
+    any place in 0..markers.size {
+      has_one_place(markers, shard, place) and any step in 0..shard.size {
+        shard[step] is not none and placing.round(place + step, markers.size) == at
       }
     }
   }
 }
 
-proof fn covered_marks_are_known(layout: Layout, stamped: [Mark], shards: [Shard], known: [Mark?]) {
-  spec markers = layout.grid.markers()
+// The shards show all that's left after a break that the pattern allows.
+spec fn is_enough(layout: Layout, shards: [Shard], is_kept: [Bool]) -> Bool {
+  layout.pattern.allows(is_kept) and every at in 0..is_kept.size {
+    if is_kept[at] { is_shown(layout.grid.markers(), shards, at) }
+  }
+}
 
-  require is_true_to(markers, stamped), known.size == stamped.size
-  require every shard in shards { is_laid(markers, shard, known) }
+proof fn true_lines_give_true_shards(
+  pattern: Pattern,
+  stamped: [Mark],
+  lines: [Shard],
+  shards: [Shard],
+) {
+  require stamped.size == pattern.marks, all_were_read_from(lines, stamped)
+  require is_permutation(shards, lines.map(line => turns.fold(line, pattern.marks)))
 
-  claim has_kept_marks(known, covered(layout.pattern, stamped, shards))
+  claim all_broke_from(shards, stamped)
 
-  prove every shard in shards {
+  prove every line in lines {
     every place in 0..stamped.size {
-      if shard.size >= layout.pattern.min_shard and broke_from(shard, stamped, place) {
-        has_one_place(markers, shard, place)
+      if was_read_from(line, stamped, place) {
+        broke_from(turns.fold(line, pattern.marks), stamped, place)
       }
     }
   } by {
-    placing.long_shard_is_placed(markers, stamped, shard, place, layout.grid.period)
+    turns.true_line_folds(line, stamped, pattern.marks, place)
+  }
+}
+
+proof fn long_shards_are_enough(layout: Layout, stamped: [Mark], lines: [Shard], shards: [Shard]) {
+  spec pattern = layout.pattern
+
+  require is_true_to(layout.grid.markers(), stamped), is_within_promise(pattern, stamped, lines)
+  require is_permutation(shards, lines.map(line => turns.fold(line, pattern.marks)))
+
+  spec long = shards.filter(shard => shard.size >= pattern.min_shard)
+  claim all_broke_from(long, stamped)
+  claim is_enough(layout, long, covered(pattern, stamped, lines))
+
+  break_is_allowed(pattern, stamped, lines)
+  prove every line in lines {
+    every place in 0..stamped.size {
+      if was_read_from(line, stamped, place) {
+        broke_from(turns.fold(line, pattern.marks), stamped, place)
+      }
+    }
+  } by {
+    turns.true_line_folds(line, stamped, pattern.marks, place)
+  }
+
+  prove every line in lines {
+    every place in 0..stamped.size {
+      every first in 0..line.size {
+        every at in 0..stamped.size {
+          if was_read_from(line, stamped, place)
+              and has_legible_run(line, first, pattern.min_shard)
+              and is_in_run(at, (place + first) % stamped.size, pattern.min_shard, stamped.size) {
+            is_shown(layout.grid.markers(), long, at)
+          }
+        }
+      }
+    }
+  } by {
+    step = first + steps_to(at, place + first, pattern.marks)
+    prove line[step] is not none and (place + step) % stamped.size == at
+    shard = turns.fold(line, pattern.marks)
+    turns.true_line_folds(line, stamped, pattern.marks, place)
+    prove long.has(shard)
+    long_shards_are_placed(layout, stamped, line, place, first)
+    turns.whole_turns_cancel(place, step, pattern.marks)
+    prove shard[step % pattern.marks] is not none
+  }
+}
+
+// How far it is round the circle from `start` to `at`.
+spec fn steps_to(at: Int, start: Int, marks: Int) -> Int {
+  require 0 <= at < marks, start >= 0
+  claim (start + result) % marks == at
+
+  if at >= start % marks { at - start % marks } else { at + marks - start % marks }
+}
+
+proof fn break_is_allowed(pattern: Pattern, stamped: [Mark], lines: [Shard]) {
+  require stamped.size == pattern.marks, pattern.min_shard <= pattern.marks
+  require is_within_promise(pattern, stamped, lines)
+
+  claim pattern.allows(covered(pattern, stamped, lines))
+
+  prove every line in lines {
+    every place in 0..stamped.size {
+      every first in 0..line.size {
+        if was_read_from(line, stamped, place) and has_legible_run(line, first, pattern.min_shard) {
+          is_whole(
+            covered(pattern, stamped, lines),
+            (place + first) % stamped.size,
+            pattern.min_shard,
+          )
+        }
+      }
+    }
   }
 }
