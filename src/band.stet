@@ -4,7 +4,7 @@ import ./layout { Layout, Pattern, parity_covers_break }
 import ./markers { data_before, data_only_grows }
 import ./marks { Mark }
 import ./parity { Unsolved }
-import ./placing { is_true_to }
+import ./placing { forgets_nothing, is_true_to }
 
 pub data Restored { words: Inscription, marks: List<Mark>, spare_checks: Int }
 
@@ -48,6 +48,21 @@ spec fn has_known_bits(markers: [Mark?], known: [Mark?], bits: [Bool?], end: Int
   }
 }
 
+// These marks are enough for the parity to give the rest.
+pub spec fn is_solvable(layout: Layout, known: [Mark?]) -> Bool {
+  opaque
+
+  known.size == layout.pattern.marks and layout.code.is_solvable(unweave(layout, known))
+}
+
+pub proof fn more_marks_stay_solvable(layout: Layout, fewer: [Mark?], more: [Mark?]) {
+  require is_solvable(layout, fewer), forgets_nothing(fewer, more)
+
+  claim is_solvable(layout, more)
+
+  parity.more_bits_stay_solvable(layout.code, unweave(layout, fewer), unweave(layout, more))
+}
+
 pub fn encode(layout: Layout, words: Inscription) -> List<Mark> {
   proved require inscription.to_bits(words).size <= layout.capacity()
   claim never panics
@@ -84,6 +99,8 @@ pub fn restore(layout: Layout, known: [Mark?]) -> Restored {
       never fails :too_few_bits
     }
   }
+
+  claim if is_solvable(layout, known) { never fails :too_few_bits } else { fails }
 
   bits = unweave(layout, known)
   prove every is_kept: List<Bool> {
@@ -124,6 +141,17 @@ fn unweave(layout: Layout, known: [Mark?]) -> List<Bool?> {
   proved require known.size == layout.pattern.marks
   claim result.size == layout.code.size
   claim has_known_bits(layout.grid.markers(), known, result, layout.pattern.marks)
+
+  claim never panics
+
+  // Each bit that it gives is from a known mark.
+  claim every next in 0..result.size {
+    result[next] is none or any at in 0..known.size {
+      known[at] is not none
+        and layout.grid.markers()[at] is none
+        and data_before(layout.grid.markers(), at) == next
+    }
+  }
 
   // It undoes `weave`.
   claim every codeword: List<Bool> {

@@ -55,6 +55,20 @@ pub spec fn is_lost(bits: [Bool?], width: Width, symbol: Int) -> Bool {
   any at in symbol * width..symbol * width + width { 0 <= at < bits.size and bits[at] is none }
 }
 
+// The unknown bits are no more than the equations, and no codeword has all of its 1s among them.
+pub spec fn Code.is_solvable(self, bits: [Bool?]) -> Bool {
+  bits.size == @size
+    and bits.count(bit => bit is none) <= @parity_size()
+    and not hides_a_codeword(self, bits.map(bit => bit is none))
+}
+
+pub proof fn more_bits_stay_solvable(code: Code, fewer: [Bool?], more: [Bool?]) {
+  require code.is_solvable(fewer), more.size == fewer.size
+  require every at in 0..more.size { fewer[at] is none or more[at] is not none }
+
+  claim code.is_solvable(more)
+}
+
 // The narrowest symbols whose field has a number for each of them.
 pub fn symbol_width(size: BitCount) -> Width {
   claim size <= result << result
@@ -154,6 +168,8 @@ pub fn Code.fill(self, bits: [Bool?]) -> Filled {
   // The loss of as many symbols as there is parity always leaves enough.
   claim if symbols_lost(bits, @width) <= @parity_symbols { never fails :too_few_bits }
 
+  claim if @is_solvable(bits) { never fails :too_few_bits } else { fails }
+
   // It takes a spare check to find a contradiction.
   claim if bits.count(bit => bit is none) == @parity_size() { never fails :contradiction }
 
@@ -176,6 +192,15 @@ pub fn Code.fill(self, bits: [Bool?]) -> Filled {
       }
       some(is_set) => if is_set { known_effect.toggle_all(@effect(at)) }
     }
+  }
+
+  prove every flips: List<Bool> {
+    if is_within(flips, bits.map(bit => bit is none)) and has_a_one(flips) {
+      not @is_codeword(flips)
+    }
+  } by {
+    prove is_within(flips, unknowns.is_added)
+    codewords_upset_nothing(self, flips)
   }
 
   // A codeword's 1s in the gaps have to cancel the effect of those that are known.

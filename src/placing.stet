@@ -10,7 +10,7 @@ pub type Fit = nowhere | only(Size) | several
 pub data Clash {}
 
 // The shard differs from no known mark if it's put at `place`.
-spec fn fits(known: [Mark?], shard: [Mark?], place: Int) -> Bool {
+pub spec fn fits(known: [Mark?], shard: [Mark?], place: Int) -> Bool {
   0 <= place < known.size and shard.size <= known.size and every step in 0..shard.size {
     not are_opposite(known[round(place + step, known.size)], shard[step])
   }
@@ -57,9 +57,34 @@ pub spec fn is_laid(markers: [Mark?], shard: [Mark?], known: [Mark?]) -> Bool {
   }
 }
 
-spec fn forgets_nothing(before: [Mark?], after: [Mark?]) -> Bool {
+// Wherever the shard fits, its marks are known.
+spec fn adds_nothing(known: [Mark?], shard: [Mark?]) -> Bool {
+  every place in 0..known.size {
+    if fits(known, shard, place) { has_marks(known, shard, place) }
+  }
+}
+
+// Placing the shards by these marks would add nothing to them.
+pub spec fn is_settled(known: [Mark?], shards: [Shard]) -> Bool {
+  every shard in shards { is_laid(known, shard, known) }
+}
+
+pub spec fn forgets_nothing(before: [Mark?], after: [Mark?]) -> Bool {
   after.size == before.size
     and every at in 0..before.size { before[at] is none or after[at] == before[at] }
+}
+
+// Any true marks that include `markers`, and to which true shards add nothing, include `known`.
+pub spec fn is_implied(known: [Mark?], markers: [Mark?], shards: [Shard]) -> Bool {
+  every settled: List<Mark?> {
+    if is_end_of(settled, markers, shards) { forgets_nothing(known, settled) }
+  }
+}
+
+pub spec fn is_end_of(settled: [Mark?], markers: [Mark?], shards: [Shard]) -> Bool {
+  forgets_nothing(markers, settled) and is_settled(settled, shards) and every shard in shards {
+    any place in 0..settled.size { fits(settled, shard, place) }
+  }
 }
 
 pub fn fit(known: [Mark?], shard: [Mark?]) -> Fit {
@@ -133,6 +158,31 @@ pub proof fn long_shard_is_placed(
   }
 }
 
+// The shard has each mark of the part, from its step `start`.
+pub spec fn has_part(shard: [Mark?], part: [Mark?], start: Int, band_size: Int) -> Bool {
+  0 <= start < band_size and part.size <= band_size and every step in 0..part.size {
+    part[step] is none or shard.get(round(start + step, band_size)) == some(part[step])
+  }
+}
+
+// A part fits wherever its shard does. So if the part has just one place, so has the shard.
+pub proof fn part_is_laid(known: [Mark?], shard: [Mark?], place: Int, part: [Mark?], start: Int) {
+  require fits(known, shard, place),
+    is_laid(known, shard, known),
+    has_part(shard, part, start, known.size)
+
+  claim is_laid(known, part, known) and fits(known, part, round(place + start, known.size))
+
+  prove every other in 0..known.size {
+    if fits(known, shard, other) { fits(known, part, round(other + start, known.size)) }
+  }
+
+  if has_one_place(known, part, round(place + start, known.size)) {
+    prove has_one_place(known, shard, place)
+    prove has_marks(known, part, round(place + start, known.size))
+  }
+}
+
 proof fn run_rules_one_out(
   known: [Mark?],
   shard: [Mark?],
@@ -193,6 +243,13 @@ pub fn settle(take markers: List<Mark?>, shards: [Shard]) -> List<Mark?> {
     every shard in shards { is_laid(old markers, shard, result) }
   }
 
+  // It stops just when there's nothing to add, so any true marks that are settled include its own.
+  claim if succeeds {
+    forgets_nothing(old markers, result) and is_settled(result, shards)
+  }
+
+  claim if succeeds { is_implied(result, old markers, shards) }
+
   var known = markers, waiting = List.filled_by(shards.size, index => index)
   loop {
     // A true shard's only place is its own, so each round leaves the known marks true.
@@ -204,6 +261,11 @@ pub fn settle(take markers: List<Mark?>, shards: [Shard]) -> List<Mark?> {
     invariant (known == old markers and waiting == range_list(0, shards.size))
       or every shard in shards { is_laid(old markers, shard, known) }
 
+    invariant forgets_nothing(old markers, known) and is_implied(known, old markers, shards)
+    invariant every index in 0..shards.size {
+      waiting.has(index) or adds_nothing(known, shards[index])
+    }
+
     decreases known.count(mark => mark is none)
 
     // Every shard in a round is judged by the same marks, so none gains from coming first.
@@ -212,6 +274,10 @@ pub fn settle(take markers: List<Mark?>, shards: [Shard]) -> List<Mark?> {
     for done, index in waiting {
       invariant forgets_nothing(before, known)
       invariant every earlier in 0..done { is_laid(before, shards[waiting[earlier]], known) }
+      invariant is_implied(known, old markers, shards)
+      invariant every earlier in 0..done {
+        undecided.has(waiting[earlier]) or adds_nothing(known, shards[waiting[earlier]])
+      }
 
       match fit(before, shards[index]) {
         :only(place) => lay(edit known, shards[index], place)
@@ -235,6 +301,15 @@ fn lay(edit known: List<Mark?>, shard: [Mark?], place: Size) {
   proved require place < known.size, shard.size <= known.size
   claim if succeeds {
     forgets_nothing(old known, known) and has_marks(known, shard, place)
+  }
+
+  // It adds no marks but the shard's.
+  claim every more: List<Mark?> {
+    if forgets_nothing(old known, more)
+        and fits(more, shard, place)
+        and has_marks(more, shard, place) {
+      forgets_nothing(known, more)
+    }
   }
 
   for step, seen in shard {

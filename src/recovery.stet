@@ -1,10 +1,12 @@
 // Recovers an inscription from shards.
-import ./band { Restored, has_kept_marks, is_band_for }
+import ./band { Restored, has_kept_marks, is_band_for, is_solvable }
 import ./inscription { Inscription }
 import ./layout { Layout, Pattern, is_whole }
 import ./markers { is_in_run }
 import ./marks { Mark, Shard }
-import ./placing { Fit, all_broke_from, broke_from, has_one_place, is_laid, is_true_to }
+import ./placing {
+  Fit, all_broke_from, broke_from, forgets_nothing, has_one_place, is_end_of, is_laid, is_true_to,
+}
 import ./turns { all_were_read_from, was_read_from }
 
 part proofs/recovery
@@ -85,10 +87,8 @@ pub fn recover(layout: Layout, lines: [Shard]) -> Reading {
   claim terminates
 
   // Every line is reported, and is given a place just when it fits there and nowhere else.
-  claim is_permutation(
-    result.pieces.map(piece => piece.shard),
-    lines.map(line => turns.fold(line, layout.pattern.marks)),
-  )
+  spec folded = lines.map(line => turns.fold(line, layout.pattern.marks))
+  claim is_permutation(result.pieces.map(piece => piece.shard), folded)
   claim every piece in result.pieces {
     if piece.fit is :only(place) { has_one_place(result.known, piece.shard, place) }
   }
@@ -96,6 +96,17 @@ pub fn recover(layout: Layout, lines: [Shard]) -> Reading {
   claim every piece in result.pieces {
     every place in 0..result.known.size {
       if has_one_place(result.known, piece.shard, place) { piece.fit == :only(place) }
+    }
+  }
+
+  // It gives up only when nothing more can be placed, and gets words only from what placing gives.
+  claim if result.verdict is :too_much_lost {
+    is_stuck(layout, layout.grid.markers(), folded, result.known)
+  }
+
+  claim every settled: List<Mark?> {
+    if result.verdict is :recovered(_, _) and is_end_of(settled, layout.grid.markers(), folded) {
+      is_solvable(layout, settled)
     }
   }
 
@@ -117,6 +128,14 @@ pub fn recover(layout: Layout, lines: [Shard]) -> Reading {
     }
   } by {
     true_lines_give_true_shards(layout.pattern, stamped, lines, shards)
+  }
+
+  // This step saves the prover a long search.
+  prove every settled: List<Mark?> {
+    if is_end_of(settled, layout.grid.markers(), folded) {
+      is_end_of(settled, layout.grid.markers(), shards)
+        and is_end_of(settled, layout.grid.markers(), long)
+    }
   }
 
   recover_sorted(layout, shards)
@@ -160,6 +179,17 @@ fn attempt(layout: Layout, shards: [Shard], edit known: List<Mark?>) -> Verdict 
     }
   }
 
+  claim if result is :too_much_lost { is_stuck(layout, old known, shards, known) }
+  claim every settled: List<Mark?> {
+    if is_end_of(settled, old known, shards) {
+      match result {
+        :recovered(_, _) => is_solvable(layout, settled)
+        :too_much_lost => forgets_nothing(known, settled)
+        :disagreement => true
+      }
+    }
+  }
+
   known = placing.settle(copy known, shards) catch _ { return :disagreement }
   prove every is_kept: List<Bool> {
     if is_enough(layout, shards, is_kept) and old known == layout.grid.markers() {
@@ -172,6 +202,12 @@ fn attempt(layout: Layout, shards: [Shard], edit known: List<Mark?>) -> Verdict 
       :too_few_bits => :too_much_lost
       :contradiction => :disagreement
     }
+  }
+
+  prove every settled: List<Mark?> {
+    if is_end_of(settled, old known, shards) { is_solvable(layout, settled) }
+  } by {
+    band.more_marks_stay_solvable(layout, known, settled)
   }
 
   known = marks.map(mark => some(mark))
@@ -243,6 +279,36 @@ pub proof fn overlap_is_ignored(
 
   prove turns.fold(rim, size) == turns.fold(rim[..size], size)
   prove lines.map(line => turns.fold(line, size)) == stopped.map(line => turns.fold(line, size))
+}
+
+// If correctly read lines give the words when they're split, at their dots or anywhere else, then
+// they give the words when they're typed whole.
+pub proof fn dots_do_as_well_as_splitting(
+  layout: Layout,
+  words: Inscription,
+  stamped: [Mark],
+  lines: [Shard],
+  runs: [Shard],
+) {
+  require is_band_for(layout, words, stamped),
+    all_were_read_from(lines, stamped),
+    are_cut_from(runs, lines)
+
+  claim if recover(layout, runs) returns split and split.verdict is :recovered(_, _) {
+    recover(layout, lines).verdict is :recovered(found, _) and found == words
+  }
+
+  if recover(layout, lines) returns whole and whole.verdict is :too_much_lost {
+    runs_get_no_further(layout, stamped, lines, runs, whole.known)
+  }
+}
+
+spec fn are_cut_from(runs: [Shard], lines: [Shard]) -> Bool {
+  every run in runs {
+    any line in lines {
+      any first in 0..line.size + 1 { turns.is_cut_from(run, line, first) }
+    }
+  }
 }
 
 // The markers alone place every line that has a run of the stated minimum length with no dot,

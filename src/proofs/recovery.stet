@@ -123,3 +123,42 @@ proof fn break_is_allowed(pattern: Pattern, stamped: [Mark], lines: [Shard]) {
     }
   }
 }
+
+// The shards can add nothing more to `known`, and it isn't enough.
+spec fn is_stuck(layout: Layout, markers: [Mark?], shards: [Shard], known: [Mark?]) -> Bool {
+  forgets_nothing(markers, known)
+    and placing.is_settled(known, shards)
+    and not is_solvable(layout, known)
+}
+
+proof fn runs_get_no_further(
+  layout: Layout,
+  stamped: [Mark],
+  lines: [Shard],
+  runs: [Shard],
+  known: [Mark?],
+) {
+  spec size = layout.pattern.marks
+
+  require all_were_read_from(lines, stamped), are_cut_from(runs, lines), is_true_to(known, stamped)
+  require is_stuck(layout, layout.grid.markers(), lines.map(line => turns.fold(line, size)), known)
+
+  claim is_end_of(known, layout.grid.markers(), runs.map(run => turns.fold(run, size)))
+
+  prove every line in lines {
+    every place in 0..size {
+      every run in runs {
+        every first in 0..line.size + 1 {
+          if was_read_from(line, stamped, place) and turns.is_cut_from(run, line, first) {
+            is_laid(known, turns.fold(run, size), known)
+              and any at in 0..size { placing.fits(known, turns.fold(run, size), at) }
+          }
+        }
+      }
+    }
+  } by {
+    turns.true_line_folds(line, stamped, size, place)
+    turns.run_folds_into_line(line, stamped, size, place, run, first)
+    placing.part_is_laid(known, turns.fold(line, size), place, turns.fold(run, size), first % size)
+  }
+}
