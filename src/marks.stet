@@ -1,4 +1,5 @@
 // The two stamps, and how runs of their marks are typed and printed.
+part proofs/marks
 
 // True is the cross, typed x, and false is the ring, typed o.
 pub type Mark = Bool
@@ -45,32 +46,6 @@ table rank(mark: Mark?) -> u8 {
   none        => 0
   some(false) => 1
   some(true)  => 2
-}
-
-pub proof fn one_sorted_order(first: [Shard], second: [Shard]) {
-  require is_permutation(first, second)
-
-  claim sorted(first) == sorted(second)
-
-  ordered = sorted(second)
-  prove is_permutation(sorted(first), ordered)
-  prove every at in 1..ordered.size {
-    ordered[at - 1].map(rank) < ordered[at].map(rank) or ordered[at - 1] == ordered[at]
-  } by {
-    only_equals_tie(ordered[at - 1], ordered[at])
-  }
-
-  permutation_sorted(sorted(first), ordered, (left, right) => left.map(rank) < right.map(rank))
-}
-
-proof fn only_equals_tie(one: [Mark?], other: [Mark?]) {
-  claim one.map(rank) < other.map(rank) or other.map(rank) < one.map(rank) or one == other
-
-  if one.map(rank) < other.map(rank) or other.map(rank) < one.map(rank) { return }
-  prove one.map(rank) == other.map(rank)
-  prove every at in 0..one.size { rank(one[at]) == rank(other[at]) } by {
-    prove one.map(rank)[at] == other.map(rank)[at]
-  }
 }
 
 // Prints marks in small groups, so that they're easy to count. An unknown mark is a dot.

@@ -3,6 +3,8 @@
 import ./markers { are_opposite, tells_apart }
 import ./marks { Mark, Shard }
 
+part proofs/placing
+
 // A place is the position of a shard's first mark, counted from 0.
 pub type Fit = nowhere | only(Size) | several
 
@@ -155,62 +157,6 @@ pub proof fn long_shard_is_placed(
     }
   } by {
     run_rules_one_out(known, shard, start, reach, first, second)
-  }
-}
-
-// The shard has each mark of the part, from its step `start`.
-pub spec fn has_part(shard: [Mark?], part: [Mark?], start: Int, band_size: Int) -> Bool {
-  0 <= start < band_size and part.size <= band_size and every step in 0..part.size {
-    part[step] is none or shard.get(round(start + step, band_size)) == some(part[step])
-  }
-}
-
-// A part fits wherever its shard does. So if the part has just one place, so has the shard.
-pub proof fn part_is_laid(known: [Mark?], shard: [Mark?], place: Int, part: [Mark?], start: Int) {
-  require fits(known, shard, place),
-    is_laid(known, shard, known),
-    has_part(shard, part, start, known.size)
-
-  claim is_laid(known, part, known) and fits(known, part, round(place + start, known.size))
-
-  prove every other in 0..known.size {
-    if fits(known, shard, other) { fits(known, part, round(other + start, known.size)) }
-  }
-
-  if has_one_place(known, part, round(place + start, known.size)) {
-    prove has_one_place(known, shard, place)
-    prove has_marks(known, part, round(place + start, known.size))
-  }
-}
-
-proof fn run_rules_one_out(
-  known: [Mark?],
-  shard: [Mark?],
-  start: Int,
-  reach: Int,
-  first: Int,
-  second: Int,
-) {
-  spec size = known.size
-
-  require 0 <= first < size, 0 <= second < size, shows_run(shard, start, reach, size)
-
-  spec one = round(first + start, size)
-  spec other = round(second + start, size)
-
-  require tells_apart(known, one, other, reach)
-
-  claim not (fits(known, shard, first) and fits(known, shard, second))
-
-  prove every step in 0..reach {
-    if are_opposite(known[(one + step) % size], known[(other + step) % size]) {
-      not (fits(known, shard, first) and fits(known, shard, second))
-    }
-  } by {
-    at = round(start + step, size)
-    prove (one + step) % size == round(first + at, size)
-    prove (other + step) % size == round(second + at, size)
-    prove at < shard.size and shard[at] is not none
   }
 }
 

@@ -3,6 +3,8 @@ import ./markers { Length, are_opposite }
 import ./marks { Mark, Shard }
 import ./placing { broke_from }
 
+part proofs/turns
+
 // No mark of the line differs from the band, going on from `place` for any number of turns.
 pub spec fn was_read_from(line: [Mark?], band: [Mark], place: Int) -> Bool {
   0 <= place < band.size
@@ -62,65 +64,4 @@ pub fn fold(line: [Mark?], band_size: Length) -> Shard {
   }
 
   turn
-}
-
-// A line that was read correctly folds into a true shard, at the same place and with all its marks.
-pub proof fn true_line_folds(line: [Mark?], band: [Mark], band_size: Length, place: Int) {
-  require band.size == band_size, was_read_from(line, band, place)
-
-  claim turns_agree(line, band_size)
-  claim broke_from(fold(line, band_size), band, place)
-  claim keeps_marks(fold(line, band_size), line, band_size, line.size)
-
-  prove every step in 0..line.size {
-    line[step] != some(not band[placing.round(place + step % band_size, band_size)])
-  } by {
-    whole_turns_cancel(place, step, band_size)
-  }
-
-  prove turns_agree(line, band_size)
-}
-
-pub proof fn run_folds_into_line(
-  line: [Mark?],
-  band: [Mark],
-  band_size: Length,
-  place: Int,
-  run: [Mark?],
-  first: Int,
-) {
-  require band.size == band_size, was_read_from(line, band, place), is_cut_from(run, line, first)
-
-  claim placing.has_part(fold(line, band_size), fold(run, band_size), first % band_size, band_size)
-
-  true_line_folds(line, band, band_size, place)
-  prove every step in 0..run.size {
-    run[step] != some(not band[((place + first) % band_size + step) % band_size])
-  } by {
-    remainders_add(place + first, step, band_size)
-    prove run[step] == line[first + step]
-  }
-
-  true_line_folds(run, band, band_size, (place + first) % band_size)
-  prove every step in 0..run.size {
-    run[step] is none
-      or fold(line, band_size).get(placing.round(first % band_size + step % band_size, band_size))
-        == some(run[step])
-  } by {
-    remainders_add(first, step, band_size)
-    whole_turns_cancel(first % band_size, step, band_size)
-    prove run[step] == line[first + step]
-  }
-}
-
-proof fn remainders_add(first: Int, step: Int, band_size: Length) {
-  require first >= 0, step >= 0
-
-  claim (first % band_size + step) % band_size == (first + step) % band_size
-}
-
-pub proof fn whole_turns_cancel(place: Int, step: Int, band_size: Length) {
-  require 0 <= place < band_size, step >= 0
-
-  claim (place + step) % band_size == placing.round(place + step % band_size, band_size)
 }
