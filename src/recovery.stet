@@ -241,7 +241,6 @@ pub proof fn order_is_ignored(layout: Layout, entered: [Shard], reordered: [Shar
   }
 
   size = layout.pattern.marks
-  permutation_map(entered, reordered, line => turns.fold(line, size))
   marks.one_sorted_order(
     entered.map(line => turns.fold(line, size)),
     reordered.map(line => turns.fold(line, size)),
@@ -269,16 +268,7 @@ pub proof fn overlap_is_ignored(
   }
 
   size = layout.pattern.marks
-  turns.true_line_folds(rim, stamped, size, place)
-  turns.true_line_folds(rim[..size], stamped, size, place)
-  prove every at in 0..size {
-    turns.fold(rim, size)[at] == rim[at] and turns.fold(rim[..size], size)[at] == rim[at]
-  } by {
-    prove at % size == at
-  }
-
   prove turns.fold(rim, size) == turns.fold(rim[..size], size)
-  prove lines.map(line => turns.fold(line, size)) == stopped.map(line => turns.fold(line, size))
 }
 
 // If correctly read lines give the words when they're split, at their dots or anywhere else, then
@@ -329,11 +319,9 @@ pub proof fn long_shards_are_placed(
   claim has_one_place(layout.grid.markers(), shard, place)
   claim if placing.fit(layout.grid.markers(), shard) returns found { found == :only(place) }
 
-  turns.true_line_folds(line, stamped, size, place)
   prove every step in 0..layout.grid.period {
     shard.get(placing.round(first % size + step, size)) is some(some(_))
   } by {
-    turns.whole_turns_cancel(step, first, size)
     prove line[first + step] is not none
   }
 

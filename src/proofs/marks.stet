@@ -19,10 +19,4 @@ pub proof fn one_sorted_order(first: [Shard], second: [Shard]) {
 
 proof fn only_equals_tie(one: [Mark?], other: [Mark?]) {
   claim one.map(rank) < other.map(rank) or other.map(rank) < one.map(rank) or one == other
-
-  if one.map(rank) < other.map(rank) or other.map(rank) < one.map(rank) { return }
-  prove one.map(rank) == other.map(rank)
-  prove every at in 0..one.size { rank(one[at]) == rank(other[at]) } by {
-    prove one.map(rank)[at] == other.map(rank)[at]
-  }
 }

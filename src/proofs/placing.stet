@@ -19,17 +19,6 @@ proof fn run_rules_one_out(
   require tells_apart(known, one, other, reach)
 
   claim not (fits(known, shard, first) and fits(known, shard, second))
-
-  prove every step in 0..reach {
-    if are_opposite(known[(one + step) % size], known[(other + step) % size]) {
-      not (fits(known, shard, first) and fits(known, shard, second))
-    }
-  } by {
-    at = round(start + step, size)
-    prove (one + step) % size == round(first + at, size)
-    prove (other + step) % size == round(second + at, size)
-    prove at < shard.size and shard[at] is not none
-  }
 }
 
 // The shard has each mark of the part, from its step `start`.
@@ -49,10 +38,5 @@ pub proof fn part_is_laid(known: [Mark?], shard: [Mark?], place: Int, part: [Mar
 
   prove every other in 0..known.size {
     if fits(known, shard, other) { fits(known, part, round(other + start, known.size)) }
-  }
-
-  if has_one_place(known, part, round(place + start, known.size)) {
-    prove has_one_place(known, shard, place)
-    prove has_marks(known, part, round(place + start, known.size))
   }
 }

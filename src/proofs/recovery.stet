@@ -45,8 +45,6 @@ proof fn true_lines_give_true_shards(
         broke_from(turns.fold(line, pattern.marks), stamped, place)
       }
     }
-  } by {
-    turns.true_line_folds(line, stamped, pattern.marks, place)
   }
 }
 
@@ -67,8 +65,6 @@ proof fn long_shards_are_enough(layout: Layout, stamped: [Mark], lines: [Shard],
         broke_from(turns.fold(line, pattern.marks), stamped, place)
       }
     }
-  } by {
-    turns.true_line_folds(line, stamped, pattern.marks, place)
   }
 
   prove every line in lines {
@@ -86,12 +82,9 @@ proof fn long_shards_are_enough(layout: Layout, stamped: [Mark], lines: [Shard],
   } by {
     step = first + steps_to(at, place + first, pattern.marks)
     prove line[step] is not none and (place + step) % stamped.size == at
-    shard = turns.fold(line, pattern.marks)
     turns.true_line_folds(line, stamped, pattern.marks, place)
-    prove long.has(shard)
     long_shards_are_placed(layout, stamped, line, place, first)
     turns.whole_turns_cancel(place, step, pattern.marks)
-    prove shard[step % pattern.marks] is not none
   }
 }
 
@@ -157,7 +150,6 @@ proof fn runs_get_no_further(
       }
     }
   } by {
-    turns.true_line_folds(line, stamped, size, place)
     turns.run_folds_into_line(line, stamped, size, place, run, first)
     placing.part_is_laid(known, turns.fold(line, size), place, turns.fold(run, size), first % size)
   }

@@ -8,14 +8,6 @@ pub proof fn true_line_folds(line: [Mark?], band: [Mark], band_size: Length, pla
   claim turns_agree(line, band_size)
   claim broke_from(fold(line, band_size), band, place)
   claim keeps_marks(fold(line, band_size), line, band_size, line.size)
-
-  prove every step in 0..line.size {
-    line[step] != some(not band[placing.round(place + step % band_size, band_size)])
-  } by {
-    whole_turns_cancel(place, step, band_size)
-  }
-
-  prove turns_agree(line, band_size)
 }
 
 pub proof fn run_folds_into_line(
@@ -30,30 +22,11 @@ pub proof fn run_folds_into_line(
 
   claim placing.has_part(fold(line, band_size), fold(run, band_size), first % band_size, band_size)
 
-  true_line_folds(line, band, band_size, place)
-  prove every step in 0..run.size {
-    run[step] != some(not band[((place + first) % band_size + step) % band_size])
-  } by {
-    remainders_add(place + first, step, band_size)
-    prove run[step] == line[first + step]
-  }
-
-  true_line_folds(run, band, band_size, (place + first) % band_size)
   prove every step in 0..run.size {
     run[step] is none
       or fold(line, band_size).get(placing.round(first % band_size + step % band_size, band_size))
         == some(run[step])
-  } by {
-    remainders_add(first, step, band_size)
-    whole_turns_cancel(first % band_size, step, band_size)
-    prove run[step] == line[first + step]
   }
-}
-
-proof fn remainders_add(first: Int, step: Int, band_size: Length) {
-  require first >= 0, step >= 0
-
-  claim (first % band_size + step) % band_size == (first + step) % band_size
 }
 
 pub proof fn whole_turns_cancel(place: Int, step: Int, band_size: Length) {
