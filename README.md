@@ -74,17 +74,25 @@ allows (src/layout.stet).
 
 ## What's proved, and what's tested
 The proofs go from the words to the band's marks, and from a list of shards back to the words. They
-suppose that the reader is given the band's own pattern, and that memory doesn't run out.
+suppose that the reader is given the band's own pattern, and that memory doesn't run out. A shard may
+have dots, which count toward its length, and may go round the rim any number of times.
 
 Proved:
-- **The promise.** If the shards of at least the minimum length were read correctly, and cover all but
-  the loss allowance, the words and the whole band come back. That holds for every pattern and every
-  break, even if shards overlap, and whatever the shorter shards say.
+- **The promise.** If the shards of at least the minimum length were read correctly, and their runs of
+  that length with no dot cover all but the loss allowance, the words and the whole band come back. That
+  holds for every pattern and every break, even if shards overlap, and whatever the shorter shards say.
 - Shards that were read correctly never give the wrong words, a wrong mark or a wrong place, however
   much is lost. You get the true words, or are told that too much is lost.
 - The order of the shards never changes the words, the marks or the places that are worked out.
+- If correctly read shards give the words when they're split at their hidden marks, they give the words
+  with dots instead.
+- Reading correctly past the start of a whole rim, with no dots, gives the same words, marks and places
+  as stopping after one turn.
+- A line whose turns agree becomes one turn, with every mark that was read on any of them and no other.
+  If they differ, it's kept whole and never placed.
 - Every shard is in the reading, and is given a place just when it agrees with the known marks there and
-  nowhere else. The markers alone place every correctly read shard of the minimum length.
+  nowhere else. The markers alone place every correctly read shard that has a run of the minimum length
+  with no dot.
 - Working out a reading always ends, and never crashes, whatever the shards are. The same goes for
   making a band's marks, once its pattern has been chosen.
 - A band that's accepted has no more marks than the pot has room for, holds the words, and has the
@@ -104,13 +112,15 @@ Only tested:
   lengths. If one of those tests fails, mend the program and leave the test as it is.
 - Reading the arguments, the pattern's code and the lines of shards, printing the card and the map, and
   the exit codes. One test takes random words through all of that, by way of a broken band.
+- That the dots at a line's ends are dropped, and how the map shows and orders shards with dots.
 - That the card's spacing and other millimetres fit the pot.
 - That a break which is worse than the promise can ever be read, and that shards which contradict each
   other or the parity are reported as disagreeing.
 - Without `--min-shard`, that the band allows the shortest shards, and is only refused if none would
   fit. That's compared with a search of every pattern on small pots, as is the choice with it.
 - That a pattern gets the layout with the most room, and a refusal's number of marks and its advice.
-- The count of spare parity checks, and the warning when there are few.
+- The count of spare parity checks, and the warning when there are few, both in the report and on
+  standard error.
 
 A misread mark in a shard that's used, or a wrong pattern, is outside the promise. The spare parity
 checks usually catch it, and the report warns you when there are too few of them. It always warns with
