@@ -165,8 +165,8 @@ fn agrees(known: [Mark?], shard: [Mark?], place: Size) -> Bool {
   claim result == fits(known, shard, place)
 
   for step, seen in shard {
-    mark = seen else continue
-    if known[wrapped(place + step, known.size)] == some(not mark) { return false }
+    mark = known[wrapped(place + step, known.size)] else continue
+    if seen == some(not mark) { return false }
   }
 
   true
