@@ -5,21 +5,31 @@ None.
 
 ## Rules that always hold
 Rules 1 to 4 cover lines with dots and overlaps too.
-1. The order in which I enter the shards never changes the result.
+1. The order in which I enter the shards never changes the result, of `decode` or of `identify`.
 2. I get my inscription back whenever runs of at least the minimum length, with no dot in them, cover
    all of the band but the loss allowance, wherever the breaks fall. Such a run may be a whole shard, or
    part of a line that has dots.
 3. A shard that fits several places is never forced into one.
-4. Shards that I read correctly never give the wrong words. If too much is lost, I'm told so.
+4. With the band's own pattern, shards that I read correctly never give the wrong words. If too much is
+   lost, I'm told so.
 5. The band fits round my pot, or else I'm told that it can't.
 6. A pot that's been fired stays readable: the same words and pattern always give the same marks.
 7. Reading correctly past the start of a whole rim, with no dots, gives the same result as stopping
    after exactly one turn.
 8. If correctly read shards give the words when I split them at their hidden marks, they give the words
    when I type dots instead.
+9. `identify` lists exactly the patterns that match, of all that `decode` accepts within the lengths
+   searched. So if my correctly read shards match my pot's own pattern, it's listed with my words.
+   A pattern matches just when:
+   - the shards that its markers and one another place, short ones included, show at least half of its
+     marks, where a dot shows nothing and a position counts once;
+   - the parity then gives words, with at least 8 checks spare, and the loss allowance is more than 1;
+   - and every shard fits somewhere on the completed band.
+10. Given the same lines, `decode` with any pattern that `identify` lists gives that row's words.
 
 ## Other rules that a user would notice
-- The potter states the minimum shard and the allowance. The pattern isn't stamped, so the reader gives it.
+- The potter states the minimum shard and the allowance. The pattern isn't stamped, so the reader gives it,
+  or has `identify` search for it.
 - A dot stands for a mark that's there but can't be read. It takes one position, agrees with either
   mark, and says nothing about it. A marker, another shard or the parity may supply that mark.
 - Dots at either end of a line are dropped before anything else, and a line of dots alone is skipped.
@@ -27,12 +37,13 @@ Rules 1 to 4 cover lines with dots and overlaps too.
 - Any character but a mark, a dot, a space or a tab, outside a comment, is refused with its line's number.
 - A shard fits a place if it differs from no marker and no mark that's known there. Lying over another
   shard doesn't rule a place out, so a shard may be entered twice, and pots with the same band mixed.
-- Short shards are only used for the words if the long ones aren't enough. A shard is long if it has the
-  minimum length, counting its dots, even if none of its runs counts toward the promise.
-- A shard that fits nowhere is listed as unplaced and otherwise ignored.
+- `decode` only uses short shards for the words if the long ones aren't enough. A shard is long if it has
+  the minimum length, counting its dots, even if none of its runs counts toward the promise.
+- `decode` lists a shard that fits nowhere as unplaced, and otherwise ignores it.
 - A line that's longer than the band has gone round more than once. If its turns agree wherever they
   overlap, it counts, and is shown, as one shard of the band's length, from the line's first mark. If
-  they differ anywhere, it's listed in full as "none fits" and ignored.
+  they differ anywhere, `decode` lists it in full as "none fits" and ignores it, and for `identify` it
+  rules out that length.
 - Where a line's turns overlap, a mark that was read on any turn replaces a dot. A dot that's left at the
   end of the one turn stays.
 - The map shows a shard with its dots, placed or not, and gives them no "gap" or "filled" row.
@@ -46,3 +57,5 @@ Rules 1 to 4 cover lines with dots and overlaps too.
 - An inscription can't be empty, or have control characters or marks that change the text's direction.
 - Lengths may have two decimal places. Marks may be typed in either case.
 - A line of shards may end with LF, CR LF or CR.
+- A marker counts toward a match's half only where a placed shard shows it. Half of 125 marks is 63.
+- Patterns that match with the same words still have a row each, and count as rivals for being sure.
