@@ -6,6 +6,9 @@ import ./parity { BitCount, Code, Width, is_lost, symbols_lost }
 
 part proofs/breaks
 
+// With fewer spare checks than this, a misreading has a fair chance of passing them all.
+const reassuring_checks = 8
+
 pub type Loss = Int where 0 <= it <= max_marks
 
 // A band of `marks` marks, which can be read if shards of at least `min_shard` marks cover all but
@@ -89,6 +92,14 @@ pub fn Layout.of(pattern: Pattern) -> Layout? {
 
 // How many bits of inscription the band holds.
 pub fn Layout.capacity(self) -> Int { @code.message_size() }
+
+// Words that aren't confirmed come with a warning, and don't identify a pattern.
+pub fn Layout.is_confirmed(self, spare_checks: Int) -> Bool {
+  // A lone parity symbol puts each mark in just one check, so two slips, or a slip and a gap, often
+  // cancel out, however many checks are spare.
+  are_interwoven = @code.parity_symbols > 1
+  are_interwoven and spare_checks >= reassuring_checks
+}
 
 fn with_period(pattern: Pattern, period: Length) -> Layout? {
   proved require pattern.marks % period == 0, period <= pattern.min_shard <= pattern.marks

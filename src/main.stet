@@ -80,9 +80,7 @@ fn decode(pattern: Pattern, file: cli.File?) {
   print(report.text(layout, reading))
   message = match reading.verdict {
     :recovered(_, spare_checks) => {
-      if not report.is_confirmed(layout, spare_checks) {
-        Log.line("rim: these words are unconfirmed")
-      }
+      if not layout.is_confirmed(spare_checks) { Log.line("rim: these words are unconfirmed") }
 
       return
     }

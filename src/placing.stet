@@ -266,6 +266,23 @@ fn lay(edit known: List<Mark?>, shard: [Mark?], place: Size) {
   }
 }
 
+pub fn all_fit(known: [Mark?], shards: [Shard]) -> Bool {
+  shards.all(shard => fit(known, shard) is not :nowhere)
+}
+
+// How many of the band's marks can be read on a shard that has just one place.
+pub fn count_shown(known: [Mark?], shards: [Shard]) -> Size {
+  var shown = List.filled(known.size, false)
+  for shard in shards {
+    :only(place) = fit(known, shard) else continue
+    for step, seen in shard {
+      if seen is not none { shown[wrapped(place + step, known.size)] = true }
+    }
+  }
+
+  shown.count(is_read => is_read)
+}
+
 // Takes a position that's less than two turns round the circle.
 fn wrapped(at: Size, size: Size) -> Size {
   if at >= size { at - size } else { at }

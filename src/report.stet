@@ -3,9 +3,6 @@ import ./layout { Layout }
 import ./marks
 import ./recovery { Piece, Reading }
 
-// With fewer spare checks than this, a misreading has a fair chance of passing them all.
-const reassuring_checks = 8
-
 data Stretch { start: Size, size: Size, kind: Str, marks: Text }
 
 pub fn text(layout: Layout, reading: Reading) -> Text {
@@ -36,17 +33,9 @@ pub fn text(layout: Layout, reading: Reading) -> Text {
   report
 }
 
-// Words that aren't confirmed come with a warning.
-pub fn is_confirmed(layout: Layout, spare_checks: Int) -> Bool {
-  // A lone parity symbol puts each mark in just one check, so two slips, or a slip and a gap, often
-  // cancel out, however many checks are spare.
-  are_interwoven = layout.code.parity_symbols > 1
-  are_interwoven and spare_checks >= reassuring_checks
-}
-
 fn confidence(layout: Layout, spare_checks: Int) -> Text {
   checks = spare_checks.with_noun("spare parity check", "spare parity checks")
-  if is_confirmed(layout, spare_checks) { return "Confirmed by {checks}." }
+  if layout.is_confirmed(spare_checks) { return "Confirmed by {checks}." }
   "With {checks}, a misread mark or a wrong pattern could have changed these words unnoticed."
 }
 
