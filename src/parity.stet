@@ -33,6 +33,9 @@ pub type Code {
 // `spare_checks` counts the equations that weren't needed, all of which held.
 pub data Filled { bits: List<Bool>, spare_checks: Int }
 
+// An even number of these bits are 1, in each codeword with at least this many parity symbols.
+pub data Check { bits: List<Size>, parity_symbols: Size }
+
 pub type Unsolved = too_few_bits | contradiction
 
 // Every one of the code's sums is 0.
@@ -217,6 +220,35 @@ pub fn Code.fill(self, bits: [Bool?]) -> Filled {
   proof gaps_cancel_the_rest(self, bits, filled, wanted)
   prove gap_ones(bits, filled) == flags(ones, @size)
   Filled { bits: filled, spare_checks }
+}
+
+// The checks that can be made on the known bits alone, in every code of their size.
+//
+// More parity only adds equations, so one elimination serves all of those codes. Each equation is
+// either spent on an unknown bit, or is left with none and becomes a check.
+pub fn checks_on(bits: [Bool?]) -> List<Check> {
+  size = BitCount.of(bits.size) else return []
+  width = symbol_width(size)
+  strongest = Code { size, width, parity_symbols: size / width }
+  positions = List.filled_by(size, at => Size(at))
+  effects = positions.map(at => strongest.effect(at))
+
+  var spent = List<(Int, BitSet)>(), checks = List<Check>()
+  for equation in 0..strongest.parity_size() {
+    var terms = BitSet.of(positions.filter(at => effects[at].has(equation)))
+    for (unknown, earlier) in spent {
+      if terms.has(unknown) { terms.toggle_all(earlier) }
+    }
+
+    left = positions.filter(at => terms.has(at))
+    if left.first_where(at => bits[at] is none) is some(unknown) {
+      spent.push((unknown, terms))
+    } else {
+      checks.push(Check { bits: left, parity_symbols: equation / width + 1 })
+    }
+  }
+
+  checks
 }
 
 // The equations that change when one bit is flipped.

@@ -74,3 +74,26 @@ test "spare checks catch a wrong bit" {
   bits[wrong] = bits[wrong].map(bit => not bit)
   expect code.fill(bits) fails :contradiction
 }
+
+test "the checks on the known bits pass just when filling the gaps does" (seed: u64) {
+  var rng = random.new(seed)
+  size = rng.between(1, 300)
+  code = Code.of(size, rng.between(0, size / symbol_width(size))) else panic("it has room")
+  codeword = code.encode(List.filled_by(code.message_size(), _ => rng.chance(0.5)))
+  share_lost = rng.float() / 2.0
+  var bits = codeword.map(bit => if rng.chance(share_lost) { none } else { some(bit) })
+  checks = checks_on(bits).filter(check => check.parity_symbols <= code.parity_symbols)
+  for slips in 0..4 {
+    all_pass = checks.all(check => check.bits.count(at => bits[at] == true) % 2 == 0)
+    expect all_pass or slips > 0
+    {
+      spare_checks = code.fill(bits).spare_checks
+      expect all_pass and checks.size == spare_checks
+    } catch e {
+      expect e is :too_few_bits or not all_pass
+    }
+
+    wrong = rng.below(size)
+    bits[wrong] = bits[wrong].map(bit => not bit)
+  }
+}
