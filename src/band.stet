@@ -1,9 +1,9 @@
 // Weaves markers, inscription and parity into one band, and restores a band that has gaps.
 import ./inscription { Inscription }
 import ./layout { Layout, Pattern, parity_covers_break }
-import ./markers { data_before, data_only_grows }
+import ./markers { Grid, data_before, data_only_grows }
 import ./marks { Mark }
-import ./parity { Unsolved }
+import ./parity { Check, Unsolved }
 import ./placing { forgets_nothing, is_true_to }
 
 pub data Restored { words: Inscription, marks: List<Mark>, spare_checks: Int }
@@ -174,6 +174,22 @@ fn unweave(layout: Layout, known: [Mark?]) -> List<Bool?> {
   }
 
   bits
+}
+
+// The marks that aren't markers, as they were stamped.
+pub fn data_marks(grid: Grid, known: [Mark?]) -> List<Mark?> {
+  var data = List<Mark?>()
+  for at, marker in grid.markers() {
+    if marker is none { data.push(known[at]) }
+  }
+
+  data
+}
+
+// A check says nothing about a layout that has too little parity for it.
+pub fn passes(layout: Layout, data: [Mark?], check: Check) -> Bool {
+  layout.code.parity_symbols < check.parity_symbols
+    or check.bits.count(at => data[at] == some(not is_flipped(layout.pattern, at))) % 2 == 0
 }
 
 // About half of the data is flipped, by SplitMix64 seeded with the pattern. That keeps the band

@@ -140,6 +140,11 @@ fn most_symbols_lost(pattern: Pattern, data_size: BitCount) -> Size {
   most
 }
 
+// Every grid that a band of this length may have.
+pub fn grids(marks: Length) -> List<Grid> {
+  divisors(marks).filter_map(period => Grid.of(period, marks / period))
+}
+
 // In ascending order.
 fn divisors(number: Length) -> List<Length> {
   claim every divisor in result { number % divisor == 0 }

@@ -95,7 +95,7 @@ pub fn Code.of(size: BitCount, parity_symbols: Size) -> Code? {
 
 pub fn Code.message_size(self) -> Int { @size - @parity_size() }
 
-fn Code.parity_size(self) -> Int { @parity_symbols * @width }
+pub fn Code.parity_size(self) -> Int { @parity_symbols * @width }
 
 // The parity is spread evenly among the whole symbols.
 fn Code.is_parity(self, at: Int) -> Bool {

@@ -1,8 +1,9 @@
 // Finds every pattern that the shards match, for a pot whose card is lost.
-import ./layout { Layout, Pattern }
+import ./layout { Layout, Pattern, grids }
 import ./markers { Length }
 import ./marks { Shard }
 import ./matching { Match }
+import ./sieve { Sieve }
 import ./turns
 
 const longest_band = 1000
@@ -39,10 +40,13 @@ pub fn matches(lines: [Shard], lengths: Lengths) -> List<Match> {
 }
 
 fn matches_of_size(size: Length, shards: [Shard]) -> List<Match> {
+  sieves = grids(size).filter_map(grid => Sieve.of(grid, shards))
   var found = List<Match>()
   for min_shard in 1..=size {
+    if not sieves.any(sieve => sieve.grid.period <= min_shard) { continue }
     for loss in 0..=size - min_shard {
       layout = Layout.of(Pattern { marks: size, min_shard, loss }) else continue
+      if not sieves.any(sieve => sieve.admits(layout)) { continue }
       found.push(matching.judge(layout, shards) else continue)
     }
   }
