@@ -7,21 +7,27 @@ import ./card
 import ./inscription { Inscription }
 import ./layout { Layout, Loss, Pattern }
 import ./markers { Length, max_marks }
-import ./marks
+import ./marks { Shard }
 import ./plan { Distance, Pot }
 import ./recovery
 import ./report
+import ./search { Lengths }
 
 // Stamps words round a pot's rim so that they can be read from its shards.
 type Command =
   | encode(words: Inscription, Encode)         // print the band of marks for an inscription
   | decode(pattern: Pattern, file: cli.File?)  // read shards, one on each line, and print the words
+  | identify(file: cli.File?, Identify)        // read shards whose pattern code is lost
 
 data Encode {
   circumference: Distance,  // the distance round the pot, where the band goes
   stamp: Distance,  // the room that one mark needs
   min_shard: Length?,  // the shortest shard to rely on (default: as short as the pot allows)
   loss: Loss?,  // the total that may be lost (default: a tenth of what the pot has room for)
+}
+
+data Identify {
+  marks: Lengths = Lengths {},  // the lengths of band to consider
 }
 
 Command is cli.Cli
@@ -32,6 +38,8 @@ Encode is cli.Cli {
   min_shard as "--min-shard MARKS",
   loss as "--loss MARKS"
 }
+
+Identify is cli.Cli { marks as "--marks LOW-HIGH" }
 
 table Exit    | code: u8 {
   impossible  | 1
@@ -46,7 +54,7 @@ fn encode(words: Inscription, options: Encode) {
   bits = inscription.to_bits(words).size
   loss = options.loss else (pot.room() / 10)
   layout = plan.choose(pot, bits, options.min_shard, loss) catch e {
-    fail Failure { exit: :impossible, message: why_too_long(pot, bits, loss, e.needs) }
+    fail impossible(why_too_long(pot, bits, loss, e.needs))
   }
 
   print(card.text(pot, layout, band.encode(layout, words)))
@@ -69,14 +77,7 @@ fn advice(pot: Pot, bits: Size, loss: Loss) -> Text {
 
 fn decode(pattern: Pattern, file: cli.File?) {
   layout = Layout.of(pattern) else fail bad_input("no band has the pattern {pattern}")
-  input = io.reader_or_stdin(file?.path()).read_all() catch e { fail bad_input("{e}") }
-  shards = marks.parse_shards(input) catch e {
-    fail bad_input(
-      "line {e.line}: a shard can only have the marks o and x, and a dot (.) for a hidden one"
-    )
-  }
-
-  reading = recovery.recover(layout, shards)
+  reading = recovery.recover(layout, read_lines(file))
   print(report.text(layout, reading))
   message = match reading.verdict {
     :recovered(_, spare_checks) => {
@@ -88,8 +89,33 @@ fn decode(pattern: Pattern, file: cli.File?) {
     :disagreement => "the shards disagree: check the pattern, and look for a misread or stray shard"
   }
 
-  fail Failure { exit: :impossible, message }
+  fail impossible(message)
 }
+
+fn identify(file: cli.File?, options: Identify) {
+  lines = read_lines(file)
+  matches = search.matches(lines, options.marks)
+  if matches.is_empty() {
+    fail impossible("no pattern matches: add more shards, or leave out a doubtful one")
+  }
+
+  print(matches.map(report.match_row).join(""))
+  sure = search.sure(matches)
+    else fail impossible("no pattern is sure, so these words are only possible")
+  layout = Layout.of(sure.pattern) else panic("a pattern that matches has a layout")
+  print("\n{report.map(recovery.recover(layout, lines))}")
+}
+
+fn read_lines(file: cli.File?) -> List<Shard> {
+  input = io.reader_or_stdin(file?.path()).read_all() catch e { fail bad_input("{e}") }
+  marks.parse_shards(input) catch e {
+    fail bad_input(
+      "line {e.line}: a shard can only have the marks o and x, and a dot (.) for a hidden one"
+    )
+  }
+}
+
+fn impossible(message: Str) -> Failure { Failure { exit: :impossible, message } }
 
 fn bad_input(message: Str) -> Failure { Failure { exit: :bad_input, message } }
 
@@ -104,6 +130,7 @@ fn main() -> u8 {
   match command {
     :encode(words, options) => encode(words, options)
     :decode(pattern, file) => decode(pattern, file)
+    :identify(file, options) => identify(file, options)
   } catch failure {
     return io.report(failure.exit.code, "rim: {system.unquoted_line(failure.message)}")
   }

@@ -1,6 +1,7 @@
 // What's printed after a reading: the words, and a map of the shards and gaps round the rim.
 import ./layout { Layout }
 import ./marks
+import ./matching { Match }
 import ./recovery { Piece, Reading }
 
 data Stretch { start: Size, size: Size, kind: Str, marks: Text }
@@ -9,11 +10,16 @@ pub fn text(layout: Layout, reading: Reading) -> Text {
   // The first line is the words that were recovered.
   claim if reading.verdict is :recovered(words, _) { result.starts_with(words + "\n") }
 
-  var report = ""
-  if reading.verdict is :recovered(words, spare_checks) {
-    report.add("{words}\n\n{confidence(layout, spare_checks)}\n")
-  }
+  :recovered(words, spare_checks) = reading.verdict else return map(reading)
+  "{words}\n\n{confidence(layout, spare_checks)}\n{map(reading)}"
+}
 
+pub fn match_row(found: Match) -> Text {
+  "{found.pattern}".pad_end(14) + "{found.checks} checks".pad_end(12) + "{found.words}\n"
+}
+
+pub fn map(reading: Reading) -> Text {
+  var report = ""
   size = reading.known.size
   shards = reading.pieces.filter_map(piece => placed(piece))
   for stretch in (shards + gaps(reading, shards)).sorted_by(stretch => stretch.start) {
