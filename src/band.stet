@@ -102,6 +102,14 @@ pub fn restore(layout: Layout, known: [Mark?]) -> Restored {
 
   claim if is_solvable(layout, known) { never fails :too_few_bits } else { fails }
 
+  // Whatever the marks are, it gives a band that could have been stamped for its words.
+  claim if succeeds { is_band_for(layout, result.words, result.marks) }
+
+  // Each unknown mark uses up one check.
+  claim if succeeds and forgets_nothing(layout.grid.markers(), known) {
+    result.spare_checks == layout.code.parity_size() - known.count(mark => mark is none)
+  }
+
   bits = unweave(layout, known)
   prove every is_kept: List<Bool> {
     if layout.pattern.allows(is_kept) and has_kept_marks(known, is_kept) {
@@ -153,6 +161,10 @@ fn unweave(layout: Layout, known: [Mark?]) -> List<Bool?> {
     }
   }
 
+  claim if forgets_nothing(layout.grid.markers(), known) {
+    result.count(bit => bit is none) == known.count(mark => mark is none)
+  }
+
   // It undoes `weave`.
   claim every codeword: List<Bool> {
     every stamped: List<Mark> {
@@ -167,6 +179,9 @@ fn unweave(layout: Layout, known: [Mark?]) -> List<Bool?> {
   for at, marker in layout.grid.markers() {
     invariant bits.size == data_before(layout.grid.markers(), at)
     invariant has_known_bits(layout.grid.markers(), known, bits, at)
+    invariant if forgets_nothing(layout.grid.markers(), known) {
+      bits.count(bit => bit is none) == known[..at].count(mark => mark is none)
+    }
 
     if marker is not none { continue }
     flipped = is_flipped(layout.pattern, bits.size)

@@ -83,6 +83,8 @@ pub fn from_bits(bits: [Bool]) -> Inscription? {
     if spells(bits, words) { result == words }
   }
 
+  claim if result is some(words) { spells(bits, words) }
+
   end = try bits.find_last_where(bit => bit)
   if end < header_width { return none }
   alphabet = try Alphabet.all.get(number_of(bits[..header_width]))

@@ -37,6 +37,7 @@ pub type Layout { pub readonly pattern: Pattern, pub readonly grid: Grid, pub re
     and @grid.period <= @pattern.min_shard <= @pattern.marks
   claim @code.size == @grid.data_size()
   claim covers_all_gaps(@pattern, @code.size, @code.width, @code.parity_symbols)
+  claim (@code.parity_symbols > 1) == (@pattern.loss > 1)
 
 // What's left of a band keeps within its pattern: no more than the allowance is lost, and the rest
 // is in runs of at least the minimum length.
@@ -102,8 +103,8 @@ pub fn Layout.is_confirmed(self, spare_checks: Int) -> Bool {
 }
 
 fn with_period(pattern: Pattern, period: Length) -> Layout? {
-  proved require pattern.marks % period == 0, period <= pattern.min_shard <= pattern.marks
-  proved require pattern.loss <= pattern.marks
+  proved require pattern.marks % period == 0, period <= pattern.min_shard
+  proved require pattern.min_shard + pattern.loss <= pattern.marks
 
   grid = try Grid.of(period, pattern.marks / period)
   data_size = try BitCount.of(grid.data_size())
@@ -119,6 +120,7 @@ fn with_period(pattern: Pattern, period: Length) -> Layout? {
 fn most_symbols_lost(pattern: Pattern, data_size: BitCount) -> Size {
   proved require pattern.loss <= pattern.marks
   claim covers_all_gaps(pattern, data_size, parity.symbol_width(data_size), result)
+  claim if pattern.min_shard + pattern.loss <= pattern.marks { (result > 1) == (pattern.loss > 1) }
 
   width = parity.symbol_width(data_size)
   last_symbol_lacks = data_size.round_up(width) - data_size
@@ -130,6 +132,9 @@ fn most_symbols_lost(pattern: Pattern, data_size: BitCount) -> Size {
     invariant every fewer in fewest_gaps..gaps {
       most_touched(pattern, data_size, width, fewer) <= most
     }
+
+    invariant most <= pattern.loss
+    invariant if gaps > fewest_gaps >= 1 and pattern.loss > 1 { most > 1 }
 
     lost = min(pattern.loss, pattern.marks - gaps * pattern.min_shard)
     touched = (lost + gaps * 2 * (width - 1) + last_symbol_lacks) / width

@@ -1,27 +1,85 @@
 // Decides whether shards match a pattern that may not be their own.
-import ./band
+import ./band { is_band_for, is_solvable }
 import ./inscription { Inscription }
 import ./layout { Layout, Pattern }
 import ./markers { Grid }
 import ./marks { Mark, Shard }
-import ./placing
+import ./placing { all_broke_from, is_end_of, is_implied, is_true_to, marks_shown }
 
 pub data Match { pattern: Pattern, checks: Int, words: Inscription }
 
+pub spec fn is_match(layout: Layout, shards: [Shard], found: Match) -> Bool {
+  found.pattern == layout.pattern and any known: List<Mark?> {
+    any completed: List<Mark> {
+      shows_half(layout.grid, shards, known)
+        and confirms(layout, known, completed, found)
+        and all_broke_from(shards, completed)
+    }
+  }
+}
+
+// `known` has just what placing the shards adds to the markers, and they show at least half of it.
+pub spec fn shows_half(grid: Grid, shards: [Shard], known: [Mark?]) -> Bool {
+  is_end_of(known, grid.markers(), shards)
+    and is_implied(known, grid.markers(), shards)
+    and 2 * marks_shown(known, shards) >= grid.size()
+}
+
+// The parity completes the known marks, and so gives words that count as confirmed.
+pub spec fn confirms(layout: Layout, known: [Mark?], completed: [Mark], found: Match) -> Bool {
+  is_solvable(layout, known)
+    and is_true_to(known, completed)
+    and is_band_for(layout, found.words, completed)
+    and found.checks == layout.code.parity_size() - known.count(mark => mark is none)
+    and found.checks >= 8
+    and layout.pattern.loss > 1
+}
+
 // The shards have already been folded to the band's length.
 pub fn judge(layout: Layout, shards: [Shard]) -> Match? {
+  claim if result is some(found) { is_match(layout, shards, found) }
+  claim every found: Match {
+    if is_match(layout, shards, found) { result == found }
+  }
+
   known = try place_half(layout.grid, shards)
   restored = band.restore(layout, known) catch _ { return none }
   if not layout.is_confirmed(restored.spare_checks) { return none }
 
   completed = restored.marks.map(mark => some(mark))
   if not placing.all_fit(completed, shards) { return none }
+  prove all_broke_from(shards, restored.marks)
+  prove shows_half(layout.grid, shards, known)
   Match { pattern: layout.pattern, checks: restored.spare_checks, words: restored.words }
 }
 
 // Returns the marks that are known once the shards are placed, or none if they clash or show less
 // than half of the band.
 pub fn place_half(grid: Grid, shards: [Shard]) -> List<Mark?>? {
+  claim every stamped: List<Mark> {
+    if is_true_to(grid.markers(), stamped) and all_broke_from(shards, stamped) {
+      if result is some(placed) {
+        shows_half(grid, shards, placed) and is_true_to(placed, stamped)
+      }
+    }
+  }
+
+  claim every stamped: List<Mark> {
+    every placed: List<Mark?> {
+      if is_true_to(grid.markers(), stamped)
+          and all_broke_from(shards, stamped)
+          and shows_half(grid, shards, placed) {
+        result == placed
+      }
+    }
+  }
+
   known = placing.settle(grid.markers(), shards) catch _ { return none }
+  prove every placed: List<Mark?> {
+    if shows_half(grid, shards, placed) and is_end_of(known, grid.markers(), shards) {
+      placed == known
+    }
+  }
+
   if 2 * placing.count_shown(known, shards) >= known.size { known } else { none }
 }

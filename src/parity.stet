@@ -161,6 +161,10 @@ pub fn Code.fill(self, bits: [Bool?]) -> Filled {
   require bits.size == @size
   claim if succeeds { @is_codeword(result.bits) and agrees(bits, result.bits) }
 
+  claim if succeeds {
+    result.spare_checks == @parity_size() - bits.count(bit => bit is none)
+  }
+
   // It never picks one codeword of several, or misses the one that there is.
   claim every codeword: List<Bool> {
     if @is_codeword(codeword) and agrees(bits, codeword) {

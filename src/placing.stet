@@ -89,6 +89,21 @@ pub spec fn is_end_of(settled: [Mark?], markers: [Mark?], shards: [Shard]) -> Bo
   }
 }
 
+// The known marks place one of the shards, and it shows the mark at `at`.
+pub spec fn is_shown(known: [Mark?], shards: [Shard], at: Int) -> Bool {
+  any shard in shards {
+    any place in 0..known.size {
+      has_one_place(known, shard, place) and any step in 0..shard.size {
+        shard[step] is not none and round(place + step, known.size) == at
+      }
+    }
+  }
+}
+
+pub spec fn marks_shown(known: [Mark?], shards: [Shard]) -> Int {
+  range_list(0, known.size).count(at => is_shown(known, shards, at))
+}
+
 pub fn fit(known: [Mark?], shard: [Mark?]) -> Fit {
   // A shard is given a place just when it fits there and nowhere else.
   claim if result is :only(chosen) { has_one_place(known, shard, chosen) }
@@ -267,15 +282,30 @@ fn lay(edit known: List<Mark?>, shard: [Mark?], place: Size) {
 }
 
 pub fn all_fit(known: [Mark?], shards: [Shard]) -> Bool {
+  claim result == every shard in shards {
+    any place in 0..known.size { fits(known, shard, place) }
+  }
+
   shards.all(shard => fit(known, shard) is not :nowhere)
 }
 
 // How many of the band's marks can be read on a shard that has just one place.
 pub fn count_shown(known: [Mark?], shards: [Shard]) -> Size {
+  claim result == marks_shown(known, shards)
+
   var shown = List.filled(known.size, false)
-  for shard in shards {
+  for done, shard in shards {
+    invariant every at in 0..known.size { shown[at] == is_shown(known, shards[..done], at) }
+
     :only(place) = fit(known, shard) else continue
     for step, seen in shard {
+      invariant every at in 0..known.size {
+        shown[at]
+          == (is_shown(known, shards[..done], at) or any earlier in 0..step {
+            shard[earlier] is not none and round(place + earlier, known.size) == at
+          })
+      }
+
       if seen is not none { shown[wrapped(place + step, known.size)] = true }
     }
   }

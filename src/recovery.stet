@@ -5,7 +5,8 @@ import ./layout { Layout, Pattern, is_whole }
 import ./markers { is_in_run }
 import ./marks { Mark, Shard }
 import ./placing {
-  Fit, all_broke_from, broke_from, forgets_nothing, has_one_place, is_end_of, is_laid, is_true_to,
+  Fit, all_broke_from, broke_from, forgets_nothing, has_one_place, is_end_of, is_laid, is_shown,
+  is_true_to,
 }
 import ./turns { all_were_read_from, was_read_from }
 

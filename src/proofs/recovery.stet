@@ -10,17 +10,6 @@ spec fn covered(pattern: Pattern, stamped: [Mark], lines: [Shard]) -> [Bool] {
   range_list(0, stamped.size).map(at => is_covered(pattern, stamped, lines, at))
 }
 
-// The markers alone place one of the shards, and it shows the mark at `at`.
-spec fn is_shown(markers: [Mark?], shards: [Shard], at: Int) -> Bool {
-  any shard in shards {
-    any place in 0..markers.size {
-      has_one_place(markers, shard, place) and any step in 0..shard.size {
-        shard[step] is not none and placing.round(place + step, markers.size) == at
-      }
-    }
-  }
-}
-
 // The shards show all that's left after a break that the pattern allows.
 spec fn is_enough(layout: Layout, shards: [Shard], is_kept: [Bool]) -> Bool {
   layout.pattern.allows(is_kept) and every at in 0..is_kept.size {
