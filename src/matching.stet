@@ -5,6 +5,8 @@ import ./layout { Layout, Pattern }
 import ./markers { Grid }
 import ./marks { Mark, Shard }
 import ./placing { all_broke_from, is_end_of, is_implied, is_true_to, marks_shown }
+import ./recovery
+import ./turns { all_were_read_from }
 
 pub data Match { pattern: Pattern, checks: Int, words: Inscription }
 
@@ -82,4 +84,62 @@ pub fn place_half(grid: Grid, shards: [Shard]) -> List<Mark?>? {
   }
 
   if 2 * placing.count_shown(known, shards) >= known.size { known } else { none }
+}
+
+// Decoding the same lines with a pattern that matches gives the match's words.
+pub proof fn decode_agrees(layout: Layout, lines: [Shard], found: Match) {
+  spec size = layout.pattern.marks
+  spec shards = lines.map(line => turns.fold(line, size))
+
+  require is_match(layout, shards, found)
+
+  claim if recovery.recover(layout, lines) returns reading {
+    reading.verdict is :recovered(words, _) and words == found.words
+  }
+
+  prove every completed: List<Mark> {
+    if completed.size == size and all_broke_from(shards, completed) {
+      all_were_read_from(lines, completed)
+    }
+  } by {
+    prove every line in lines {
+      every place in 0..size {
+        if placing.broke_from(turns.fold(line, size), completed, place) {
+          turns.was_read_from(line, completed, place)
+        }
+      }
+    } by {
+      turns.true_shard_unfolds(line, completed, size, place)
+    }
+  }
+
+  if recovery.recover(layout, lines) returns reading and reading.verdict is :too_much_lost {
+    prove is_end_of(reading.known, layout.grid.markers(), shards)
+    prove every known: List<Mark?> {
+      if shows_half(layout.grid, shards, known) and is_solvable(layout, known) {
+        is_solvable(layout, reading.known)
+      }
+    } by {
+      band.more_marks_stay_solvable(layout, known, reading.known)
+    }
+  }
+}
+
+// If correctly read lines match their pot's own pattern, it's with the words that were stamped.
+// The claim's condition only supposes that memory doesn't run out.
+pub proof fn own_pattern_gives_own_words(
+  layout: Layout,
+  words: Inscription,
+  stamped: [Mark],
+  lines: [Shard],
+  found: Match,
+) {
+  spec shards = lines.map(line => turns.fold(line, layout.pattern.marks))
+
+  require is_band_for(layout, words, stamped), all_were_read_from(lines, stamped)
+  require is_match(layout, shards, found)
+
+  claim if recovery.recover(layout, lines) returns _ { found.words == words }
+
+  decode_agrees(layout, lines, found)
 }

@@ -1,5 +1,4 @@
 import ./marks
-import ./recovery
 
 fn layout_of(code: Str) -> Layout {
   Layout.of(Pattern.read(code) else panic("it's a pattern")) else panic("it has room")

@@ -34,3 +34,14 @@ pub proof fn whole_turns_cancel(place: Int, step: Int, band_size: Length) {
 
   claim (place + step) % band_size == placing.round(place + step % band_size, band_size)
 }
+
+// A line that folds into a true shard was read correctly on every turn.
+pub proof fn true_shard_unfolds(line: [Mark?], band: [Mark], band_size: Length, place: Int) {
+  require band.size == band_size, broke_from(fold(line, band_size), band, place)
+
+  claim was_read_from(line, band, place)
+
+  prove every step in 0..line.size { line[step] != some(not band[(place + step) % band.size]) } by {
+    whole_turns_cancel(place, step, band_size)
+  }
+}
