@@ -10,7 +10,7 @@
 // equations that are left over check the bits that were read.
 import bitset { BitSet }
 
-part proofs/field, proofs/distance, proofs/elimination, proofs/message
+part proofs/field, proofs/distance, proofs/elimination, proofs/message, proofs/checks
 
 const max_width = 10
 
@@ -28,6 +28,7 @@ pub type Code {
 }
   // The field has a number for each symbol.
   claim @size <= @width << @width
+  claim @width == symbol_width(@size)
   claim @parity_symbols * @width <= @size
 
 // `spare_checks` counts the equations that weren't needed, all of which held.
@@ -47,6 +48,19 @@ pub spec fn Code.is_codeword(self, bits: [Bool]) -> Bool {
 // No bit that's known differs from the codeword.
 pub spec fn agrees(bits: [Bool?], codeword: [Bool]) -> Bool {
   bits.size == codeword.size and every at in 0..bits.size { bits[at] != some(not codeword[at]) }
+}
+
+// The check needs only bits that are known, and every codeword that it's meant for passes it.
+pub spec fn is_check_on(check: Check, bits: [Bool?]) -> Bool {
+  (every at in check.bits { bits.get(at) is some(some(_)) }) and every code: Code {
+    every codeword: List<Bool> {
+      if code.size == bits.size
+          and code.parity_symbols >= check.parity_symbols
+          and code.is_codeword(codeword) {
+        check.bits.count(at => codeword.get(at) == true) % 2 == 0
+      }
+    }
+  }
 }
 
 // How many symbols have a bit that's unknown.
@@ -231,6 +245,8 @@ pub fn Code.fill(self, bits: [Bool?]) -> Filled {
 // More parity only adds equations, so one elimination serves all of those codes. Each equation is
 // either spent on an unknown bit, or is left with none and becomes a check.
 pub fn checks_on(bits: [Bool?]) -> List<Check> {
+  claim every check in result { is_check_on(check, bits) }
+
   size = BitCount.of(bits.size) else return []
   width = symbol_width(size)
   strongest = Code { size, width, parity_symbols: size / width }
@@ -239,16 +255,32 @@ pub fn checks_on(bits: [Bool?]) -> List<Check> {
 
   var spent = List<(Int, BitSet)>(), checks = List<Check>()
   for equation in 0..strongest.parity_size() {
+    invariant every each in spent { is_always_even(each.1, size, equation / width + 1) }
+    invariant every check in checks { is_check_on(check, bits) }
+
+    parity_symbols = equation / width + 1
     var terms = BitSet.of(positions.filter(at => effects[at].has(equation)))
+    proof equation_is_even(strongest, equation, terms)
     for (unknown, earlier) in spent {
-      if terms.has(unknown) { terms.toggle_all(earlier) }
+      invariant is_always_even(terms, size, parity_symbols)
+
+      if not terms.has(unknown) { continue }
+      spec before = terms
+      terms.toggle_all(earlier)
+      proof evens_add(before, earlier, terms, size, parity_symbols)
     }
 
     left = positions.filter(at => terms.has(at))
     if left.first_where(at => bits[at] is none) is some(unknown) {
       spent.push((unknown, terms))
     } else {
-      checks.push(Check { bits: left, parity_symbols: equation / width + 1 })
+      prove every codeword: List<Bool> {
+        (left.count(at => codeword.get(at) == true) % 2 == 1) == is_odd(terms, codeword, size)
+      } by {
+        odd_by_counting(terms, codeword, positions)
+      }
+
+      checks.push(Check { bits: left, parity_symbols })
     }
   }
 
