@@ -48,6 +48,15 @@ spec fn has_known_bits(markers: [Mark?], known: [Mark?], bits: [Bool?], end: Int
   }
 }
 
+// Each of the data's marks is the known mark at its place between the markers.
+pub spec fn is_data_of(markers: [Mark?], known: [Mark?], data: [Mark?]) -> Bool {
+  known.size == markers.size and every next in 0..data.size {
+    any at in 0..known.size {
+      markers[at] is none and data_before(markers, at) == next and data[next] == known[at]
+    }
+  }
+}
+
 // These marks are enough for the parity to give the rest.
 pub spec fn is_solvable(layout: Layout, known: [Mark?]) -> Bool {
   opaque
@@ -193,8 +202,16 @@ fn unweave(layout: Layout, known: [Mark?]) -> List<Bool?> {
 
 // The marks that aren't markers, as they were stamped.
 pub fn data_marks(grid: Grid, known: [Mark?]) -> List<Mark?> {
+  proved require forgets_nothing(grid.markers(), known)
+  claim result.size == grid.data_size() and is_data_of(grid.markers(), known, result)
+  claim result.count(mark => mark is none) == known.count(mark => mark is none)
+
   var data = List<Mark?>()
   for at, marker in grid.markers() {
+    invariant data.size == data_before(grid.markers(), at)
+      and is_data_of(grid.markers(), known, data)
+    invariant data.count(mark => mark is none) == known[..at].count(mark => mark is none)
+
     if marker is none { data.push(known[at]) }
   }
 
@@ -203,8 +220,40 @@ pub fn data_marks(grid: Grid, known: [Mark?]) -> List<Mark?> {
 
 // A check says nothing about a layout that has too little parity for it.
 pub fn passes(layout: Layout, data: [Mark?], check: Check) -> Bool {
+  proved require every at in check.bits { at < data.size }
+  claim never panics
+
   layout.code.parity_symbols < check.parity_symbols
     or check.bits.count(at => data[at] == some(not is_flipped(layout.pattern, at))) % 2 == 0
+}
+
+// A band's own pattern passes every check on marks that are true.
+pub proof fn true_marks_pass(
+  layout: Layout,
+  words: Inscription,
+  stamped: [Mark],
+  known: [Mark?],
+  data: [Mark?],
+  check: Check,
+) {
+  require is_band_for(layout, words, stamped), is_true_to(known, stamped)
+  require data.size == layout.code.size, is_data_of(layout.grid.markers(), known, data)
+  require parity.is_check_on(check, data)
+
+  claim passes(layout, data, check)
+
+  prove every codeword: List<Bool> {
+    if is_woven(layout.pattern, layout.grid.markers(), codeword, stamped) {
+      check.bits.count(at => data[at] == some(not is_flipped(layout.pattern, at)))
+        == check.bits.count(at => codeword.get(at) == true)
+    }
+  } by {
+    count_same(
+      check.bits,
+      at => data[at] == some(not is_flipped(layout.pattern, at)),
+      at => codeword.get(at) == true,
+    )
+  }
 }
 
 // About half of the data is flipped, by SplitMix64 seeded with the pattern. That keeps the band

@@ -58,6 +58,7 @@ pub fn judge(layout: Layout, shards: [Shard]) -> Match? {
 // Returns the marks that are known once the shards are placed, or none if they clash or show less
 // than half of the band.
 pub fn place_half(grid: Grid, shards: [Shard]) -> List<Mark?>? {
+  claim if result is some(placed) { placing.forgets_nothing(grid.markers(), placed) }
   claim every stamped: List<Mark> {
     if is_true_to(grid.markers(), stamped) and all_broke_from(shards, stamped) {
       if result is some(placed) {

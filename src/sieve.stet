@@ -6,22 +6,64 @@ import ./band
 import ./layout { Layout }
 import ./markers { Grid }
 import ./marks { Mark, Shard }
-import ./matching
+import ./matching { Match, is_match }
 import ./parity { Check }
 import ./placing
 
 // `data` has the marks that aren't markers, of which `unknown` are missing.
 pub type Sieve { pub readonly grid: Grid, data: List<Mark?>, unknown: Size, checks: List<Check> }
+  claim every check in @checks { parity.is_check_on(check, @data) }
 
 // Returns none if no pattern with this grid can match.
 pub fn Sieve.of(grid: Grid, shards: [Shard]) -> Sieve? {
+  // No match is ever ruled out.
+  claim every layout: Layout {
+    every found: Match {
+      if layout.grid == grid and is_match(layout, shards, found) {
+        result is some(made) and made.admits(layout)
+      }
+    }
+  }
+
   known = try matching.place_half(grid, shards)
   if not placing.all_fit(known, shards) { return none }
   data = band.data_marks(grid, known)
-  Sieve { grid, data, unknown: data.count(mark => mark is none), checks: parity.checks_on(data) }
+  checks = parity.checks_on(data)
+  prove every layout: Layout {
+    every found: Match {
+      every completed: List<Mark> {
+        every check in checks {
+          if layout.grid == grid and matching.confirms(layout, known, completed, found) {
+            band.passes(layout, data, check)
+          }
+        }
+      }
+    }
+  } by {
+    band.true_marks_pass(layout, found.words, completed, known, data, check)
+  }
+
+  sieve = Sieve { grid, data, unknown: data.count(mark => mark is none), checks }
+  prove every layout: Layout {
+    every found: Match {
+      if layout.grid == grid and is_match(layout, shards, found) { sieve.admits(layout) }
+    }
+  } by {
+    prove any completed: List<Mark> { matching.confirms(layout, known, completed, found) }
+    prove layout.is_confirmed(layout.code.parity_size() - sieve.unknown)
+    prove every check in sieve.checks { band.passes(layout, sieve.data, check) }
+    prove sieve.checks.all(check => band.passes(layout, sieve.data, check))
+  }
+
+  sieve
 }
 
 pub fn Sieve.admits(self, layout: Layout) -> Bool {
+  claim never panics
+  claim if layout.grid == @grid and layout.is_confirmed(layout.code.parity_size() - @unknown) {
+    result == every check in @checks { band.passes(layout, @data, check) }
+  }
+
   layout.grid == @grid
     and layout.is_confirmed(layout.code.parity_size() - @unknown)
     and @checks.all(check => band.passes(layout, @data, check))
