@@ -35,6 +35,7 @@ pub Pattern is FromText {
 pub type Layout { pub readonly pattern: Pattern, pub readonly grid: Grid, pub readonly code: Code }
   claim @grid.period * @grid.blocks == @pattern.marks
     and @grid.period <= @pattern.min_shard <= @pattern.marks
+  claim Grid.of(@grid.period, @grid.blocks) == @grid
   claim @code.size == @grid.data_size()
   claim covers_all_gaps(@pattern, @code.size, @code.width, @code.parity_symbols)
   claim (@code.parity_symbols > 1) == (@pattern.loss > 1)
@@ -147,15 +148,34 @@ fn most_symbols_lost(pattern: Pattern, data_size: BitCount) -> Size {
 
 // Every grid that a band of this length may have.
 pub fn grids(marks: Length) -> List<Grid> {
+  claim every layout: Layout {
+    if layout.pattern.marks == marks { result.has(layout.grid) }
+  } by {
+    prove if layout.pattern.marks == marks {
+      divisors(marks).has(layout.grid.period) and marks / layout.grid.period == layout.grid.blocks
+    }
+  }
+
   divisors(marks).filter_map(period => Grid.of(period, marks / period))
 }
 
 // In ascending order.
 fn divisors(number: Length) -> List<Length> {
   claim every divisor in result { number % divisor == 0 }
+  claim every one: Length {
+    every other: Length {
+      if one * other == number { result.has(one) }
+    }
+  }
 
   var found = List<Length>()
   for small in 1..=number.isqrt() {
+    invariant every one in 1..small {
+      every other: Length {
+        if one * other == number { found.has(one) and found.has(other) }
+      }
+    }
+
     if number % small != 0 { continue }
     found.push(small)
     found.push_unique(number / small)

@@ -2,7 +2,7 @@
 import ./layout { Layout, Pattern, grids }
 import ./markers { Length }
 import ./marks { Shard }
-import ./matching { Match }
+import ./matching { Match, is_match }
 import ./sieve { Sieve }
 import ./turns
 
@@ -27,10 +27,48 @@ pub Lengths is FromText {
   }
 }
 
-// Those with the most checks come first.
+// `decode` accepts the row's pattern, and the lines match it with the row's checks and words.
+pub spec fn is_row_for(lines: [Shard], row: Match) -> Bool {
+  is_row_of_size(row.pattern.marks, lines.map(line => turns.fold(line, row.pattern.marks)), row)
+}
+
+spec fn is_row_of_size(size: Length, shards: [Shard], row: Match) -> Bool {
+  row.pattern.marks == size
+    and Layout.of(row.pattern) is some(layout)
+    and is_match(layout, shards, row)
+}
+
+spec fn precedes(one: Pattern, other: Pattern) -> Bool {
+  (one.marks, one.min_shard, one.loss) < (other.marks, other.min_shard, other.loss)
+}
+
+spec fn is_by_pattern(rows: [Match]) -> Bool {
+  every later in 0..rows.size {
+    every earlier in 0..later { precedes(rows[earlier].pattern, rows[later].pattern) }
+  }
+}
+
+spec fn outranks(one: Match, other: Match) -> Bool {
+  one.checks > other.checks or (one.checks == other.checks and precedes(one.pattern, other.pattern))
+}
+
 pub fn matches(lines: [Shard], lengths: Lengths) -> List<Match> {
+  // The rows are exactly the patterns that match.
+  claim every row: Match {
+    result.has(row) == (lengths.low <= row.pattern.marks <= lengths.high and is_row_for(lines, row))
+  }
+
+  // The most checks come first, and no row is repeated.
+  claim every at in 1..result.size { outranks(result[at - 1], result[at]) }
+
   var found = List<Match>()
   for size in lengths.low..=lengths.high {
+    invariant every row: Match {
+      found.has(row) == (lengths.low <= row.pattern.marks < size and is_row_for(lines, row))
+    }
+
+    invariant is_by_pattern(found)
+
     found.append(matches_of_size(size, lines.map(line => turns.fold(line, size))))
   }
 
@@ -40,11 +78,37 @@ pub fn matches(lines: [Shard], lengths: Lengths) -> List<Match> {
 }
 
 fn matches_of_size(size: Length, shards: [Shard]) -> List<Match> {
+  claim every row: Match { result.has(row) == is_row_of_size(size, shards, row) }
+  claim is_by_pattern(result)
+
   sieves = grids(size).filter_map(grid => Sieve.of(grid, shards))
+  prove every layout: Layout {
+    every row: Match {
+      if layout.pattern.marks == size and is_match(layout, shards, row) {
+        any sieve in sieves { sieve.grid == layout.grid and sieve.admits(layout) }
+      }
+    }
+  }
+
   var found = List<Match>()
   for min_shard in 1..=size {
+    invariant every row: Match {
+      found.has(row) == (row.pattern.min_shard < min_shard and is_row_of_size(size, shards, row))
+    }
+
+    invariant is_by_pattern(found)
+
     if not sieves.any(sieve => sieve.grid.period <= min_shard) { continue }
     for loss in 0..=size - min_shard {
+      invariant every row: Match {
+        found.has(row)
+          == ((row.pattern.min_shard < min_shard
+              or (row.pattern.min_shard == min_shard and row.pattern.loss < loss))
+            and is_row_of_size(size, shards, row))
+      }
+
+      invariant is_by_pattern(found)
+
       layout = Layout.of(Pattern { marks: size, min_shard, loss }) else continue
       if not sieves.any(sieve => sieve.admits(layout)) { continue }
       found.push(matching.judge(layout, shards) else continue)
@@ -56,6 +120,9 @@ fn matches_of_size(size: Length, shards: [Shard]) -> List<Match> {
 
 // A wrong pattern can pass by chance, so a match is only sure if it alone has plenty of checks.
 pub fn sure(found: [Match]) -> Match? {
+  claim (result is not none) == (found.count(each => each.checks >= 20) == 1)
+  claim if result is some(chosen) { found.has(chosen) and chosen.checks >= 20 }
+
   [only] = found.filter(each => each.checks >= sure_checks) else return none
   only
 }
