@@ -144,3 +144,21 @@ pub proof fn own_pattern_gives_own_words(
 
   decode_agrees(layout, lines, found)
 }
+
+pub proof fn order_is_ignored(layout: Layout, entered: [Shard], reordered: [Shard], found: Match) {
+  require is_permutation(entered, reordered)
+
+  claim is_match(layout, entered, found) == is_match(layout, reordered, found)
+
+  prove every shard in entered { reordered.has(shard) }
+  prove every shard in reordered { entered.has(shard) }
+  prove every known: List<Mark?> { marks_shown(known, entered) == marks_shown(known, reordered) }
+  prove every known: List<Mark?> {
+    is_end_of(known, layout.grid.markers(), entered)
+      == is_end_of(known, layout.grid.markers(), reordered)
+  }
+
+  prove every completed: List<Mark> {
+    all_broke_from(entered, completed) == all_broke_from(reordered, completed)
+  }
+}

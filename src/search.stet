@@ -126,3 +126,27 @@ pub fn sure(found: [Match]) -> Match? {
   [only] = found.filter(each => each.checks >= sure_checks) else return none
   only
 }
+
+// The order in which the lines are entered never changes the rows.
+pub proof fn order_is_ignored(entered: [Shard], reordered: [Shard], lengths: Lengths) {
+  require is_permutation(entered, reordered)
+
+  claim if matches(entered, lengths) returns first and matches(reordered, lengths) returns second {
+    first == second
+  }
+
+  prove every row: Match { is_row_for(entered, row) == is_row_for(reordered, row) } by {
+    if Layout.of(row.pattern) is some(layout) {
+      matching.order_is_ignored(
+        layout,
+        entered.map(line => turns.fold(line, row.pattern.marks)),
+        reordered.map(line => turns.fold(line, row.pattern.marks)),
+        row,
+      )
+    }
+  }
+
+  if matches(entered, lengths) returns first and matches(reordered, lengths) returns second {
+    same_members_sorted(first, second, (one, other) => outranks(one, other))
+  }
+}
