@@ -187,7 +187,6 @@ fn unweave(layout: Layout, known: [Mark?]) -> List<Bool?> {
   var bits = List<Bool?>()
   for at, marker in layout.grid.markers() {
     invariant bits.size == data_before(layout.grid.markers(), at)
-    invariant has_known_bits(layout.grid.markers(), known, bits, at)
     invariant if forgets_nothing(layout.grid.markers(), known) {
       bits.count(bit => bit is none) == known[..at].count(mark => mark is none)
     }

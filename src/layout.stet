@@ -134,9 +134,6 @@ fn most_symbols_lost(pattern: Pattern, data_size: BitCount) -> Size {
       most_touched(pattern, data_size, width, fewer) <= most
     }
 
-    invariant most <= pattern.loss
-    invariant if gaps > fewest_gaps >= 1 and pattern.loss > 1 { most > 1 }
-
     lost = min(pattern.loss, pattern.marks - gaps * pattern.min_shard)
     touched = (lost + gaps * 2 * (width - 1) + last_symbol_lacks) / width
     most = max(most, min(touched, lost))

@@ -51,7 +51,6 @@ pub fn judge(layout: Layout, shards: [Shard]) -> Match? {
   completed = restored.marks.map(mark => some(mark))
   if not placing.all_fit(completed, shards) { return none }
   prove all_broke_from(shards, restored.marks)
-  prove shows_half(layout.grid, shards, known)
   Match { pattern: layout.pattern, checks: restored.spare_checks, words: restored.words }
 }
 

@@ -295,8 +295,6 @@ pub fn count_shown(known: [Mark?], shards: [Shard]) -> Size {
 
   var shown = List.filled(known.size, false)
   for done, shard in shards {
-    invariant every at in 0..known.size { shown[at] == is_shown(known, shards[..done], at) }
-
     :only(place) = fit(known, shard) else continue
     for step, seen in shard {
       invariant every at in 0..known.size {

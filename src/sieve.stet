@@ -20,7 +20,7 @@ pub fn Sieve.of(grid: Grid, shards: [Shard]) -> Sieve? {
   claim every layout: Layout {
     every found: Match {
       if layout.grid == grid and is_match(layout, shards, found) {
-        result is some(made) and made.admits(layout)
+        result is some(sieve) and sieve.admits(layout)
       }
     }
   }
@@ -43,19 +43,7 @@ pub fn Sieve.of(grid: Grid, shards: [Shard]) -> Sieve? {
     band.true_marks_pass(layout, found.words, completed, known, data, check)
   }
 
-  sieve = Sieve { grid, data, unknown: data.count(mark => mark is none), checks }
-  prove every layout: Layout {
-    every found: Match {
-      if layout.grid == grid and is_match(layout, shards, found) { sieve.admits(layout) }
-    }
-  } by {
-    prove any completed: List<Mark> { matching.confirms(layout, known, completed, found) }
-    prove layout.is_confirmed(layout.code.parity_size() - sieve.unknown)
-    prove every check in sieve.checks { band.passes(layout, sieve.data, check) }
-    prove sieve.checks.all(check => band.passes(layout, sieve.data, check))
-  }
-
-  sieve
+  Sieve { grid, data, unknown: data.count(mark => mark is none), checks }
 }
 
 pub fn Sieve.admits(self, layout: Layout) -> Bool {

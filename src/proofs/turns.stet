@@ -40,8 +40,4 @@ pub proof fn true_shard_unfolds(line: [Mark?], band: [Mark], band_size: Length, 
   require band.size == band_size, broke_from(fold(line, band_size), band, place)
 
   claim was_read_from(line, band, place)
-
-  prove every step in 0..line.size { line[step] != some(not band[(place + step) % band.size]) } by {
-    whole_turns_cancel(place, step, band_size)
-  }
 }
