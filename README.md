@@ -63,8 +63,54 @@ not, you get the map without the words, and a dot for each mark that's still unk
 If too little parity was left to check the words, the report warns you, and is followed by
 `rim: these words are unconfirmed` on standard error. The exit code is still 0.
 
-The exit code is 1 if the band doesn't fit or the words can't be recovered, 2 for a bad argument or
-input, and 3 if the output couldn't be written.
+## If the pattern code is lost
+`rim identify` takes the same lines as `decode`, from a file or standard input, and finds the pattern
+from the shards alone. It lists each pattern that matches, with the most checks first:
+
+    $ rim identify <<END
+    ooxoo xxxxo xooox oxxxo xoxoo xoxxx oxxxo oxoxo oxooo oxxoo xxxox xo
+    oxoxo oxxxx ooxxx oxoxx xxoxx ooooo oxxxx xooox xooxo xoxxo oxxoo xoxxx xxoxx
+    xxxxo oooxx ooxxx xxoxo xxoxx ooo
+    xoxxo xxoxx oooox xxo
+    END
+    176-44-18     20 checks   KIT & VAL 2027
+    198-177-17    10 checks   tygfr.-dzrulie--sioau&aisoea
+
+    filled    39-40        xx
+    shard     41-68        xxxxo oooxx ooxxx xxoxo xxoxx ooo
+    filled    69-70        xo
+    shard     71-88        xoxxo xxoxx oooox xxo
+    filled    89-90        oo
+    shard     91-147       ooxoo xxxxo xooox oxxxo xoxoo xoxxx oxxxo oxoxo oxooo oxxoo xxxox xo
+    filled    148-149      xx
+    shard     150-38       oxoxo oxxxx ooxxx oxoxx xxoxx ooooo oxxxx xooox xooxo xoxxo oxxoo xoxxx xxoxx
+
+A pattern matches if all of these hold:
+1. The shards that its markers and one another place, short ones included, show at least half of its marks.
+2. The parity then gives words with at least 8 checks spare, and the loss allowance is more than 1. There
+   may be more checks than `decode` reports, since it can leave short shards unused.
+3. Every shard fits somewhere on the completed band.
+
+**Without the code, the shards can't always settle the answer.** That correct shards never give the wrong
+words is only promised with the band's own pattern. A wrong one can pass by chance, as the second one here
+did. So a match is only *sure* if it has at least 20 checks and no other has 20 or more, and even that is
+strong evidence and not a promise. A sure match gets its map. Otherwise you get just the rows, and are
+told on standard error that the words are only possible, or that no pattern matches.
+
+Its limits:
+- It only considers bands of up to 1,000 marks. If you know roughly how many yours has, `--marks 170-180`
+  or `--marks 176` leaves out the other lengths, and their chance matches.
+- A band with little parity can never be sure, or even match, though it's unbroken. A whole 86-43-8 has
+  only 12 checks, and one made with a `--loss` of 0 or 1 never matches. To see how a band will do before
+  you fire it, give `identify` its card.
+- It needs half of the band, even if `decode` could do with less.
+- One stray or misread shard can rule out the right pattern. Leave out a doubtful one, or type dots.
+
+A 1,000-mark pot usually takes under a second, and a few seconds if its markers are sparse.
+
+## Exit codes
+The exit code is 1 if the band doesn't fit, the words can't be recovered or no pattern is sure, 2 for a
+bad argument or input, and 3 if the output couldn't be written.
 
 ## How it works
 The band is cut into blocks that are no longer than the minimum shard. Each has a comb of fixed marks
@@ -72,9 +118,14 @@ and a block number (src/markers.stet). The other marks hold the words (src/inscr
 Reed-Solomon parity spread among them (src/parity.stet), enough for the worst break that the promise
 allows (src/layout.stet).
 
+There are some 170 million codes of up to 1,000 marks, but only a few thousand ways to lay out their
+markers. So `identify` (src/search.stet) places the shards once for each of those. Where they show half of
+the band, a parity check or two rules out nearly every code (src/sieve.stet), and the few that are left
+are judged in full (src/matching.stet).
+
 ## What's proved, and what's tested
 The proofs go from the words to the band's marks, and from a list of shards back to the words. They
-suppose that the reader is given the band's own pattern, and that memory doesn't run out. A shard may
+suppose that `decode` is given the band's own pattern, and that memory doesn't run out. A shard may
 have dots, which count toward its length, and may go round the rim any number of times.
 
 Proved:
@@ -104,6 +155,15 @@ Proved:
 
 The first two are claims of `recover`, in src/recovery.stet. The reasons are in src/proofs/.
 
+Proved of `identify`, from a list of any shards to the list of matches:
+- The rows are exactly the patterns that `decode` accepts and that meet the three conditions, within the
+  lengths searched. Each comes once, with its checks and words. The most checks are first, and ties go by
+  marks, minimum shard and loss allowance.
+- If correctly read shards match their pot's own pattern, its row has the words that were stamped.
+- Decoding the same lines with any listed pattern gives that row's words.
+- The order of the lines never changes the rows.
+- A match is sure just when it alone has 20 checks or more.
+
 Only tested:
 - **That a fired pot stays readable.** The proofs would hold just as well for another format, so tests
   pin this one. src/fired/ has bands from the first version, of every symbol width and with every
@@ -119,8 +179,10 @@ Only tested:
 - Without `--min-shard`, that the band allows the shortest shards, and is only refused if none would
   fit. That's compared with a search of every pattern on small pots, as is the choice with it.
 - That a pattern gets the layout with the most room, and a refusal's number of marks and its advice.
-- The count of spare parity checks, and the warning when there are few, both in the report and on
-  standard error.
+- The count of spare parity checks that `decode` reports, and the warning when there are few, both in the
+  report and on standard error.
+- Reading `--marks` and its default of 1 to 1,000, printing `identify`'s rows and map, and that its search
+  ends in good time without crashing. On small pots, it's also compared with a slow trial of every pattern.
 
 A misread mark in a shard that's used, or a wrong pattern, is outside the promise. The spare parity
 checks usually catch it, and the report warns you when there are too few of them. It always warns with
