@@ -4,7 +4,7 @@
 None.
 
 ## Rules that always hold
-Rules 1 to 4 cover lines with dots and overlaps too.
+Rules 1 to 4 cover lines with dots, overlaps and labels too.
 1. The order in which I enter the shards never changes the result, of `decode` or of `identify`.
 2. I get my inscription back whenever runs of at least the minimum length, with no dot in them, cover
    all of the band but the loss allowance, wherever the breaks fall. Such a run may be a whole shard, or
@@ -26,6 +26,10 @@ Rules 1 to 4 cover lines with dots and overlaps too.
    - the parity then gives words, with at least 8 checks spare, and the loss allowance is more than 1;
    - and every shard fits somewhere on the completed band.
 10. Given the same lines, `decode` with any pattern that `identify` lists gives that row's words.
+11. Labels never change the words, the checks, the patterns that match, where a shard is placed, or the
+    exit code of a reading.
+12. Each label is shown with the marks that I typed it with, once for each such line, whether the shard
+    is placed or not.
 
 ## Other rules that a user would notice
 - The potter states the minimum shard and the allowance. The pattern isn't stamped, so the reader gives it,
@@ -34,7 +38,14 @@ Rules 1 to 4 cover lines with dots and overlaps too.
   mark, and says nothing about it. A marker, another shard or the parity may supply that mark.
 - Dots at either end of a line are dropped before anything else, and a line of dots alone is skipped.
   The other dots count toward the shard's length.
-- Any character but a mark, a dot, a space or a tab, outside a comment, is refused with its line's number.
+- Any character but a mark, a dot, a space or a tab, outside a label or a comment, is refused with its
+  line's number. That includes a second colon.
+- All that's before a line's first colon, outside a comment, is its label, even if it looks like marks.
+  Spaces and tabs around it are dropped, and its case is kept.
+- A bad label is refused with its line's number and what a label may be, even if the line has no marks.
+  A line with a good label and no marks is skipped, and its label doesn't add or widen the column.
+- If any shard has a label, each row of the map has a column before its marks, as wide as the longest
+  label and two spaces. It's blank for a shard with no label, and in "gap" and "filled" rows.
 - A shard fits a place if it differs from no marker and no mark that's known there. Lying over another
   shard doesn't rule a place out, so a shard may be entered twice, and pots with the same band mixed.
 - `decode` only uses short shards for the words if the long ones aren't enough. A shard is long if it has
@@ -48,6 +59,7 @@ Rules 1 to 4 cover lines with dots and overlaps too.
   end of the one turn stays.
 - The map shows a shard with its dots, placed or not, and gives them no "gap" or "filled" row.
 - Shards that begin at the same place, and unplaced ones, are ordered by their marks: a dot, o, then x.
+  Those that show the same marks go by label, so that rule 1 holds: no label first, then in ASCII order.
 - If placed shards contradict each other or the parity, no words are printed. So a misread or stray
   shard may stop the reading. Nothing is corrected.
 - The words come with a warning if fewer than 8 parity checks were spare, or the loss allowance is 1.
