@@ -21,8 +21,8 @@ fn fired_pot(index: Int) -> Pot {
   Pot {
     layout: Layout.of(pattern) else panic("{pattern} had a layout when it was fired"),
     words: bytes.utf8_lossy().lines()[0].trim_prefix("# "),
-    marks: marks.parse_shards(bytes)
-      .flat_map(row => row)
+    marks: marks.parse_lines(bytes)
+      .flat_map(row => row.shard)
       .map(mark => mark else panic("a fired band has no dots")),
   }
 }

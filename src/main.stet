@@ -7,7 +7,7 @@ import ./card
 import ./inscription { Inscription }
 import ./layout { Layout, Loss, Pattern }
 import ./markers { Length, max_marks }
-import ./marks { Shard }
+import ./marks { Line, NotALabel, NotAMark, max_label_size }
 import ./plan { Distance, Pot }
 import ./recovery
 import ./report
@@ -77,7 +77,7 @@ fn advice(pot: Pot, bits: Size, loss: Loss) -> Text {
 
 fn decode(pattern: Pattern, file: cli.File?) {
   layout = Layout.of(pattern) else fail bad_input("no band has the pattern {pattern}")
-  reading = recovery.recover(layout, read_lines(file))
+  reading = recovery.recover(layout, marks.without_labels(read_lines(file)))
   print(report.text(layout, reading))
   message = match reading.verdict {
     :recovered(_, spare_checks) => {
@@ -93,7 +93,7 @@ fn decode(pattern: Pattern, file: cli.File?) {
 }
 
 fn identify(file: cli.File?, options: Identify) {
-  lines = read_lines(file)
+  lines = marks.without_labels(read_lines(file))
   matches = search.matches(lines, options.marks)
   if matches.is_empty() {
     fail impossible("no pattern matches: add more shards, or leave out a doubtful one")
@@ -106,12 +106,15 @@ fn identify(file: cli.File?, options: Identify) {
   print("\n{report.map(recovery.recover(layout, lines))}")
 }
 
-fn read_lines(file: cli.File?) -> List<Shard> {
+fn read_lines(file: cli.File?) -> List<Line> {
   input = io.reader_or_stdin(file?.path()).read_all() catch e { fail bad_input("{e}") }
-  marks.parse_shards(input) catch e {
-    fail bad_input(
-      "line {e.line}: a shard can only have the marks o and x, and a dot (.) for a hidden one"
-    )
+  marks.parse_lines(input) catch e {
+    fail bad_input(match e {
+      NotAMark { line } =>
+        "line {line}: a shard can only have the marks o and x, and a dot (.) for a hidden one"
+      NotALabel { line } =>
+        "line {line}: a label has 1 to {max_label_size} characters, from A-Z, a-z, 0-9 and . / - _"
+    })
   }
 }
 

@@ -547,3 +547,16 @@ test "identify reports lost output, whether or not a match is sure" with scenari
     expect process.wait_for_exit(1m) == 3
   })
 }
+
+fn bad_label(line: Int) -> CommandResult {
+  failure(2, "line {line}: a label has 1 to 16 characters, from A-Z, a-z, 0-9 and . / - _")
+}
+
+test "an overlong, bad or empty label is refused" with scenarios {
+  command = each("decode 86-43-8", "identify")
+  with_tool(() => {
+    expect run_command(command, input: "A1: oxxo\n\n1987.4/12-b_walls: xoox\n") == bad_label(3)
+    expect run_command(command, input: "A1: oxxo\nA 2: xoox\n") == bad_label(2)
+    expect run_command(command, input: "# no name\n : xoox\n") == bad_label(2)
+  })
+}

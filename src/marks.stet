@@ -7,37 +7,66 @@ pub type Mark = Bool
 // The marks on one piece of the rim, from left to right. One that can't be read is none.
 pub type Shard = List<Mark?>
 
+// What the reader has pencilled on a shard.
+pub type Label = Text where 1 <= it.size <= max_label_size and it.bytes.all(is_label_character)
+
+pub data Line { label: Label?, shard: Shard }
+
 // Lines count from 1.
 pub data NotAMark { line: Int }
+pub data NotALabel { line: Int }
 
+pub const max_label_size = 16
 const group_size = 5
 const line_ends = ascii_set("\r\n")
+const blanks = ascii_set(" \t")
 
-// Reads one shard from each line that has marks. Spaces are ignored, and # starts a comment. A dot
-// is a mark that can't be read, and those at either end of a line are dropped.
-pub fn parse_shards(input: [u8]) -> List<Shard> {
+fn is_label_character(byte: u8) -> Bool {
+  byte is 'A'..='Z' | 'a'..='z' | '0'..='9' | '.' | '/' | '-' | '_'
+}
+
+// Reads each line that has marks. It may begin with a label and a colon, and # starts a comment.
+pub fn parse_lines(input: [u8]) -> List<Line> {
   text = (input.strip_prefix("\u{feff}") else input).replace("\r\n", "\n")
-  var shards = List<Shard>(), line_number = 0
+  var lines = List<Line>(), line_number = 0
   for line in text.split_in(line_ends) {
     line_number += 1
-    var shard = List<Mark?>()
-    for byte in line.cut('#').0 {
-      match byte {
-        'x' | 'X' => shard.push(true)
-        'o' | 'O' => shard.push(false)
-        '.' => if not shard.is_empty() { shard.push(none) }
-        ' ' | '\t' => {}
-        else => fail NotAMark { line: line_number }
-      }
+    (before, after) = line.cut('#').0.cut(':')
+    var label: Label? = none
+    if after is not none {
+      label = parse_label(before) else fail NotALabel { line: line_number }
     }
 
-    last_read = shard.find_last_where(mark => mark is not none) else continue
-    shard.truncate(last_read + 1)
-    shards.push(shard)
+    shard = parse_shard(after else before) else fail NotAMark { line: line_number }
+    if not shard.is_empty() { lines.push(Line { label, shard }) }
   }
 
-  shards
+  lines
 }
+
+fn parse_label(typed: [u8]) -> Label? { Label.of(try typed.trim_chars(blanks).utf8()) }
+
+// Spaces are ignored. A dot is a mark that can't be read, and those at either end are dropped.
+fn parse_shard(typed: [u8]) -> Shard? {
+  var shard = List<Mark?>()
+  for byte in typed {
+    match byte {
+      'x' | 'X' => shard.push(true)
+      'o' | 'O' => shard.push(false)
+      '.' => if not shard.is_empty() { shard.push(none) }
+      ' ' | '\t' => {}
+      else => return none
+    }
+  }
+
+  if shard.find_last_where(mark => mark is not none) is some(last_read) {
+    shard.truncate(last_read + 1)
+  }
+
+  shard
+}
+
+pub fn without_labels(lines: [Line]) -> List<Shard> { lines.map(line => line.shard) }
 
 // Shards are ordered by their marks: a dot, then o, then x.
 pub fn sorted(shards: [Shard]) -> List<Shard> { shards.sorted_by(shard => shard.map(rank)) }
