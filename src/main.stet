@@ -5,11 +5,11 @@ import system
 import ./band
 import ./card
 import ./inscription { Inscription }
+import ./labels
 import ./layout { Layout, Loss, Pattern }
 import ./markers { Length, max_marks }
 import ./marks { Line, NotALabel, NotAMark, max_label_size }
 import ./plan { Distance, Pot }
-import ./recovery
 import ./report
 import ./search { Lengths }
 
@@ -77,7 +77,7 @@ fn advice(pot: Pot, bits: Size, loss: Loss) -> Text {
 
 fn decode(pattern: Pattern, file: cli.File?) {
   layout = Layout.of(pattern) else fail bad_input("no band has the pattern {pattern}")
-  reading = recovery.recover(layout, marks.without_labels(read_lines(file)))
+  reading = labels.recover(layout, read_lines(file))
   print(report.text(layout, reading))
   message = match reading.verdict {
     :recovered(_, spare_checks) => {
@@ -93,8 +93,8 @@ fn decode(pattern: Pattern, file: cli.File?) {
 }
 
 fn identify(file: cli.File?, options: Identify) {
-  lines = marks.without_labels(read_lines(file))
-  matches = search.matches(lines, options.marks)
+  lines = read_lines(file)
+  matches = search.matches(marks.without_labels(lines), options.marks)
   if matches.is_empty() {
     fail impossible("no pattern matches: add more shards, or leave out a doubtful one")
   }
@@ -103,7 +103,7 @@ fn identify(file: cli.File?, options: Identify) {
   sure = search.sure(matches)
     else fail impossible("no pattern is sure, so these words are only possible")
   layout = Layout.of(sure.pattern) else panic("a pattern that matches has a layout")
-  print("\n{report.map(recovery.recover(layout, lines))}")
+  print("\n{report.map(labels.recover(layout, lines))}")
 }
 
 fn read_lines(file: cli.File?) -> List<Line> {

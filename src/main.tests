@@ -2,6 +2,7 @@
 import random
 import shlex
 import server/scenarios { CommandResult, run_command, start_command, write_file }
+import ./recovery
 
 fn with_tool(scene: fn()) { scenarios.run(main, autostart: false, scene) }
 
@@ -558,5 +559,141 @@ test "an overlong, bad or empty label is refused" with scenarios {
     expect run_command(command, input: "A1: oxxo\n\n1987.4/12-b_walls: xoox\n") == bad_label(3)
     expect run_command(command, input: "A1: oxxo\nA 2: xoox\n") == bad_label(2)
     expect run_command(command, input: "# no name\n : xoox\n") == bad_label(2)
+  })
+}
+
+test "the map shows each shard's label, placed or not" with scenarios {
+  input = """
+    A3: xoxoo ooxoo xooxx xxoxx xoooo oooxo xooox ooo
+    B12: ooxxo xooxx xxxxx oxxxo oxooo ooxoo xxxxx o
+    chip: xox
+    A1: xxxox oxxxx xoxxo ooxxx xoxxo oxoox xooxx xo
+
+    """
+  stdout = """
+    ANN & TOM
+
+    Confirmed by 26 spare parity checks.
+    filled    13-17              xoxxx
+    shard     18-54        A1    xxxox oxxxx xoxxo ooxxx xoxxo oxoox xooxx xo
+    filled    55-58              oxoo
+    shard     59-96        A3    xoxoo ooxoo xooxx xxoxx xoooo oooxo xooox ooo
+    filled    97-100             xxox
+    shard     101-12       B12   ooxxo xooxx xxxxx oxxxo oxooo ooxoo xxxxx o
+    unplaced  several fit  chip  xox
+
+    """
+  with_tool(() => {
+    expect run_command("decode 124-32-12", input: input) == CommandResult { stdout }
+  })
+}
+
+test "a comment has no label, and a skipped line's doesn't widen the column" with scenarios {
+  input = """
+    # tray 2: the mug
+    \t ox :  ..XOXOX OOXXO XXOXX OOOXO XXXOO OOXOO XXOOO XXOXX OOX.  # note: by the handle
+    xoxox xxooo xoxxo xoxxx xxooo ooxxo oxxox xxoxx oxo  # B: no label here
+    a-long-label: ...
+    another_one:
+
+    """
+  stdout = """
+    ANN & TOM
+
+    Confirmed by 12 spare parity checks.
+    shard     21-63        ox  xoxox ooxxo xxoxx oooxo xxxoo ooxoo xxooo xxoxx oox
+    shard     64-20            xoxox xxooo xoxxo xoxxx xxooo ooxxo oxxox xxoxx oxo
+
+    """
+  with_tool(() => {
+    write_file("mug.txt", input)
+    expect run_command("decode 86-43-8 mug.txt") == CommandResult { stdout }
+  })
+}
+
+test "the map shows labels when too much is lost" with scenarios {
+  input = """
+    1987.4/12-b_wall:ooxxo xooxx xxxxx oxxxo oxooo ooxoo xxxxx o
+    7: xxxxxxxxxxxxxxxxxxxxxxxxxxxxxxxxxxxxxxxx
+    Q: oo.x
+
+    """
+  stdout = """
+    gap       13-100                         x..x. ..... ..... ..xxo oox.. x..x. .x..x ..... ..... ...xo ooox. .x..x ..x.. x.... ..... ....o xooox ..x
+    shard     101-12       1987.4/12-b_wall  ooxxo xooxx xxxxx oxxxo oxooo ooxoo xxxxx o
+    unplaced  several fit  Q                 oo.x
+    unplaced  none fits    7                 xxxxx xxxxx xxxxx xxxxx xxxxx xxxxx xxxxx xxxxx
+
+    """
+  too_few = failure(1, "too few marks could be placed to recover the words")
+  with_tool(() => {
+    expect run_command("decode 124-32-12", input: input) == CommandResult { ..too_few, stdout }
+  })
+}
+
+test "a rim that's read on past its start keeps its label" with scenarios {
+  with_tool(() => {
+    expect run_command("decode 86-43-8", input: "whole: {mug_rim}oxxx ox\n")
+      == mug_report(12, ["shard     11-10        whole  {mug_rim}"])
+  })
+}
+
+test "identify shows labels, and two lines may share one" with scenarios {
+  input = """
+    N2: ooxoo xxxxo xooox oxxxo xoxoo xoxxx oxxxo oxoxo oxooo oxxoo xxxox xo
+    N1: oxoxo oxxxx ooxxx oxoxx xxoxx ooooo oxxxx xooox xooxo xoxxo oxxoo xoxxx xxoxx
+    S10: xxxxo oooxx ooxxx xxoxo xxoxx ooo
+    S10: xoxxo xxoxx oooox xxo
+
+    """
+  stdout = """
+    176-44-18     20 checks   KIT & VAL 2027
+    198-177-17    10 checks   tygfr.-dzrulie--sioau&aisoea
+
+    filled    39-40             xx
+    shard     41-68        S10  xxxxo oooxx ooxxx xxoxo xxoxx ooo
+    filled    69-70             xo
+    shard     71-88        S10  xoxxo xxoxx oooox xxo
+    filled    89-90             oo
+    shard     91-147       N2   ooxoo xxxxo xooox oxxxo xoxoo xoxxx oxxxo oxoxo oxooo oxxoo xxxox xo
+    filled    148-149           xx
+    shard     150-38       N1   oxoxo oxxxx ooxxx oxoxx xxoxx ooooo oxxxx xooox xooxo xoxxo oxxoo xoxxx xxoxx
+
+    """
+  with_tool(() => {
+    expect run_command("identify", input: input) == CommandResult { stdout }
+  })
+}
+
+test "rows with the same marks go by label, however many turns were typed" with scenarios {
+  lines: List<Text> = [
+    "b: {mug_rim}",
+    "B2: {mug_rim}o",
+    "{mug_rim}ox",
+    "B10: {mug_rim}oxx",
+    "z: xo",
+    "A: xox",
+    "y: xo",
+    "z: xo",
+  ]
+  input = each(lines, lines.reversed()).join("\n")
+  with_tool(() => {
+    expect run_command("decode 86-43-8", input: input) == mug_report(12, [
+      "shard     11-10             {mug_rim}",
+      "shard     11-10        B10  {mug_rim}",
+      "shard     11-10        B2   {mug_rim}",
+      "shard     11-10        b    {mug_rim}",
+      "unplaced  several fit  y    xo",
+      "unplaced  several fit  z    xo",
+      "unplaced  several fit  z    xo",
+      "unplaced  several fit  A    xox",
+    ])
+  })
+}
+
+test "labels on skipped lines alone add no column" with scenarios {
+  with_tool(() => {
+    expect run_command("decode 124-32-12", input: "A1:\nA2: ..\n" + shards.join("\n"))
+      == CommandResult { stdout: full_report }
   })
 }

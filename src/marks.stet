@@ -71,6 +71,11 @@ pub fn without_labels(lines: [Line]) -> List<Shard> { lines.map(line => line.sha
 // Shards are ordered by their marks: a dot, then o, then x.
 pub fn sorted(shards: [Shard]) -> List<Shard> { shards.sorted_by(shard => shard.map(rank)) }
 
+// Lines with the same marks go by their labels, so that the order of entry doesn't show.
+pub fn sorted_lines(lines: [Line]) -> List<Line> {
+  lines.sorted_by(line => (line.shard.map(rank), line.label else ""))
+}
+
 table rank(mark: Mark?) -> u8 {
   none        => 0
   some(false) => 1

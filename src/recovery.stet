@@ -3,7 +3,7 @@ import ./band { Restored, has_kept_marks, is_band_for, is_solvable }
 import ./inscription { Inscription }
 import ./layout { Layout, Pattern, is_whole }
 import ./markers { is_in_run }
-import ./marks { Mark, Shard }
+import ./marks { Label, Mark, Shard }
 import ./placing {
   Fit, all_broke_from, broke_from, forgets_nothing, has_one_place, is_end_of, is_laid, is_shown,
   is_true_to,
@@ -17,7 +17,7 @@ pub type Verdict =
   | too_much_lost
   | disagreement  // No band of this pattern has all the shards that were placed.
 
-pub data Piece { shard: Shard, fit: Fit }
+pub data Piece { shard: Shard, fit: Fit, label: Label? = none }
 
 // `known` is the band as far as it was worked out, and each piece's fit is judged by it.
 pub data Reading { verdict: Verdict, known: List<Mark?>, pieces: List<Piece> }

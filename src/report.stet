@@ -1,10 +1,10 @@
 // What's printed after a reading: the words, and a map of the shards and gaps round the rim.
 import ./layout { Layout }
-import ./marks
+import ./marks { Label }
 import ./matching { Match }
 import ./recovery { Piece, Reading }
 
-data Stretch { start: Size, size: Size, kind: Str, marks: Text }
+data Stretch { start: Size, size: Size, kind: Str, label: Label? = none, marks: Text }
 
 pub fn text(layout: Layout, reading: Reading) -> Text {
   // The first line is the words that were recovered.
@@ -21,19 +21,22 @@ pub fn match_row(found: Match) -> Text {
 pub fn map(reading: Reading) -> Text {
   var report = ""
   size = reading.known.size
+  width = label_width(reading.pieces)
   shards = reading.pieces.filter_map(piece => placed(piece))
   for stretch in (shards + gaps(reading, shards)).sorted_by(stretch => stretch.start) {
     // People count marks from 1.
     span = "{stretch.start + 1}-{(stretch.start + stretch.size - 1) % size + 1}"
-    report.add(row(stretch.kind, span, stretch.marks))
+    report.add(row(stretch.kind, span, stretch.label, width, stretch.marks))
   }
 
   for piece in reading.pieces {
-    match piece.fit {
-      :only(_) => {}
-      :several => report.add(row("unplaced", "several fit", marks.show_known(piece.shard)))
-      :nowhere => report.add(row("unplaced", "none fits", marks.show_known(piece.shard)))
+    reason = match piece.fit {
+      :only(_) => continue
+      :several => "several fit"
+      :nowhere => "none fits"
     }
+
+    report.add(row("unplaced", reason, piece.label, width, marks.show_known(piece.shard)))
   }
 
   report
@@ -45,13 +48,20 @@ fn confidence(layout: Layout, spare_checks: Int) -> Text {
   "With {checks}, a misread mark or a wrong pattern could have changed these words unnoticed."
 }
 
-fn row(kind: Str, place: Str, shown: Str) -> Text {
-  "{kind.pad_end(10)}{place.pad_end(13)}{shown}\n"
+// If no shard has a label, their column takes no room.
+fn label_width(pieces: [Piece]) -> Size {
+  longest = pieces.filter_map(piece => piece.label?.size).max() else return 0
+  longest + 2
+}
+
+fn row(kind: Str, place: Str, label: Label?, width: Size, shown: Str) -> Text {
+  "{kind.pad_end(10)}{place.pad_end(13)}{(label else "").pad_end(width)}{shown}\n"
 }
 
 fn placed(piece: Piece) -> Stretch? {
   :only(start) = piece.fit else return none
-  Stretch { start, size: piece.shard.size, kind: "shard", marks: marks.show_known(piece.shard) }
+  shown = marks.show_known(piece.shard)
+  Stretch { start, size: piece.shard.size, kind: "shard", label: piece.label, marks: shown }
 }
 
 // The stretches that no placed shard covers. One may run on past the band's last mark.
