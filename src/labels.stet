@@ -7,6 +7,7 @@ import ./turns
 
 pub fn recover(layout: Layout, lines: [Line]) -> Reading {
   var reading = recovery.recover(layout, marks.without_labels(lines))
+  if lines.all(line => line.label is none) { return reading }  // This saves sorting them again.
 
   // The pieces are ordered by the marks that they show, so these lines are in the same order.
   for at, line in marks.sorted_lines(folded(lines, layout.pattern.marks)) {
