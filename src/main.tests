@@ -697,3 +697,66 @@ test "labels on skipped lines alone add no column" with scenarios {
       == CommandResult { stdout: full_report }
   })
 }
+
+// Takes a column of `width` out of the map. Returns the output that's left, and each row's cell.
+fn cut_column(stdout: Str, width: Size) -> (Text, List<(Text, Text)>) {
+  var rest = "", cells = List<(Text, Text)>()
+  for line in stdout.lines() {
+    kind = line.cut(' ').0
+    if kind is not "shard" | "unplaced" | "gap" | "filled" {
+      rest.add("{line}\n")
+      continue
+    }
+
+    (cell, shown) = (line[23..23 + width], line[23 + width..])
+    rest.add("{line[..23]}{shown}\n")
+    if kind is "gap" | "filled" {
+      expect cell.is_blank()
+    } else {
+      cells.push((cell, shown.replace(" ", "")))
+    }
+  }
+
+  (rest, cells)
+}
+
+test "labels add their column to the map, and change nothing else" (seed: u64) with scenarios {
+  set_time_limit(120s)
+  var rng = random.new(seed)
+  layout = Layout.of(Pattern { marks: 124, min_shard: 32, loss: 12 }) else panic("it has room")
+  rim = marks.show(band.encode(layout, "ANN & TOM")).replace(" ", "").repeat(3)
+  names: List<Text> = ["", "", "A1", "A10", "a1", "ox", ".", "1987.4/12-b_wall"]
+
+  // Each is a label, the marks that are typed, and the marks that the map should show.
+  var lines = List<(Text, Text, Text)>()
+  for _ in 0..rng.below(9) {
+    start = rng.below(124)
+    run = rim[start..start + rng.between(1, 160 >> rng.below(4))]
+    stray = "x".repeat(rng.between(1, 130)) + "o"
+    (typed, shown): (Text, Text) = match rng.below(8) {
+      0 => (stray, stray)
+      1 => ("{run.first_bytes(9)}.x", "{run.first_bytes(9)}.x")
+      else => (run, run.first_bytes(124))
+    }
+
+    for _ in 0..rng.between(1, 2) { lines.push((names[rng.below(names.size)], typed, shown)) }
+  }
+
+  longest = lines.map(line => line.0.size).max() else 0
+  width = if longest == 0 { 0 } else { longest + 2 }
+  var labelled = lines.map(((name, typed, _)) => if name == "" { typed } else { "{name}: {typed}" })
+  command = if rng.chance(0.7) { "decode 124-32-12" } else { "identify --marks 124" }
+  with_tool(() => {
+    result = run_command(command, input: labelled.join("\n"))
+    (stdout, cells) = cut_column(result.stdout, width)
+    expect CommandResult { ..result, stdout }
+      == run_command(command, input: lines.map(line => line.1).join("\n"))
+    if command.starts_with("decode") or result.exit_code == 0 {
+      expect cells.sorted()
+        == lines.map(((name, _, shown)) => (name.pad_end(width), shown)).sorted()
+    }
+
+    rng.shuffle(edit labelled)
+    expect run_command(command, input: labelled.join("\n")) == result
+  })
+}

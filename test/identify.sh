@@ -23,6 +23,8 @@ expect_sure() {
 fire 50 400
 cut -c 78-1100 rim | expect_sure whole
 cut -c 8-1007 rim | fold -w 50 | sort | expect_sure 'in twenty pieces'
+cut -c 8-1007 rim | fold -w 50 | sort | awk '{ print "A" NR ": " $0 }' | expect_sure labelled
+[ "$(grep -c '^shard .* A[0-9]' out)" = 20 ] || { echo "the map has lost labels"; exit 1; }
 
 # This shard has just one comb, which suits the grids of dozens of lengths.
 fire 500 500

@@ -28,10 +28,15 @@ round_trip() {
   [ "${pattern%%-*}" -gt 9500 ] || { echo "$pattern isn't one of the longest bands"; exit 1; }
   break_band "$pattern" > shards
   read_through_glaze > rim
-  for lines in shards rim; do
+  awk '{ printf "1987.4/12-%06d: %s\n", NR, $0 }' shards > labelled
+  for lines in shards rim labelled; do
     "$PROGRAM" decode "$pattern" "$lines" > out
     [ "$(head -n 1 out)" = "$1" ] || { echo "$pattern's $lines gave the wrong words"; exit 1; }
   done
+
+  # The last map has every shard, with the label that it was typed with.
+  awk '$1 == "shard" { printf "%s: ", $3; for (i = 4; i <= NF; i++) printf "%s", $i; print "" }' out |
+    sort | cmp -s - labelled || { echo "$pattern's map has the wrong labels"; exit 1; }
 }
 
 round_trip "$(awk 'BEGIN { for (i = 0; i < 150; i++) printf "Salz %d!", i % 10 }')" 1000
