@@ -72,9 +72,9 @@ pub fn without_labels(lines: [Line]) -> List<Shard> { lines.map(line => line.sha
 pub fn sorted(shards: [Shard]) -> List<Shard> { shards.sorted_by(shard => shard.map(rank)) }
 
 // Lines with the same marks go by their labels, so that the order of entry doesn't show.
-pub fn sorted_lines(lines: [Line]) -> List<Line> {
-  lines.sorted_by(line => (line.shard.map(rank), line.label else ""))
-}
+pub fn sorted_lines(lines: [Line]) -> List<Line> { lines.sorted_by(line => line_rank(line)) }
+
+fn line_rank(line: Line) -> (List<u8>, Text) { (line.shard.map(rank), line.label else "") }
 
 table rank(mark: Mark?) -> u8 {
   none        => 0

@@ -100,6 +100,10 @@ pub fn recover(layout: Layout, lines: [Shard]) -> Reading {
     }
   }
 
+  // The pieces are in order of their marks, and have no labels yet.
+  claim result.pieces.map(piece => piece.shard) == marks.sorted(folded)
+  claim every piece in result.pieces { piece.label is none }
+
   // It gives up only when nothing more can be placed, and gets words only from what placing gives.
   claim if result.verdict is :too_much_lost {
     is_stuck(layout, layout.grid.markers(), folded, result.known)
