@@ -13,40 +13,36 @@ pub fn recover(layout: Layout, lines: [Line]) -> Reading {
 
   // Each line has one piece, placed or not, with that line's label and marks.
   spec shown = result.pieces.map(piece => Line { label: piece.label, shard: piece.shard })
-  claim is_permutation(shown, lines.map(line => Line {
-    ..line,
-    shard: turns.fold(line.shard, layout.pattern.marks),
-  }))
-
+  claim is_permutation(shown, folded(lines, layout.pattern.marks))
   claim shown == marks.sorted_lines(folded(lines, layout.pattern.marks))
+
   claim never panics
   claim terminates
 
+  size = layout.pattern.marks
   var reading = recovery.recover(layout, marks.without_labels(lines))
-  spec ordered = marks.sorted_lines(folded(lines, layout.pattern.marks))
-  prove folded(lines, layout.pattern.marks)
-    == lines.map(line => Line { ..line, shard: turns.fold(line.shard, layout.pattern.marks) })
-  prove is_permutation(ordered, folded(lines, layout.pattern.marks))
-  proof marks.labels_keep_order(folded(lines, layout.pattern.marks))
-  prove marks.without_labels(folded(lines, layout.pattern.marks))
-    == marks.without_labels(lines).map(line => turns.fold(line, layout.pattern.marks))
-  prove reading.pieces.map(piece => piece.shard) == marks.without_labels(ordered)
-  if lines.all(line => line.label is none) {  // This saves sorting them again.
-    prove every line in ordered { line.label is none }
-    prove reading.pieces.map(piece => Line { label: piece.label, shard: piece.shard }) == ordered
-    return reading
+
+  // The pieces are ordered by the marks that they show, and so are the sorted lines.
+  prove reading.pieces.map(piece => piece.shard)
+      == marks.without_labels(marks.sorted_lines(folded(lines, size))) by {
+    marks.labels_keep_order(folded(lines, size))
+    prove marks.without_labels(folded(lines, size))
+      == marks.without_labels(lines).map(line => turns.fold(line, size))
   }
 
-  // The pieces are ordered by the marks that they show, so these lines are in the same order.
-  for at, line in marks.sorted_lines(folded(lines, layout.pattern.marks)) {
-    reading.pieces[at].label = line.label
-  }
-
-  prove reading.pieces.map(piece => Line { label: piece.label, shard: piece.shard }) == ordered
+  if lines.all(line => line.label is none) { return reading }  // This saves sorting them again.
+  for at, line in marks.sorted_lines(folded(lines, size)) { reading.pieces[at].label = line.label }
+  prove reading.pieces.map(piece => Line { label: piece.label, shard: piece.shard })
+    == marks.sorted_lines(folded(lines, size))
   reading
 }
 
 fn folded(lines: [Line], band_size: Length) -> List<Line> {
+  claim result.size == lines.size and every at in 0..lines.size {
+    result[at].label == lines[at].label
+      and result[at].shard == turns.fold(lines[at].shard, band_size)
+  }
+
   lines.map(line => Line { label: line.label, shard: turns.fold(line.shard, band_size) })
 }
 
