@@ -58,8 +58,6 @@ pub proof fn order_is_ignored(layout: Layout, entered: [Line], reordered: [Line]
   recovery.order_is_ignored(layout, marks.without_labels(entered), marks.without_labels(reordered))
   marks.one_order_of_lines(folded(entered, size), folded(reordered, size))
   if recover(layout, entered) returns first and recover(layout, reordered) returns second {
-    prove first.pieces.map(piece => Piece { ..piece, label: none })
-      == second.pieces.map(piece => Piece { ..piece, label: none })
     prove every at in 0..first.pieces.size { first.pieces[at] == second.pieces[at] }
   }
 }

@@ -109,6 +109,7 @@ pub proof fn decode_agrees(layout: Layout, lines: [Shard], found: Match) {
         }
       }
     } by {
+      // A folded line keeps every mark of every turn.
       turns.true_shard_unfolds(line, completed, size, place)
     }
   }
