@@ -63,6 +63,30 @@ not, you get the map without the words, and a dot for each mark that's still unk
 If too little parity was left to check the words, the report warns you, and is followed by
 `rim: these words are unconfirmed` on standard error. The exit code is still 0.
 
+## Labelling the shards
+If you've pencilled a label on a shard, begin its line with the label and a colon, and the map shows it:
+
+    $ rim decode 124-32-12 <<END
+    A3: xoxoo ooxoo xooxx xxoxx xoooo oooxo xooox ooo
+    B12: ooxxo xooxx xxxxx oxxxo oxooo ooxoo xxxxx o
+    chip: xox
+    A1: xxxox oxxxx xoxxo ooxxx xoxxo oxoox xooxx xo
+    END
+    ANN & TOM
+
+    Confirmed by 26 spare parity checks.
+    filled    13-17              xoxxx
+    shard     18-54        A1    xxxox oxxxx xoxxo ooxxx xoxxo oxoox xooxx xo
+    filled    55-58              oxoo
+    shard     59-96        A3    xoxoo ooxoo xooxx xxoxx xoooo oooxo xooox ooo
+    filled    97-100             xxox
+    shard     101-12       B12   ooxxo xooxx xxxxx oxxxo oxooo ooxoo xxxxx o
+    unplaced  several fit  chip  xox
+
+A label has 1 to 16 characters, from A to Z, a to z, the digits, and `.`, `/`, `-` and `_`. Some lines may
+have none, and two may share one, as when a piece carries two runs. Labels work in `identify` too, and
+never change the words or where a shard is placed.
+
 ## If the pattern code is lost
 `rim identify` takes the same lines as `decode`, from a file or standard input, and finds the pattern
 from the shards alone. It lists each pattern that matches, with the most checks first:
@@ -151,6 +175,9 @@ Proved:
   out its layout again.
 - With `--min-shard`, you get the shortest band whose layout holds the words, and are only refused if
   no such band of up to 10,000 marks fits the pot.
+- Labels never change the words, the checks, the marks or the places that are worked out. Each line with
+  marks is in the reading once, placed or not, with its own label. The order of the lines doesn't matter
+  even if only their labels differ.
 - If words were recovered, they're the first line of the report.
 
 The first two are claims of `recover`, in src/recovery.stet. The reasons are in src/proofs/.
@@ -173,6 +200,8 @@ Only tested:
 - Reading the arguments, the pattern's code and the lines of shards, printing the card and the map, and
   the exit codes. One test takes random words through all of that, by way of a broken band.
 - That the dots at a line's ends are dropped, and how the map shows and orders shards with dots.
+- Reading labels, refusing bad ones and printing their column, and that they change neither `identify`'s
+  rows nor an exit code. One test compares the output of random readings with and without them.
 - That the card's spacing and other millimetres fit the pot.
 - That a break which is worse than the promise can ever be read, and that shards which contradict each
   other or the parity are reported as disagreeing.
