@@ -148,9 +148,12 @@ the band, a parity check or two rules out nearly every code (src/sieve.stet), an
 are judged in full (src/matching.stet).
 
 ## What's proved, and what's tested
-The proofs go from the words to the band's marks, and from a list of shards back to the words. They
-suppose that `decode` is given the band's own pattern, and that memory doesn't run out. A shard may
-have dots, which count toward its length, and may go round the rim any number of times.
+The proofs go from the words to the band's marks, and from a list of shards to a *reading*: the words,
+the band's marks and each shard's place, before they're printed. They suppose that memory doesn't run out.
+
+A shard is *read correctly* if it's from this pot, and no mark is wrong, added or left out. It may have
+dots, which count toward its length, and may go round the rim any number of times. The rules about such
+shards suppose that `decode` is given the band's own pattern.
 
 Proved:
 - **The promise.** If the shards of at least the minimum length were read correctly, and their runs of
@@ -165,16 +168,16 @@ Proved:
   as stopping after one turn.
 - A line whose turns agree becomes one turn, with every mark that was read on any of them and no other.
   If they differ, it's kept whole and never placed.
-- Every shard is in the reading, and is given a place just when it agrees with the known marks there and
-  nowhere else. The markers alone place every correctly read shard that has a run of the minimum length
-  with no dot.
+- Every shard is in the reading. It's placed just when it fits exactly one place among the marks that were
+  worked out.
+- The markers alone place every correctly read shard that has a run of the minimum length with no dot.
 - Working out a reading always ends, and never crashes, whatever the shards are. The same goes for
   making a band's marks, once its pattern has been chosen.
 - A band that's accepted has no more marks than the pot has room for, holds the words, and has the
   minimum shard and the loss allowance that were asked for. Its pattern is all that's needed to work
   out its layout again.
-- With `--min-shard`, you get the shortest band whose layout holds the words, and are only refused if
-  no such band of up to 10,000 marks fits the pot.
+- With `--min-shard`, you get the shortest band that `rim` can lay out to hold the words, and are only
+  refused if no such band of up to 10,000 marks fits the pot. Which bands it can lay out is only tested.
 - Labels never change the words, the checks, the marks or the places that are worked out. Each line with
   marks is in the reading once, placed or not, with its own label. The order of the lines doesn't matter
   even if only their labels differ.
@@ -183,9 +186,9 @@ Proved:
 The first two are claims of `recover`, in src/recovery.stet. The reasons are in src/proofs/.
 
 Proved of `identify`, from a list of any shards to the list of matches:
-- The rows are exactly the patterns that `decode` accepts and that meet the three conditions, within the
-  lengths searched. Each comes once, with its checks and words. The most checks are first, and ties go by
-  marks, minimum shard and loss allowance.
+- The rows are exactly the patterns that `decode` accepts and that meet the three conditions for a match,
+  within the lengths searched. Each comes once, with its checks and words. The most checks are first, and
+  ties go by marks, minimum shard and loss allowance.
 - If correctly read shards match their pot's own pattern, its row has the words that were stamped.
 - Decoding the same lines with any listed pattern gives that row's words.
 - The order of the lines never changes the rows.
@@ -213,6 +216,7 @@ Only tested:
 - Reading `--marks` and its default of 1 to 1,000, printing `identify`'s rows and map, and that its search
   ends in good time without crashing. On small pots, it's also compared with a slow trial of every pattern.
 
-A misread mark in a shard that's used, or a wrong pattern, is outside the promise. The spare parity
-checks usually catch it, and the report warns you when there are too few of them. It always warns with
-a `--loss` of 0 or 1, which leaves too little parity to check a reading.
+With a misread shard, one from another pot or a wrong pattern, the words can be wrong. The spare parity
+checks usually catch that, and the report warns you when there are too few of them. It always warns with
+a `--loss` of 0 or 1, which leaves too little parity to check a reading. But "Confirmed" is evidence and
+not a promise, and it's only about the words: a misread chip may still be shown in the wrong place.
