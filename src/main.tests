@@ -760,3 +760,24 @@ test "labels add their column to the map, and change nothing else" (seed: u64) w
     expect run_command(command, input: labelled.join("\n")) == result
   })
 }
+
+// The whole rim of a 108-36-10, in two pieces. The second is one mark short of the minimum.
+const jar_wall =
+  "ooooo xooxx oxoxo ooxxx oxxxo oxoxo xxxox xoooo oxoxx xxxxx xxoxx ooxxo xxoox " + "ooooo oox"
+
+const jar_lip = "oooox oooxo xxxox oxoxo xxoox xxxxx ooxxo"
+
+test "a short shard confirms the words that a long one gave with no check to spare" with scenarios {
+  stdout = """
+    ANN & TOM
+
+    Confirmed by 25 spare parity checks.
+    shard     73-107       B  {jar_lip}
+    shard     108-72       A  {jar_wall}
+
+    """
+  with_tool(() => {
+    expect run_command("decode 108-36-10", input: "A: {jar_wall}\nB: {jar_lip}\n")
+      == CommandResult { stdout }
+  })
+}
