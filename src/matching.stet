@@ -86,7 +86,7 @@ pub fn place_half(grid: Grid, shards: [Shard]) -> List<Mark?>? {
   if 2 * placing.count_shown(known, shards) >= known.size { known } else { none }
 }
 
-// Decoding the same lines with a pattern that matches gives the match's words.
+// Decoding the same lines with a pattern that matches gives the match's words, and confirms them.
 pub proof fn decode_agrees(layout: Layout, lines: [Shard], found: Match) {
   spec size = layout.pattern.marks
   spec shards = lines.map(line => turns.fold(line, size))
@@ -94,7 +94,9 @@ pub proof fn decode_agrees(layout: Layout, lines: [Shard], found: Match) {
   require is_match(layout, shards, found)
 
   claim if recovery.recover(layout, lines) returns reading {
-    reading.verdict is :recovered(words, _) and words == found.words
+    reading.verdict is :recovered(words, checks)
+      and words == found.words
+      and layout.is_confirmed(checks)
   }
 
   prove every completed: List<Mark> {

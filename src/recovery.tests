@@ -210,6 +210,45 @@ test "short shards are used when the long ones aren't enough" {
   pot.expect_recovery(List.filled_by(8, at => pot.cut(at * 35, 35)))
 }
 
+// The words, marks and checks that the parity gives once each batch of shards has been placed.
+fn Fired.restore_by(self, batches: [List<Shard>]) -> Restored? {
+  var known = @layout.grid.markers()
+  for batch in batches {
+    known = placing.settle(known, batch) catch _ { return none }
+  }
+
+  band.restore(@layout, known) catch _ { return none }
+}
+
+// The long shard is cut back mark by mark, through every count of checks that it can give.
+test "short shards add their checks just if the long ones give under 8, and all of them agree" (
+  seed: u64,
+) {
+  set_time_limit(120s)
+  var rng = random.new(seed)
+  pot = fire("ANN", Pattern { marks: 124, min_shard: 32, loss: [1, 4, 12][rng.below(3)] })
+  start = rng.below(124)
+  var short = List.filled_by(rng.below(5), _ => {
+    glazed(pot.cut(start - rng.below(50) + 124, rng.between(1, 31)), 0.03, edit rng)
+  })
+
+  for edit shard in short {
+    if rng.chance(0.2) { flip(edit shard, rng.below(shard.size)) }
+  }
+
+  var rim = pot.cut(start, 124)
+  if rng.chance(0.2) { flip(edit rim, rng.below(124)) }
+  for size in 76..=124 {
+    long = [copy rim[..size]]
+    alone = pot.restore_by([long]) else continue
+    together = pot.restore_by([long, long + short]) else alone
+    checks = if alone.spare_checks < 8 { together.spare_checks } else { alone.spare_checks }
+    reading = recover(pot.layout, long + short)
+    expect reading.verdict == :recovered(alone.words, checks)
+    expect reading.known == alone.marks.map(mark => some(mark))
+  }
+}
+
 test "losing more than the parity is reported" {
   pot = anns_pot()
   expect recover(pot.layout, [pot.cut(0, 140)]).verdict == :too_much_lost
