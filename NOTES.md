@@ -30,6 +30,8 @@ Rules 1 to 4 cover lines with dots, overlaps and labels too.
     exit code of a reading.
 12. Each label is shown with the marks that I typed it with, once for each such line, whether the shard
     is placed or not.
+13. If the long shards give the words, no short shard changes them, takes them away or lowers their count
+    of checks.
 
 ## Other rules that a user would notice
 - The potter states the minimum shard and the allowance. The pattern isn't stamped, so the reader gives it,
@@ -50,6 +52,10 @@ Rules 1 to 4 cover lines with dots, overlaps and labels too.
   shard doesn't rule a place out, so a shard may be entered twice, and pots with the same band mixed.
 - `decode` only uses short shards for the words if the long ones aren't enough. A shard is long if it has
   the minimum length, counting its dots, even if none of its runs counts toward the promise.
+- If the long shards give the words with fewer than 8 spare checks, the short ones are placed too, by the
+  markers and the other shards. If all that are placed agree with each other and the parity, the count is
+  that of all of them. If not, or with 8 or more from the long shards, it's the long shards' count, even
+  if a loss allowance of 1 leaves the words unconfirmed.
 - `decode` lists a shard that fits nowhere as unplaced, and otherwise ignores it.
 - A line that's longer than the band has gone round more than once. If its turns agree wherever they
   overlap, it counts, and is shown, as one shard of the band's length, from the line's first mark. If

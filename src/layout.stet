@@ -7,7 +7,7 @@ import ./parity { BitCount, Code, Width, is_lost, symbols_lost }
 part proofs/breaks
 
 // With fewer spare checks than this, a misreading has a fair chance of passing them all.
-const reassuring_checks = 8
+pub const reassuring_checks = 8
 
 pub type Loss = Int where 0 <= it <= max_marks
 

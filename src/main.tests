@@ -781,3 +781,37 @@ test "a short shard confirms the words that a long one gave with no check to spa
       == CommandResult { stdout }
   })
 }
+
+fn unchecked_report(words: Str, spare_checks: Int, rows: [Text]) -> Text {
+  warning = "a misread mark or a wrong pattern could have changed these words unnoticed"
+  map = rows.join("\n")
+  "{words}\n\nWith {spare_checks} spare parity checks, {warning}.\n{map}\n"
+}
+
+test "a short shard that contradicts the parity leaves the words unconfirmed" with scenarios {
+  misread = "{jar_wall[..31]}o{jar_wall[32..]}"
+  stdout = unchecked_report("ANN &'KAT", 0, [
+    "filled    73-107          oooox xxxxx oxxoo oxxoo xooxo oxooo xxxxo",
+    "shard     108-72       A  {misread}",
+    "unplaced  none fits    B  {jar_lip}",
+  ])
+  with_tool(() => {
+    expect run_command("decode 108-36-10", input: "A: {misread}\nB: {jar_lip}\n")
+      == CommandResult { stdout, stderr: unconfirmed }
+  })
+}
+
+test "a stray short shard takes away neither the words nor their checks" with scenarios {
+  long = "xxooo xoxxx oooox ooxxo ooxxo xxoox xoxox xxooo xoxxo xoxxx xxooo ooxxo oxxox xxoxx "
+    + "oxoxo xox"
+  stray = "oxoxo xooxo oxxox xooox"
+  stdout = unchecked_report("ANN & TOM", 4, [
+    "filled    26-33        ooxxo xxo",
+    "shard     34-25        {long}",
+    "unplaced  none fits    {stray}",
+  ])
+  with_tool(() => {
+    expect run_command("decode 86-43-8", input: "{long}\n{stray}\n")
+      == CommandResult { stdout, stderr: unconfirmed }
+  })
+}

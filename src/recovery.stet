@@ -1,12 +1,12 @@
 // Recovers an inscription from shards.
 import ./band { Restored, has_kept_marks, is_band_for, is_solvable }
 import ./inscription { Inscription }
-import ./layout { Layout, Pattern, is_whole }
+import ./layout { Layout, Pattern, is_whole, reassuring_checks }
 import ./markers { is_in_run }
 import ./marks { Label, Mark, Shard }
 import ./placing {
-  Fit, all_broke_from, broke_from, forgets_nothing, has_one_place, is_end_of, is_laid, is_shown,
-  is_true_to,
+  Fit, all_broke_from, broke_from, forgets_nothing, has_one_place, is_end_of, is_implied, is_laid,
+  is_shown, is_true_to,
 }
 import ./turns { all_were_read_from, was_read_from }
 
@@ -21,6 +21,9 @@ pub data Piece { shard: Shard, fit: Fit, label: Label? = none }
 
 // `known` is the band as far as it was worked out, and each piece's fit is judged by it.
 pub data Reading { verdict: Verdict, known: List<Mark?>, pieces: List<Piece> }
+
+// `placed` has the markers and what the shards show. `known` also has what the parity gave.
+data Attempt { verdict: Verdict, placed: List<Mark?>, known: List<Mark?> }
 
 // The verdict has the true words, or else says that too much is lost.
 pub spec fn is_honest(verdict: Verdict, words: Inscription) -> Bool {
@@ -52,6 +55,16 @@ spec fn has_legible_run(line: [Mark?], first: Int, size: Int) -> Bool {
   0 <= first
     and first + size <= line.size
     and every step in first..first + size { line[step] is not none }
+}
+
+// `settled` has just what placing the shards adds to `before`.
+pub spec fn is_all_shown(settled: [Mark?], before: [Mark?], shards: [Shard]) -> Bool {
+  is_end_of(settled, before, shards) and is_implied(settled, before, shards)
+}
+
+// Each mark that's unknown uses up one check.
+pub spec fn checks_left(layout: Layout, known: [Mark?]) -> Int {
+  layout.code.parity_size() - known.count(mark => mark is none)
 }
 
 pub fn recover(layout: Layout, lines: [Shard]) -> Reading {
@@ -115,7 +128,23 @@ pub fn recover(layout: Layout, lines: [Shard]) -> Reading {
     }
   }
 
+  // With shards that were read correctly, it never counts a check that they don't give, and counts
+  // all of them unless it has 8.
+  claim every words: Inscription {
+    every stamped: List<Mark> {
+      every settled: List<Mark?> {
+        if is_band_for(layout, words, stamped)
+            and all_were_read_from(lines, stamped)
+            and is_all_shown(settled, layout.grid.markers(), folded)
+            and result.verdict is :recovered(_, checks) {
+          min(checks_left(layout, settled), 8) <= checks <= checks_left(layout, settled)
+        }
+      }
+    }
+  }
+
   shards = marks.sorted(lines.map(line => turns.fold(line, layout.pattern.marks)))
+  prove is_permutation(shards, folded)
   spec long = shards.filter(shard => shard.size >= layout.pattern.min_shard)
   prove every stamped: List<Mark> {
     if is_true_to(layout.grid.markers(), stamped)
@@ -143,30 +172,72 @@ pub fn recover(layout: Layout, lines: [Shard]) -> Reading {
     }
   }
 
+  prove every settled: List<Mark?> {
+    if is_all_shown(settled, layout.grid.markers(), folded) {
+      is_all_shown(settled, layout.grid.markers(), shards)
+    }
+  }
+
   recover_sorted(layout, shards)
 }
 
 fn recover_sorted(layout: Layout, shards: [Shard]) -> Reading {
-  // Short shards are only used if they're needed, so that a stray chip can't spoil a sure reading.
-  var known = layout.grid.markers()
-  var verdict =
-    attempt(layout, shards.filter(shard => shard.size >= layout.pattern.min_shard), edit known)
-  if verdict is :too_much_lost { verdict = attempt(layout, shards, edit known) }
+  claim result.pieces.map(piece => piece.shard) == shards
+  claim every words: Inscription {
+    every stamped: List<Mark> {
+      every settled: List<Mark?> {
+        if is_band_for(layout, words, stamped)
+            and all_broke_from(shards, stamped)
+            and is_all_shown(settled, layout.grid.markers(), shards)
+            and result.verdict is :recovered(_, checks) {
+          min(checks_left(layout, settled), 8) <= checks <= checks_left(layout, settled)
+        }
+      }
+    }
+  }
 
-  pieces = shards.map(shard => Piece { shard, fit: placing.fit(known, shard) })
-  Reading { verdict, known, pieces }
+  // Short shards only go toward the words if they're needed, so that a stray chip can't spoil them.
+  long = shards.filter(shard => shard.size >= layout.pattern.min_shard)
+  var found = attempt(layout, long, layout.grid.markers())
+  prove every settled: List<Mark?> {
+    if is_all_shown(settled, layout.grid.markers(), shards) {
+      is_all_shown(settled, found.placed, shards)
+        and checks_left(layout, found.placed) <= checks_left(layout, settled)
+    }
+  } by {
+    prove is_end_of(settled, layout.grid.markers(), long)
+    placing.more_marks_leave_fewer_gaps(found.placed, settled)
+  }
+
+  prove every stamped: List<Mark> {
+    if all_broke_from(shards, stamped) { all_broke_from(long, stamped) }
+  }
+
+  match found.verdict {
+    :too_much_lost => found = attempt(layout, shards, found.placed)
+    :recovered(words, checks) => if checks < reassuring_checks {
+      found.verdict = :recovered(words, checks + further_checks(found.placed, shards, found.known))
+    }
+    :disagreement => {}
+  }
+
+  pieces = shards.map(shard => Piece { shard, fit: placing.fit(found.known, shard) })
+  Reading { verdict: found.verdict, known: found.known, pieces }
 }
 
-// Adds to `known` what the shards show, and then the rest of the band if the parity gives it.
-fn attempt(layout: Layout, shards: [Shard], edit known: List<Mark?>) -> Verdict {
-  proved require known.size == layout.pattern.marks
-  claim known.size == layout.pattern.marks
+// Adds to `before` what the shards show, and then the rest of the band if the parity gives it.
+fn attempt(layout: Layout, shards: [Shard], before: [Mark?]) -> Attempt {
+  proved require before.size == layout.pattern.marks
+  claim result.placed.size == layout.pattern.marks and result.known.size == layout.pattern.marks
   claim every words: Inscription {
     every stamped: List<Mark> {
       if is_band_for(layout, words, stamped)
           and all_broke_from(shards, stamped)
-          and is_true_to(old known, stamped) {
-        is_honest(result, words) and is_true_to(known, stamped)
+          and is_true_to(before, stamped) {
+        is_honest(result.verdict, words)
+          and is_true_to(result.placed, stamped)
+          and is_true_to(result.known, stamped)
+          and (result.verdict is :too_much_lost or result.known == stamped.map(mark => some(mark)))
       }
     }
   }
@@ -176,47 +247,110 @@ fn attempt(layout: Layout, shards: [Shard], edit known: List<Mark?>) -> Verdict 
       if is_band_for(layout, words, stamped)
           and all_broke_from(shards, stamped)
           and (any is_kept: List<Bool> { is_enough(layout, shards, is_kept) })
-          and old known == layout.grid.markers() {
-        result is :recovered(found, _)
+          and before == layout.grid.markers() {
+        result.verdict is :recovered(found, _)
           and found == words
-          and known == stamped.map(mark => some(mark))
+          and result.known == stamped.map(mark => some(mark))
       }
     }
   }
 
-  claim if result is :too_much_lost { is_stuck(layout, old known, shards, known) }
+  claim if result.verdict is :too_much_lost {
+    result.known == result.placed and is_stuck(layout, before, shards, result.known)
+  }
+
   claim every settled: List<Mark?> {
-    if is_end_of(settled, old known, shards) {
-      match result {
-        :recovered(_, _) => is_solvable(layout, settled)
-        :too_much_lost => forgets_nothing(known, settled)
-        :disagreement => true
+    if is_end_of(settled, before, shards) {
+      forgets_nothing(result.placed, settled)
+        and (result.verdict is not :recovered(_, _) or is_solvable(layout, settled))
+    }
+  }
+
+  claim every stamped: List<Mark> {
+    every settled: List<Mark?> {
+      if is_true_to(before, stamped)
+          and all_broke_from(shards, stamped)
+          and is_all_shown(settled, before, shards) {
+        result.placed == settled
       }
     }
   }
 
-  known = placing.settle(copy known, shards) catch _ { return :disagreement }
-  prove every is_kept: List<Bool> {
-    if is_enough(layout, shards, is_kept) and old known == layout.grid.markers() {
-      has_kept_marks(known, is_kept)
-    }
+  claim forgets_nothing(before, result.placed)
+  claim if result.verdict is :recovered(_, checks) {
+    placing.is_settled(result.placed, shards)
+      and (not forgets_nothing(layout.grid.markers(), before)
+        or checks == checks_left(layout, result.placed))
   }
 
-  Restored { words, marks, spare_checks } = band.restore(layout, known) catch e {
-    return match e {
-      :too_few_bits => :too_much_lost
-      :contradiction => :disagreement
-    }
+  placed = placing.settle(copy before, shards) catch _ {
+    return Attempt { verdict: :disagreement, placed: before, known: before }
   }
 
   prove every settled: List<Mark?> {
-    if is_end_of(settled, old known, shards) { is_solvable(layout, settled) }
-  } by {
-    band.more_marks_stay_solvable(layout, known, settled)
+    if is_all_shown(settled, before, shards) and is_end_of(placed, before, shards) {
+      settled == placed
+    }
   }
 
-  known = marks.map(mark => some(mark))
-  :recovered(words, spare_checks)
+  prove every is_kept: List<Bool> {
+    if is_enough(layout, shards, is_kept) and before == layout.grid.markers() {
+      has_kept_marks(placed, is_kept)
+    }
+  }
+
+  Restored { words, marks, spare_checks } = band.restore(layout, placed) catch e {
+    verdict: Verdict = match e {
+      :too_few_bits => :too_much_lost
+      :contradiction => :disagreement
+    }
+
+    return Attempt { verdict, placed, known: placed }
+  }
+
+  prove every settled: List<Mark?> {
+    if is_end_of(settled, before, shards) { is_solvable(layout, settled) }
+  } by {
+    band.more_marks_stay_solvable(layout, placed, settled)
+  }
+
+  Attempt { verdict: :recovered(words, spare_checks), placed, known: marks.map(mark => some(mark)) }
+}
+
+// Each mark that the shards add to `placed` is one more check of the band that the parity
+// completed. None of them counts if the shards clash, or if any differs from that band.
+fn further_checks(placed: [Mark?], shards: [Shard], completed: [Mark?]) -> Size {
+  proved require completed.size == placed.size
+  claim every stamped: List<Mark> {
+    every settled: List<Mark?> {
+      if is_true_to(placed, stamped)
+          and all_broke_from(shards, stamped)
+          and completed == stamped.map(mark => some(mark))
+          and is_all_shown(settled, placed, shards) {
+        result == placed.count(mark => mark is none) - settled.count(mark => mark is none)
+      }
+    }
+  }
+
+  // The completed band would give a misread shard no place, and so no chance to disagree.
+  shown = placing.settle(copy placed, shards) catch _ { return 0 }
+  prove every settled: List<Mark?> {
+    if is_all_shown(settled, placed, shards) and is_end_of(shown, placed, shards) {
+      settled == shown
+    }
+  }
+
+  var checks = 0
+  for at, mark in shown {
+    invariant checks
+      == placed[..at].count(each => each is none) - shown[..at].count(each => each is none)
+
+    if mark == placed[at] { continue }
+    if mark != completed[at] { return 0 }
+    checks += 1
+  }
+
+  checks
 }
 
 // The promise isn't empty: a band that has lost its whole allowance is still within it.

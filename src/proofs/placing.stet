@@ -40,3 +40,13 @@ pub proof fn part_is_laid(known: [Mark?], shard: [Mark?], place: Int, part: [Mar
     if fits(known, shard, other) { fits(known, part, round(other + start, known.size)) }
   }
 }
+
+pub proof fn more_marks_leave_fewer_gaps(fewer: [Mark?], more: [Mark?]) {
+  require forgets_nothing(fewer, more)
+
+  claim more.count(mark => mark is none) <= fewer.count(mark => mark is none)
+
+  if fewer.size > 0 {
+    more_marks_leave_fewer_gaps(fewer[..fewer.size - 1], more[..more.size - 1])
+  }
+}
