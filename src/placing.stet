@@ -211,6 +211,9 @@ pub fn settle(take markers: List<Mark?>, shards: [Shard]) -> List<Mark?> {
 
   claim if succeeds { is_implied(result, old markers, shards) }
 
+  // Placing the same shards again adds nothing, even if some were misread.
+  claim if is_settled(old markers, shards) { succeeds and result == old markers }
+
   var known = markers, waiting = List.filled_by(shards.size, index => index)
   loop {
     // A true shard's only place is its own, so each round leaves the known marks true.
@@ -222,6 +225,7 @@ pub fn settle(take markers: List<Mark?>, shards: [Shard]) -> List<Mark?> {
     invariant (known == old markers and waiting == range_list(0, shards.size))
       or every shard in shards { is_laid(old markers, shard, known) }
 
+    invariant if is_settled(old markers, shards) { known == old markers }
     invariant forgets_nothing(old markers, known) and is_implied(known, old markers, shards)
     invariant every index in 0..shards.size {
       waiting.has(index) or adds_nothing(known, shards[index])
@@ -234,6 +238,7 @@ pub fn settle(take markers: List<Mark?>, shards: [Shard]) -> List<Mark?> {
     var undecided = List<Int>()
     for done, index in waiting {
       invariant forgets_nothing(before, known)
+      invariant if is_settled(old markers, shards) { known == old markers }
       invariant every earlier in 0..done { is_laid(before, shards[waiting[earlier]], known) }
       invariant is_implied(known, old markers, shards)
       invariant every earlier in 0..done {
@@ -265,6 +270,10 @@ fn lay(edit known: List<Mark?>, shard: [Mark?], place: Size) {
   }
 
   // It adds no marks but the shard's.
+  claim if fits(old known, shard, place) and has_marks(old known, shard, place) {
+    succeeds and known == old known
+  }
+
   claim every more: List<Mark?> {
     if forgets_nothing(old known, more)
         and fits(more, shard, place)

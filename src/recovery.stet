@@ -276,6 +276,7 @@ fn attempt(layout: Layout, shards: [Shard], before: [Mark?]) -> Attempt {
     }
   }
 
+  claim if is_stuck(layout, before, shards, before) { result.verdict is not :recovered(_, _) }
   claim forgets_nothing(before, result.placed)
   claim if result.verdict is :recovered(_, checks) {
     placing.is_settled(result.placed, shards)
@@ -321,6 +322,7 @@ fn attempt(layout: Layout, shards: [Shard], before: [Mark?]) -> Attempt {
 // completed. None of them counts if the shards clash, or if any differs from that band.
 fn further_checks(placed: [Mark?], shards: [Shard], completed: [Mark?]) -> Size {
   proved require completed.size == placed.size
+  claim if placing.is_settled(placed, shards) { result == 0 }
   claim every stamped: List<Mark> {
     every settled: List<Mark?> {
       if is_true_to(placed, stamped)
@@ -384,6 +386,22 @@ pub proof fn order_is_ignored(layout: Layout, entered: [Shard], reordered: [Shar
     entered.map(line => turns.fold(line, size)),
     reordered.map(line => turns.fold(line, size)),
   )
+}
+
+// If the long lines give the words, no short one changes them, takes them away or lowers their
+// count of checks, whether or not any line was read correctly. A count of 8 or more stays as it is.
+pub proof fn short_shards_do_no_harm(layout: Layout, lines: [Shard]) {
+  spec long = lines.filter(line => line.size >= layout.pattern.min_shard)
+  claim if recover(layout, long) returns alone
+      and recover(layout, lines) returns together
+      and alone.verdict is :recovered(words, checks) {
+    together.verdict is :recovered(found, more)
+      and found == words
+      and together.known == alone.known
+      and (more == checks or (checks < 8 and more > checks))
+  }
+
+  long_lines_give_long_shards(layout.pattern, lines)
 }
 
 // Reading correctly past the start of a whole rim, with no dots, gives the same result as stopping

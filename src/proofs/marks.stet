@@ -17,6 +17,37 @@ pub proof fn one_sorted_order(first: [Shard], second: [Shard]) {
   permutation_sorted(sorted(first), ordered, (left, right) => left.map(rank) < right.map(rank))
 }
 
+pub proof fn long_shards_keep_order(shards: [Shard], min_size: Int) {
+  spec long = shards.filter(shard => shard.size >= min_size)
+  spec ordered = sorted(shards).filter(shard => shard.size >= min_size)
+  claim ordered == sorted(long)
+
+  prove is_permutation(sorted(long), ordered)
+  prove is_in_order(sorted(shards))
+  filter_keeps_order(sorted(shards), min_size)
+  prove every at in 1..ordered.size {
+    ordered[at - 1].map(rank) < ordered[at].map(rank) or ordered[at - 1] == ordered[at]
+  } by {
+    only_equals_tie(ordered[at - 1], ordered[at])
+  }
+
+  permutation_sorted(sorted(long), ordered, (left, right) => left.map(rank) < right.map(rank))
+}
+
+spec fn is_in_order(shards: [Shard]) -> Bool {
+  every later in 0..shards.size {
+    every earlier in 0..later { not (shards[later].map(rank) < shards[earlier].map(rank)) }
+  }
+}
+
+proof fn filter_keeps_order(shards: [Shard], min_size: Int) {
+  require is_in_order(shards)
+
+  claim is_in_order(shards.filter(shard => shard.size >= min_size))
+
+  if shards.size > 0 { filter_keeps_order(shards[..shards.size - 1], min_size) }
+}
+
 proof fn only_equals_tie(one: [Mark?], other: [Mark?]) {
   claim one.map(rank) < other.map(rank) or other.map(rank) < one.map(rank) or one == other
 }

@@ -143,3 +143,17 @@ proof fn runs_get_no_further(
     placing.part_is_laid(known, turns.fold(line, size), place, turns.fold(run, size), first % size)
   }
 }
+
+proof fn long_lines_give_long_shards(pattern: Pattern, lines: [Shard]) {
+  require pattern.min_shard <= pattern.marks
+
+  spec shards = lines.map(line => turns.fold(line, pattern.marks))
+  spec long = lines
+    .filter(line => line.size >= pattern.min_shard)
+    .map(line => turns.fold(line, pattern.marks))
+  claim marks.sorted(shards).filter(shard => shard.size >= pattern.min_shard) == marks.sorted(long)
+  claim marks.sorted(long).filter(shard => shard.size >= pattern.min_shard) == marks.sorted(long)
+
+  prove shards.filter(shard => shard.size >= pattern.min_shard) == long
+  marks.long_shards_keep_order(shards, pattern.min_shard)
+}
