@@ -815,3 +815,24 @@ test "a stray short shard takes away neither the words nor their checks" with sc
       == CommandResult { stdout, stderr: unconfirmed }
   })
 }
+
+test "a misread chip that's placed inside another shard is marked, and so is that shard"
+    with scenarios {
+  big = "xxxox oxxxx xxoxo xxxxx oxxoo oxxxx oxxoo xooxx ooxxx ooxoo xoxoo ooxoo xooxx xxoxx "
+    + "xoooo o"
+  next = "ooxox oooxo ooxxo xooxx oxoox xxxxx xoxxx ooxoo"
+  stdout = """
+    ANN & TOM
+
+    Confirmed by 32 spare parity checks.
+    filled    1-8                oooxo oxx
+    overlaps  9-84         big   {big}
+    overlaps  45-52        chip  ooxxo oxx
+    shard     85-124       next  {next}
+
+    """
+  with_tool(() => {
+    expect run_command("decode 124-32-12", input: "big: {big}\nnext: {next}\nchip: ooxxo oxx\n")
+      == CommandResult { stdout }
+  })
+}
