@@ -2,6 +2,7 @@ import random
 import ./band
 import ./inscription { Inscription }
 import ./layout { Layout, Loss, Pattern }
+import ./placing
 
 fn confidence_line(loss: Loss, spare_checks: Int) -> Text {
   layout = Layout.of(Pattern { marks: 3000, min_shard: 60, loss }) else panic("it has room")
@@ -85,4 +86,31 @@ test "a slip in reading seldom gives wrong words that are called confirmed" {
   }
 
   expect misled <= 1
+}
+
+// On a band this small, shards often touch, repeat, run past its end or go all the way round.
+test "a row begins with overlaps just if it shares a position with another" (seed: u64) {
+  var rng = random.new(seed)
+  size = rng.between(1, 12)
+  pieces = List.filled_by(rng.below(6), at => {
+    length = rng.between(1, max(1, size >> rng.below(3)))
+    shard = List.filled_by(length, _ => if rng.chance(0.3) { none } else { some(true) })
+    fit: placing.Fit = if rng.chance(0.8) { :only(rng.below(size)) } else { :several }
+    Piece { shard, fit, label: "P{at}" }
+  })
+
+  rows = map(Reading { verdict: :too_much_lost, known: List.filled(size, none), pieces }).lines()
+  taken = pieces.map(piece => {
+    :only(start) = piece.fit else return Set<Int>()
+    Set.of(List.filled_by(piece.shard.size, step => (start + step) % size))
+  })
+
+  for at, piece in pieces {
+    [shown] = rows.filter(line => line.contains(" P{at} ")) else panic("each has one row")
+    is_shared = List
+      .filled_by(pieces.size, other => other != at and taken[at].has_any(taken[other]))
+      .has(true)
+    expect shown.cut(' ').0
+      == if is_shared { "overlaps" } else if piece.fit is :only(_) { "shard" } else { "unplaced" }
+  }
 }
