@@ -32,6 +32,7 @@ Rules 1 to 4 cover lines with dots, overlaps and labels too.
     is placed or not.
 13. If the long shards give the words, no short shard changes them, takes them away or lowers their count
     of checks.
+14. A placed shard is marked `overlaps` just when it shares a position with another.
 
 ## Other rules that a user would notice
 - The potter states the minimum shard and the allowance. The pattern isn't stamped, so the reader gives it,
@@ -63,6 +64,8 @@ Rules 1 to 4 cover lines with dots, overlaps and labels too.
   rules out that length.
 - Where a line's turns overlap, a mark that was read on any turn replaces a dot. A dot that's left at the
   end of the one turn stays.
+- A dot takes up its position in an overlap, and a shard that's entered twice overlaps its copy. Shards that
+  only touch don't overlap, and a rim that's read past its start doesn't overlap itself.
 - The map shows a shard with its dots, placed or not, and gives them no "gap" or "filled" row.
 - Shards that begin at the same place, and unplaced ones, are ordered by their marks: a dot, o, then x.
   Those that show the same marks go by label, so that rule 1 holds: no label first, then in ASCII order.

@@ -221,8 +221,8 @@ test "the map has a shard's inner dots, and orders a dot before o" with scenario
     """
   with_tool(() => {
     expect run_command("decode 86-43-8", input: input) == mug_report(11, [
-      "shard     21-63        xoxox o.xxo xxoxx oooxo xxxoo ooxoo xxooo xxoxx oox",
-      "shard     21-63        xoxox ooxxo xxoxx oo.xo xxxoo ooxoo xxooo xxoxx oox",
+      "overlaps  21-63        xoxox o.xxo xxoxx oooxo xxxoo ooxoo xxooo xxoxx oox",
+      "overlaps  21-63        xoxox ooxxo xxoxx oo.xo xxxoo ooxoo xxooo xxoxx oox",
       "shard     64-20        xox.x xxooo xoxxo xoxxx xxooo ooxxo oxxox xxoxx oxo",
       "unplaced  several fit  x.o",
       "unplaced  several fit  xoo",
@@ -679,10 +679,10 @@ test "rows with the same marks go by label, however many turns were typed" with 
   input = each(lines, lines.reversed()).join("\n")
   with_tool(() => {
     expect run_command("decode 86-43-8", input: input) == mug_report(12, [
-      "shard     11-10             {mug_rim}",
-      "shard     11-10        B10  {mug_rim}",
-      "shard     11-10        B2   {mug_rim}",
-      "shard     11-10        b    {mug_rim}",
+      "overlaps  11-10             {mug_rim}",
+      "overlaps  11-10        B10  {mug_rim}",
+      "overlaps  11-10        B2   {mug_rim}",
+      "overlaps  11-10        b    {mug_rim}",
       "unplaced  several fit  y    xo",
       "unplaced  several fit  z    xo",
       "unplaced  several fit  z    xo",
@@ -703,7 +703,7 @@ fn cut_column(stdout: Str, width: Size) -> (Text, List<(Text, Text)>) {
   var rest = "", cells = List<(Text, Text)>()
   for line in stdout.lines() {
     kind = line.cut(' ').0
-    if kind is not "shard" | "unplaced" | "gap" | "filled" {
+    if kind is not "shard" | "overlaps" | "unplaced" | "gap" | "filled" {
       rest.add("{line}\n")
       continue
     }
@@ -834,5 +834,25 @@ test "a misread chip that's placed inside another shard is marked, and so is tha
   with_tool(() => {
     expect run_command("decode 124-32-12", input: "big: {big}\nnext: {next}\nchip: ooxxo oxx\n")
       == CommandResult { stdout }
+  })
+}
+
+// The shards of a 124-32-12 pot. Both have its first mark.
+const vase_front = "oooxo oxxxx xoxox xxxxx oxoxx xxxox xooox xxxox xooxo oxxoo xxxoo xoo"
+const vase_back = "oxxxx oxxxo ooooo oxoxo ooxoo oxxox ooxxo xooxx xxxxx oxxxo oxooo"
+
+const vase_report = """
+  124-32-12     30 checks   ANN & TOM
+
+  overlaps  1-58         2  {vase_front}
+  filled    59-70           xoxoo ooxoo xo
+  overlaps  71-1         1  {vase_back}
+
+  """
+
+test "identify marks two shards that share one position, past the band's end" with scenarios {
+  with_tool(() => {
+    expect run_command("identify --marks 124", input: "1: {vase_back}\n2: {vase_front}\n")
+      == CommandResult { stdout: vase_report }
   })
 }

@@ -22,8 +22,9 @@ pub fn map(reading: Reading) -> Text {
   var report = ""
   size = reading.known.size
   width = label_width(reading.pieces)
-  shards = reading.pieces.filter_map(piece => placed(piece))
-  for stretch in (shards + gaps(reading, shards)).sorted_by(stretch => stretch.start) {
+  layers = count_layers(reading.pieces, size)
+  shards = reading.pieces.filter_map(piece => placed(piece, layers))
+  for stretch in (shards + gaps(reading, layers)).sorted_by(stretch => stretch.start) {
     // People count marks from 1.
     span = "{stretch.start + 1}-{(stretch.start + stretch.size - 1) % size + 1}"
     report.add(row(stretch.kind, span, stretch.label, width, stretch.marks))
@@ -58,24 +59,41 @@ fn row(kind: Str, place: Str, label: Label?, width: Size, shown: Str) -> Text {
   "{kind.pad_end(10)}{place.pad_end(13)}{(label else "").pad_end(width)}{shown}\n"
 }
 
-fn placed(piece: Piece) -> Stretch? {
+// How many placed shards lie on each position of the band, whether with a mark or with a dot.
+fn count_layers(pieces: [Piece], band_size: Size) -> List<Int> {
+  var layers = List.filled(band_size, 0)
+  for piece in pieces {
+    :only(start) = piece.fit else continue
+    for step in 0..piece.shard.size { layers[(start + step) % band_size] += 1 }
+  }
+
+  layers
+}
+
+fn has_overlap(layers: [Int], start: Size, size: Size) -> Bool {
+  for step in 0..size {
+    if layers[(start + step) % layers.size] > 1 { return true }
+  }
+
+  false
+}
+
+fn placed(piece: Piece, layers: [Int]) -> Stretch? {
   :only(start) = piece.fit else return none
+  kind = if has_overlap(layers, start, piece.shard.size) { "overlaps" } else { "shard" }
   shown = marks.show_known(piece.shard)
-  Stretch { start, size: piece.shard.size, kind: "shard", label: piece.label, marks: shown }
+  Stretch { start, size: piece.shard.size, kind, label: piece.label, marks: shown }
 }
 
 // The stretches that no placed shard covers. One may run on past the band's last mark.
-fn gaps(reading: Reading, shards: [Stretch]) -> List<Stretch> {
+fn gaps(reading: Reading, layers: [Int]) -> List<Stretch> {
   size = reading.known.size
-  var is_covered = List.filled(size, false)
-  for shard in shards {
-    for step in 0..shard.size { is_covered[(shard.start + step) % size] = true }
-  }
-
+  is_covered = layers.map(count => count > 0)
+  is_bare = not is_covered.has(true)
   kind = if reading.verdict is :recovered(_, _) { "filled" } else { "gap" }
   var found = List<Stretch>()
   for start in 0..size {
-    can_begin = if shards.is_empty() { start == 0 } else { is_covered[(start + size - 1) % size] }
+    can_begin = if is_bare { start == 0 } else { is_covered[(start + size - 1) % size] }
     if is_covered[start] or not can_begin { continue }
     var known = List<marks.Mark?>()
     while known.size < size and not is_covered[(start + known.size) % size] {

@@ -37,7 +37,7 @@ test "the map covers the whole band, and each row has the marks that were stampe
   var in_shards = List.filled(124, 0), in_gaps = List.filled(124, 0), listed = List<Text>()
   for line in text(layout, reading).lines()[if is_recovered { 3 } else { 0 }..] {
     (kind, span, shown) = (line[..10].trim(), line[10..23].trim(), line[23..].replace(" ", ""))
-    if kind == "shard" or kind == "unplaced" {
+    if kind is "shard" | "overlaps" | "unplaced" {
       listed.push(shown)
     } else {
       expect kind == if is_recovered { "filled" } else { "gap" }
@@ -53,7 +53,7 @@ test "the map covers the whole band, and each row has the marks that were stampe
     for step, byte in shown.bytes {
       at = (first - 1 + step) % 124
       expect byte == (if stamped[at] { 'x' } else { 'o' }) or (byte == '.' and kind != "filled")
-      if kind == "shard" { in_shards[at] += 1 } else { in_gaps[at] += 1 }
+      if kind is "shard" | "overlaps" { in_shards[at] += 1 } else { in_gaps[at] += 1 }
     }
   }
 
