@@ -1,7 +1,9 @@
 // What's printed after a reading: the words, and a map of the shards and gaps round the rim.
 import ./layout { Layout }
+import ./markers { is_in_run }
 import ./marks { Label }
 import ./matching { Match }
+import ./placing { fits }
 import ./recovery { Piece, Reading }
 
 data Stretch { start: Size, size: Size, kind: Str, label: Label? = none, marks: Text }
@@ -59,18 +61,49 @@ fn row(kind: Str, place: Str, label: Label?, width: Size, shown: Str) -> Text {
   "{kind.pad_end(10)}{place.pad_end(13)}{(label else "").pad_end(width)}{shown}\n"
 }
 
+spec fn lies_on(piece: Piece, at: Int, band_size: Int) -> Bool {
+  piece.fit is :only(start) and is_in_run(at, start, piece.shard.size, band_size)
+}
+
+spec fn is_on_band(piece: Piece, band_size: Int) -> Bool {
+  if piece.fit is :only(start) { start < band_size and piece.shard.size <= band_size } else { true }
+}
+
 // How many placed shards lie on each position of the band, whether with a mark or with a dot.
 fn count_layers(pieces: [Piece], band_size: Size) -> List<Int> {
+  spec is_sound = every piece in pieces { is_on_band(piece, band_size) }
+  claim result.size == band_size
+  claim if is_sound {
+    every at in 0..band_size {
+      result[at] == pieces.count(piece => lies_on(piece, at, band_size))
+    }
+  }
+
   var layers = List.filled(band_size, 0)
-  for piece in pieces {
+  for done, piece in pieces {
     :only(start) = piece.fit else continue
-    for step in 0..piece.shard.size { layers[(start + step) % band_size] += 1 }
+    for step in 0..piece.shard.size {
+      invariant if is_sound {
+        every at in 0..band_size {
+          layers[at]
+            == pieces[..done].count(each => lies_on(each, at, band_size))
+              + Int(is_in_run(at, start, step, band_size))
+        }
+      }
+
+      layers[(start + step) % band_size] += 1
+    }
   }
 
   layers
 }
 
 fn has_overlap(layers: [Int], start: Size, size: Size) -> Bool {
+  claim if start < layers.size and size <= layers.size {
+    result
+      == any at in 0..layers.size { is_in_run(at, start, size, layers.size) and layers[at] > 1 }
+  }
+
   for step in 0..size {
     if layers[(start + step) % layers.size] > 1 { return true }
   }
@@ -104,4 +137,34 @@ fn gaps(reading: Reading, layers: [Int]) -> List<Stretch> {
   }
 
   found
+}
+
+// A placed shard is marked just when it shares a position with another. The condition on the pieces
+// is one that `recover` claims of every reading.
+pub proof fn overlaps_are_marked(reading: Reading, index: Int) {
+  spec pieces = reading.pieces
+  spec size = reading.known.size
+
+  require 0 <= index < pieces.size, pieces[index].fit is :only(_)
+  require every piece in pieces {
+    if piece.fit is :only(place) { fits(reading.known, piece.shard, place) }
+  }
+
+  spec is_shared = any other in 0..pieces.size {
+    other != index and any at in 0..size {
+      lies_on(pieces[index], at, size) and lies_on(pieces[other], at, size)
+    }
+  }
+
+  claim if count_layers(pieces, size) returns layers
+      and placed(pieces[index], layers) returns shown {
+    shown is some(stretch) and stretch.kind == if is_shared { "overlaps" } else { "shard" }
+  }
+
+  prove every at in 0..size {
+    if lies_on(pieces[index], at, size) {
+      (pieces.count(piece => lies_on(piece, at, size)) > 1)
+        == any other in 0..pieces.size { other != index and lies_on(pieces[other], at, size) }
+    }
+  }
 }
