@@ -856,3 +856,15 @@ test "identify marks two shards that share one position, past the band's end" wi
       == CommandResult { stdout: vase_report }
   })
 }
+
+fn skipped(line: Int) -> Text {
+  "rim: line {line} was skipped as a comment: a label can't begin with #\n"
+}
+
+test "a shard whose label begins with # is skipped, and the reader is told" with scenarios {
+  input = "1: {vase_back}\n#4: xxxoo xooxo xoooo xooxo\n# 5: xox\n2: {vase_front}\n"
+  with_tool(() => {
+    expect run_command("identify --marks 124", input: input)
+      == CommandResult { stdout: vase_report, stderr: skipped(2) }
+  })
+}
