@@ -5,7 +5,8 @@ None.
 
 ## Rules that always hold
 Rules 1 to 4 cover lines with dots, overlaps and labels too.
-1. The order in which I enter the shards never changes the result, of `decode` or of `identify`.
+1. The order in which I enter the shards never changes the result, of `decode` or of `identify`. The line
+   number in a refusal, or in the message about a skipped line, is no part of that result.
 2. I get my inscription back whenever runs of at least the minimum length, with no dot in them, cover
    all of the band but the loss allowance, wherever the breaks fall. Such a run may be a whole shard, or
    part of a line that has dots.
@@ -47,6 +48,9 @@ Rules 1 to 4 cover lines with dots, overlaps and labels too.
   Spaces and tabs around it are dropped, and its case is kept.
 - A bad label is refused with its line's number and what a label may be, even if the line has no marks.
   A line with a good label and no marks is skipped, and its label doesn't add or widen the column.
+- A line is reported as skipped if its first character after any spaces and tabs is `#`, a good label follows
+  directly, and it would be a good labelled line with marks without that `#`. It's still a comment. These
+  messages come first on standard error, in the lines' order, but not if the input is refused.
 - If any shard has a label, each row of the map has a column before its marks, as wide as the longest
   label and two spaces. It's blank for a shard with no label, and in "gap" and "filled" rows.
 - A shard fits a place if it differs from no marker and no mark that's known there. Lying over another

@@ -108,7 +108,7 @@ fn identify(file: cli.File?, options: Identify) {
 
 fn read_lines(file: cli.File?) -> List<Line> {
   input = io.reader_or_stdin(file?.path()).read_all() catch e { fail bad_input("{e}") }
-  marks.parse_lines(input) catch e {
+  lines = marks.parse_lines(input) catch e {
     fail bad_input(match e {
       NotAMark { line } =>
         "line {line}: a shard can only have the marks o and x, and a dot (.) for a hidden one"
@@ -116,6 +116,12 @@ fn read_lines(file: cli.File?) -> List<Line> {
         "line {line}: a label has 1 to {max_label_size} characters, from A-Z, a-z, 0-9 and . / - _"
     })
   }
+
+  for number in marks.skipped_shards(input) {
+    Log.line("rim: line {number} was skipped as a comment: a label can't begin with #")
+  }
+
+  lines
 }
 
 fn impossible(message: Str) -> Failure { Failure { exit: :impossible, message } }

@@ -77,3 +77,6 @@ test "what follows a label is read as a line without one is" (shard: Shard, endi
   rest = show_known(shard) + each("", " # B: ox") + ending.text
   expect parse_lines("x.O:{rest}") == parse_lines(rest).map(line => Line { ..line, label: "x.O" })
 }
+
+expect skipped_shards("#4: oooxo oxx\r\nxo\r \t#A3 :X. # chip\n") == [1, 3]
+expect skipped_shards("# A3: xox\n#note: by the handle\n#xox\n#4: ..\n##4: x\nx #4: x").is_empty()
