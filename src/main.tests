@@ -10,6 +10,11 @@ fn failure(exit_code: Int, message: Str) -> CommandResult {
   CommandResult { exit_code, stderr: "rim: {message}\n" }
 }
 
+const too_few_placed = "rim: too few marks could be placed to recover the words\n"
+
+const fits_nowhere =
+  "rim: a shard fits nowhere: check the pattern, and look for a misread or stray shard\n"
+
 const ann_card = """
   # Pattern 280-40-30. Keep this code, since reading the shards needs it.
   # Stamp 280 marks from left to right, one every 3.21 mm.
@@ -912,5 +917,19 @@ test "each labelled shard behind a # is reported first, and nothing else changes
     plain = run_command(command, input: blanked + kept)
     stderr = if plain.exit_code == 2 { plain.stderr } else { warnings + plain.stderr }
     expect run_command(command, input: input + kept) == CommandResult { ..plain, stderr }
+  })
+}
+
+test "a whole rim whose first mark is misread isn't only reported as a loss" with scenarios {
+  rim = "xooxo oxxxx xoxox xxxxx oxoxx xxxox xooox xxxox xooxo oxxoo xxxoo xooxo xoooo xooxo "
+    + "oxxxx oxxxo ooooo oxoxo ooxoo oxxox ooxxo xooxx xxxxx oxxxo oxoo"
+  stdout = """
+    gap       1-124        ooox. .x..x ..x.. x.... ..... ....x xooox ..x.. x..x. .x... ..... ..... xoooo x..x. .x..x ..x.. ..... ..... .oxoo ox..x ..x.. x..x. ..... ..... ..oo
+    unplaced  none fits    {rim}
+
+    """
+  with_tool(() => {
+    expect run_command("decode 124-32-12", input: rim)
+      == CommandResult { exit_code: 1, stdout, stderr: too_few_placed + fits_nowhere }
   })
 }
