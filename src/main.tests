@@ -933,3 +933,33 @@ test "a whole rim whose first mark is misread isn't only reported as a loss" wit
       == CommandResult { exit_code: 1, stdout, stderr: too_few_placed + fits_nowhere }
   })
 }
+
+// The rim is cut back until its words are first confirmed, then unconfirmed, and then lost.
+test "a lost or unconfirmed reading says so too if a shard fits nowhere, and no other does"
+    with scenarios {
+  set_time_limit(120s)
+  disagree = "rim: the shards disagree: check the pattern, and look for a misread or stray shard\n"
+  rim = mug_rim.replace(" ", "")
+  var rng = random.new(0), seen = Set<(Text, Bool)>()
+  with_tool(() => {
+    for _ in 0..300 {
+      var lines: List<Text> = [rim[..rng.between(70, 86)]]
+      if rng.chance(0.4) {
+        at = rng.below(lines[0].size)
+        lines[0] = "{rim[..at]}{if rim[at] == 'x' { "o" } else { "x" }}{lines[0][at + 1..]}"
+      }
+
+      if rng.chance(0.5) { lines.push("x".repeat(rng.between(1, 100 >> rng.below(4)))) }
+      result = run_command("decode 86-43-8", input: lines.join("\n"))
+      has_misfit = result.stdout.contains("\nunplaced  none fits ")
+      message = result.stderr.trim_suffix(fits_nowhere)
+      needs_advice = has_misfit and (message == too_few_placed or message == unconfirmed)
+      expect result.stderr.ends_with(fits_nowhere) == needs_advice
+      seen.add((message, has_misfit))
+    }
+  })
+
+  // Each of the four outcomes was met, both with such a shard and without.
+  messages: List<Text> = ["", unconfirmed, too_few_placed, disagree]
+  expect seen == Set.of(messages.flat_map(message => [(message, false), (message, true)]))
+}
