@@ -61,7 +61,8 @@ Rules 1 to 4 cover lines with dots, overlaps and labels too.
   markers and the other shards. If all that are placed agree with each other and the parity, the count is
   that of all of them. If not, or with 8 or more from the long shards, it's the long shards' count, even
   if a loss allowance of 1 leaves the words unconfirmed.
-- `decode` lists a shard that fits nowhere as unplaced, and otherwise ignores it.
+- `decode` lists a shard that fits nowhere as unplaced, and otherwise ignores it. If it then says that too few
+  marks could be placed, or that the words are unconfirmed, one more line says that a shard fits nowhere.
 - A line that's longer than the band has gone round more than once. If its turns agree wherever they
   overlap, it counts, and is shown, as one shard of the band's length, from the line's first mark. If
   they differ anywhere, `decode` lists it in full as "none fits" and ignores it, and for `identify` it

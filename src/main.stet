@@ -47,7 +47,9 @@ table Exit    | code: u8 {
   lost_output | 3
 }
 
-data Failure { exit: Exit, message: Text }
+data Failure { exit: Exit, message: Text, hint: Text? = none }
+
+const recheck = "check the pattern, and look for a misread or stray shard"
 
 fn encode(words: Inscription, options: Encode) {
   pot = Pot { circumference: options.circumference, stamp: options.stamp }
@@ -79,17 +81,15 @@ fn decode(pattern: Pattern, file: cli.File?) {
   layout = Layout.of(pattern) else fail bad_input("no band has the pattern {pattern}")
   reading = labels.recover(layout, read_lines(file))
   print(report.text(layout, reading))
-  message = match reading.verdict {
-    :recovered(_, spare_checks) => {
-      if not layout.is_confirmed(spare_checks) { Log.line("rim: these words are unconfirmed") }
-
-      return
+  has_misfit = reading.pieces.any(piece => piece.fit is :nowhere)
+  hint: Text? = if has_misfit { "a shard fits nowhere: {recheck}" } else { none }
+  match reading.verdict {
+    :recovered(_, spare_checks) => if not layout.is_confirmed(spare_checks) {
+      tell("these words are unconfirmed", hint)
     }
-    :too_much_lost => "too few marks could be placed to recover the words"
-    :disagreement => "the shards disagree: check the pattern, and look for a misread or stray shard"
+    :too_much_lost => fail impossible("too few marks could be placed to recover the words", hint)
+    :disagreement => fail impossible("the shards disagree: {recheck}")
   }
-
-  fail impossible(message)
 }
 
 fn identify(file: cli.File?, options: Identify) {
@@ -118,13 +118,15 @@ fn read_lines(file: cli.File?) -> List<Line> {
   }
 
   for number in marks.skipped_shards(input) {
-    Log.line("rim: line {number} was skipped as a comment: a label can't begin with #")
+    tell("line {number} was skipped as a comment: a label can't begin with #")
   }
 
   lines
 }
 
-fn impossible(message: Str) -> Failure { Failure { exit: :impossible, message } }
+fn impossible(message: Str, hint: Text? = none) -> Failure {
+  Failure { exit: :impossible, message, hint }
+}
 
 fn bad_input(message: Str) -> Failure { Failure { exit: :bad_input, message } }
 
@@ -134,6 +136,12 @@ fn print(text: Str) {
   }
 }
 
+// A hint follows its message, on a line of its own.
+fn tell(message: Str, hint: Text? = none) {
+  Log.line("rim: {system.unquoted_line(message)}")
+  if hint is some(text) { Log.line("rim: {system.unquoted_line(text)}") }
+}
+
 fn main() -> u8 {
   command = cli.read<Command>("rim") catch e { return cli.report(e) }
   match command {
@@ -141,7 +149,8 @@ fn main() -> u8 {
     :decode(pattern, file) => decode(pattern, file)
     :identify(file, options) => identify(file, options)
   } catch failure {
-    return io.report(failure.exit.code, "rim: {system.unquoted_line(failure.message)}")
+    tell(failure.message, failure.hint)
+    return failure.exit.code
   }
 
   0

@@ -196,10 +196,9 @@ test "a line whose turns differ is listed in full, and ignored" with scenarios {
     unplaced  none fits    {mug_rim}oox
 
     """
-  too_few = failure(1, "too few marks could be placed to recover the words")
   with_tool(() => {
     expect run_command("decode 86-43-8", input: "{mug_rim}oox\n")
-      == CommandResult { ..too_few, stdout: map }
+      == CommandResult { exit_code: 1, stdout: map, stderr: too_few_placed + fits_nowhere }
   })
 }
 
@@ -630,9 +629,9 @@ test "the map shows labels when too much is lost" with scenarios {
     unplaced  none fits    7                 xxxxx xxxxx xxxxx xxxxx xxxxx xxxxx xxxxx xxxxx
 
     """
-  too_few = failure(1, "too few marks could be placed to recover the words")
   with_tool(() => {
-    expect run_command("decode 124-32-12", input: input) == CommandResult { ..too_few, stdout }
+    expect run_command("decode 124-32-12", input: input)
+      == CommandResult { exit_code: 1, stdout, stderr: too_few_placed + fits_nowhere }
   })
 }
 
@@ -802,7 +801,7 @@ test "a short shard that contradicts the parity leaves the words unconfirmed" wi
   ])
   with_tool(() => {
     expect run_command("decode 108-36-10", input: "A: {misread}\nB: {jar_lip}\n")
-      == CommandResult { stdout, stderr: unconfirmed }
+      == CommandResult { stdout, stderr: unconfirmed + fits_nowhere }
   })
 }
 
@@ -817,7 +816,7 @@ test "a stray short shard takes away neither the words nor their checks" with sc
   ])
   with_tool(() => {
     expect run_command("decode 86-43-8", input: "{long}\n{stray}\n")
-      == CommandResult { stdout, stderr: unconfirmed }
+      == CommandResult { stdout, stderr: unconfirmed + fits_nowhere }
   })
 }
 
@@ -943,7 +942,7 @@ test "a lost or unconfirmed reading says so too if a shard fits nowhere, and no 
   var rng = random.new(0), seen = Set<(Text, Bool)>()
   with_tool(() => {
     for _ in 0..300 {
-      var lines: List<Text> = [rim[..rng.between(70, 86)]]
+      var lines: List<Text> = [rim[..rng.between(60, 86)]]
       if rng.chance(0.4) {
         at = rng.below(lines[0].size)
         lines[0] = "{rim[..at]}{if rim[at] == 'x' { "o" } else { "x" }}{lines[0][at + 1..]}"
