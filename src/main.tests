@@ -962,3 +962,65 @@ test "a lost or unconfirmed reading says so too if a shard fits nowhere, and no 
   messages: List<Text> = ["", unconfirmed, too_few_placed, disagree]
   expect seen == Set.of(messages.flat_map(message => [(message, false), (message, true)]))
 }
+
+const no_match = "no pattern matches: add more shards, or leave out a doubtful one"
+  + " (bands of over 1,000 marks aren't searched)"
+
+const long_card = """
+  # Pattern 1080-30-110. Keep this code, since reading the shards needs it.
+  # Stamp 1080 marks from left to right, one every 2.03 mm.
+  # Minimum shard: 30 marks (61.11 mm).
+  # Loss allowance: 110 marks (224.07 mm).
+  # Without the code, rim identify can't find a band of over 1,000 marks.
+  oooxo oxoxx ooxoo xooox oxoox oooxx  # from 0.00 mm
+  oooxo oxxox xxxox xxxxx xooox oooxo  # from 61.11 mm
+  oooxx xxoox xxxxx xxoxx oxoxx oooox  # from 122.22 mm
+  oooxo oxoxx oxxxo xxxox xxoox ooooo  # from 183.33 mm
+  oooxx oxxxx ooxxo xoxoo xoooo xxxxx  # from 244.44 mm
+  oooxx oxoxx ooxoo xooxo xxooo xxxxo  # from 305.56 mm
+  oooxx xxoox ooxxo xoxxo ooooo xxxox  # from 366.67 mm
+  oooxx xxxox xxxoo xoxoo xooxo xxxoo  # from 427.78 mm
+  oooxo xxxox oxxoo xooox ooxxo xxoxx  # from 488.89 mm
+  oooxx oxxxx ooxoo xxxxx xxooo xxoxo  # from 550.00 mm
+  oooxo oxxxx ooxox xxxxx xxxoo xxoox  # from 611.11 mm
+  oooxx xxxox xoxxx xoxoo xoxxo xxooo  # from 672.22 mm
+  oooxx oxxxx xoxxo xxooo xxoxo xoxxx  # from 733.33 mm
+  oooxx xxxox xoxoo xxxoo oooxo xoxxo  # from 794.44 mm
+  oooxo xxxxx xoxox xxoxx xxooo xoxox  # from 855.56 mm
+  oooxo xxoox ooxox xxoxx xxxoo xoxoo  # from 916.67 mm
+  oooxo oxoxx ooxox xxxxo xxxoo xooxx  # from 977.78 mm
+  oooxx xxxox xoxxo xxxoo xxxxo xooxo  # from 1038.89 mm
+  oooxo xxoxx ooxxo xxoxx xoxoo xooox  # from 1100.00 mm
+  oooxo oxoxx xoxxo xooxx oxooo xoooo  # from 1161.11 mm
+  oooxo xxoox xxxxo xxoox xoxoo oxxxx  # from 1222.22 mm
+  oooxo xxoxx xoxxo xxooo xxxxo oxxxo  # from 1283.33 mm
+  oooxx xxoox xxxxx xxoxx oxoxo oxxox  # from 1344.44 mm
+  oooxx oxxox ooxox xxxox ooxxo oxxoo  # from 1405.56 mm
+  oooxo oxoox xxxoo xooox oxxxo oxoxx  # from 1466.67 mm
+  oooxo xxxxx xoxxx xooox oxxoo oxoxo  # from 1527.78 mm
+  oooxx xxxxx xxxxo xooox oxoxo oxoox  # from 1588.89 mm
+  oooxo oxoxx xoxox xooxo oxoxo oxooo  # from 1650.00 mm
+  oooxx oxxxx ooxox xxoxo oxoxo ooxxx  # from 1711.11 mm
+  oooxo xxxox ooxxo xxoox oxxxo ooxxo  # from 1772.22 mm
+  oooxo oxoxx ooxoo xxooo xxxxo ooxox  # from 1833.33 mm
+  oooxx xxxxx oxxxo xxxox xooxo ooxoo  # from 1894.44 mm
+  oooxo oxoxx xoxxx xoxxo xoxxo oooxx  # from 1955.56 mm
+  oooxx xxoxx xxxox xxoxo ooxxo oooxo  # from 2016.67 mm
+  oooxx oxxxx xoxox xxxxx oxoxo oooox  # from 2077.78 mm
+  oooxx xxoox xxxoo xxoxo xxooo ooooo  # from 2138.89 mm
+
+  """
+
+test "the card says when its band is too long for identify" with scenarios {
+  with_tool(() => {
+    expect run_command(`encode "Made by Ann" --circumference 2200 --stamp 2`)
+      == CommandResult { stdout: long_card }
+  })
+}
+
+test "identify names its limit when it's given the whole of a longer band" with scenarios {
+  rim = long_card.lines().map(line => line.cut('#').0.trim()).join(" ").trim()
+  with_tool(() => {
+    expect run_command("identify", input: "{rim}\n") == failure(1, no_match)
+  })
+}
