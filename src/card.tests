@@ -1,5 +1,6 @@
 import random
 import ./layout { Pattern }
+import ./search
 
 // The number on a line of the card that comes just before "mm", in hundredths.
 fn measure(line: Str) -> Int {
@@ -36,4 +37,18 @@ test "marks that are stamped by the card's measures go once round the pot, and n
     next = if rows.get(at + 1) is some(following) { measure(following) } else { circumference }
     expect measure(row) + row_size * spacing <= next
   }
+}
+
+test "the card has one more line just if identify can't search for a band of its length" {
+  size = each(60, 999, 1000, 1001, 1002, 10_000)
+  layout =
+    Layout.of(Pattern { marks: size, min_shard: size / 2, loss: 2 }) else panic("it has room")
+  lines = text(Pot { circumference: 10_000, stamp: 1 }, layout, List.filled(size, false)).lines()
+  is_searched = size <= search.Lengths {}.high
+  expect is_searched == (search.Lengths.read("{size}") is not none)
+
+  warning = "# Without the code, rim identify can't find a band of over 1,000 marks."
+  expect lines[3].starts_with("# Loss allowance:")
+  expect (lines[4] == warning) == not is_searched
+  expect lines.count(line => line.starts_with("#")) == if is_searched { 4 } else { 5 }
 }
