@@ -83,5 +83,7 @@ Rules 1 to 4 cover lines with dots, overlaps and labels too.
 - An inscription can't be empty, or have control characters or marks that change the text's direction.
 - Lengths may have two decimal places. Marks may be typed in either case.
 - A line of shards may end with LF, CR LF or CR.
+- Just when a band has over 1,000 marks, its card says, after the loss allowance, that `identify` can't find
+  it. The message for no match always names that limit, whatever `--marks` is.
 - A marker counts toward a match's half only where a placed shard shows it. Half of 125 marks is 63.
 - Patterns that match with the same words still have a row each, and count as rivals for being sure.

@@ -3,6 +3,7 @@
 import ./layout { Layout }
 import ./marks { Mark }
 import ./plan { Millimetres, Pot }
+import ./search { longest_band }
 
 // Each row is one block of the band.
 pub fn text(pot: Pot, layout: Layout, band: [Mark]) -> Text {
@@ -21,6 +22,11 @@ pub fn text(pot: Pot, layout: Layout, band: [Mark]) -> Text {
     # Loss allowance: {pattern.loss.with_noun("mark", "marks")} ({loss_length} mm).
 
     """
+  if band.size > longest_band {
+    limit = longest_band.with_commas()
+    card.add("# Without the code, rim identify can't find a band of over {limit} marks.\n")
+  }
+
   for start in 0..band.size by layout.grid.period {
     row = marks.show(band[start..start + layout.grid.period])
     card.add("{row}  # from {length(pot, band.size, start)} mm\n")

@@ -28,7 +28,7 @@ test "marks that are stamped by the card's measures go once round the pot, and n
   expect size * spacing <= circumference < size * (spacing + 1)
 
   // Each other length is its marks' share of the rim, to the nearest hundredth.
-  rows = lines[4..]
+  rows = lines[if size > 1000 { 5 } else { 4 }..]
   row_size = size / rows.size
   expect 2 * (measure(lines[2]) * size - layout.pattern.min_shard * circumference).abs() <= size
   expect 2 * (measure(lines[3]) * size - layout.pattern.loss * circumference).abs() <= size

@@ -11,7 +11,7 @@ import ./markers { Length, max_marks }
 import ./marks { Line, NotALabel, NotAMark, max_label_size }
 import ./plan { Distance, Pot }
 import ./report
-import ./search { Lengths }
+import ./search { Lengths, longest_band }
 
 // Stamps words round a pot's rim so that they can be read from its shards.
 type Command =
@@ -96,7 +96,8 @@ fn identify(file: cli.File?, options: Identify) {
   lines = read_lines(file)
   matches = search.matches(marks.without_labels(lines), options.marks)
   if matches.is_empty() {
-    fail impossible("no pattern matches: add more shards, or leave out a doubtful one")
+    limit = "bands of over {longest_band.with_commas()} marks aren't searched"
+    fail impossible("no pattern matches: add more shards, or leave out a doubtful one ({limit})")
   }
 
   print(matches.map(report.match_row).join(""))

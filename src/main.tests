@@ -517,10 +517,13 @@ test "identify reads a crock with dots and short shards" with scenarios {
   })
 }
 
+const no_match = "no pattern matches: add more shards, or leave out a doubtful one"
+  + " (bands of over 1,000 marks aren't searched)"
+
 test "identify finds no match with a stray shard, or with no shards" with scenarios {
   with_tool(() => {
     expect run_command("identify", input: each("{bowl}xooxo oxxoo xxxoo xooxo xooo\n", ""))
-      == failure(1, "no pattern matches: add more shards, or leave out a doubtful one")
+      == failure(1, no_match)
   })
 }
 
@@ -962,9 +965,6 @@ test "a lost or unconfirmed reading says so too if a shard fits nowhere, and no 
   messages: List<Text> = ["", unconfirmed, too_few_placed, disagree]
   expect seen == Set.of(messages.flat_map(message => [(message, false), (message, true)]))
 }
-
-const no_match = "no pattern matches: add more shards, or leave out a doubtful one"
-  + " (bands of over 1,000 marks aren't searched)"
 
 const long_card = """
   # Pattern 1080-30-110. Keep this code, since reading the shards needs it.

@@ -6,7 +6,7 @@ import ./matching { Match, is_match }
 import ./sieve { Sieve }
 import ./turns
 
-const longest_band = 1000
+pub const longest_band = 1000
 const sure_checks = 20
 
 // The lengths of band to search, including both ends. They're written as in 170-180, or just 176.
