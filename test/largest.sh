@@ -40,6 +40,17 @@ round_trip() {
 }
 
 round_trip "$(awk 'BEGIN { for (i = 0; i < 150; i++) printf "Salz %d!", i % 10 }')" 1000
+
+# This much of that band gives the words with one spare check. Short shards of the rest confirm
+# them, and each is entered twice, so that it overlaps its copy.
+sed 's/#.*//' card | tr -d ' \n' > marks
+cut -c 1-8230 marks > shards
+"$PROGRAM" decode "$pattern" shards 2>&1 | grep -q '^With 1 spare' || { echo "expected 1 check"; exit 1; }
+cut -c 8231- marks | fold -w 250 | sed p >> shards
+"$PROGRAM" decode "$pattern" shards > out
+grep -q '^Confirmed by 1,560 spare' out || { echo "the short shards gave: $(sed -n 3p out)"; exit 1; }
+[ "$(grep -c '^overlaps' out) $(grep -c '^shard' out)" = "14 1" ] || { echo "the wrong shards overlap"; exit 1; }
+
 round_trip "Ann" 9000
 
 # That band has more parity than any in src/fired/. This is its checksum in the first version.
