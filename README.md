@@ -30,6 +30,9 @@ how many marks it would need, and a `--min-shard` that would fit, if there is on
 the pot's spare room goes to allowing the shortest shards that it can. Without `--loss`, the allowance
 is a tenth of the marks that the pot has room for.
 
+If the band has over 1,000 marks, the card says that `rim identify` can't find it without the code. A
+longer `--min-shard` usually makes a shorter band.
+
 Any line of text is kept exactly. Letters of one case, with spaces and `.,'&-`, make the shortest band.
 
 ## Reading the shards
@@ -60,8 +63,26 @@ Name a file after the pattern, or use standard input:
 A worse break than the promise allows can often be read too, as this one was, with 13 marks lost. If
 not, you get the map without the words, and a dot for each mark that's still unknown.
 
+If the shards of at least the minimum length give the words with fewer than 8 spare checks, the shorter
+ones are placed too. Their checks count if all the placed shards agree with each other and the parity. They
+never change those words, or lower the count.
+
 If too little parity was left to check the words, the report warns you, and is followed by
-`rim: these words are unconfirmed` on standard error. The exit code is still 0.
+`rim: these words are unconfirmed` on standard error. The exit code is still 0. If the words are
+unconfirmed, or too few marks could be placed, and the map has a "none fits" row, you're also told to
+check the pattern, and look for a misread or stray shard.
+
+A row begins with `overlaps` instead of `shard` if it shares any position with another placed shard, even
+where one has a dot. Both are marked:
+
+    filled    1-8          oooxo oxx
+    overlaps  9-84         xxxox oxxxx xxoxo xxxxx oxxoo oxxxx oxxoo xooxx ooxxx ooxoo xoxoo ooxoo xooxx xxoxx xoooo o
+    overlaps  45-52        ooxxo oxx
+    shard     85-124       ooxox oooxo ooxxo xooxx oxoox xxxxx xoxxx ooxoo
+
+Two pieces of one pot can't be in the same place, so read them again, unless you entered one twice or
+mixed pots with the same band. Here the chip has one wrong mark, and belongs at 1-8. A misplaced chip that
+overlaps nothing isn't marked.
 
 ## Labelling the shards
 If you've pencilled a label on a shard, begin its line with the label and a colon, and the map shows it:
@@ -86,6 +107,10 @@ If you've pencilled a label on a shard, begin its line with the label and a colo
 A label has 1 to 16 characters, from A to Z, a to z, the digits, and `.`, `/`, `-` and `_`. Some lines may
 have none, and two may share one, as when a piece carries two runs. Labels work in `identify` too, and
 never change the words or where a shard is placed.
+
+A line that begins with `#` is a comment, which is how to leave out a doubtful shard. If it looks like a
+labelled shard, as `#4: oooxo oxx` does, `decode` and `identify` give its line's number on standard error,
+and say that it was skipped. With a space after the `#`, they say nothing.
 
 ## If the pattern code is lost
 `rim identify` takes the same lines as `decode`, from a file or standard input, and finds the pattern
@@ -112,7 +137,7 @@ from the shards alone. It lists each pattern that matches, with the most checks 
 A pattern matches if all of these hold:
 1. The shards that its markers and one another place, short ones included, show at least half of its marks.
 2. The parity then gives words with at least 8 checks spare, and the loss allowance is more than 1. There
-   may be more checks than `decode` reports, since it can leave short shards unused.
+   may be more checks than `decode` reports, since it leaves short shards unused if the long ones give 8.
 3. Every shard fits somewhere on the completed band.
 
 **Without the code, the shards can't always settle the answer.** That correct shards never give the wrong
@@ -161,6 +186,11 @@ Proved:
   holds for every pattern and every break, even if shards overlap, and whatever the shorter shards say.
 - Shards that were read correctly never give the wrong words, a wrong mark or a wrong place, however
   much is lost. You get the true words, or are told that too much is lost.
+- If the shards of at least the minimum length give the words by themselves, no shorter one changes them,
+  takes them away or lowers their count of checks, and a count of 8 or more stays as it is. That holds for
+  misread and stray shards too.
+- Shards that were read correctly never get more checks than placing all of them gives. If they get fewer
+  than 8, that's all there are.
 - The order of the shards never changes the words, the marks or the places that are worked out.
 - If correctly read shards give the words when they're split at their hidden marks, they give the words
   with dots instead.
@@ -181,6 +211,8 @@ Proved:
 - Labels never change the words, the checks, the marks or the places that are worked out. Each line with
   marks is in the reading once, placed or not, with its own label. The order of the lines doesn't matter
   even if only their labels differ.
+- A placed shard is given the word `overlaps` just when it shares a position with another. Printing its
+  row is only tested.
 - If words were recovered, they're the first line of the report.
 
 The first two are claims of `recover`, in src/recovery.stet. The reasons are in src/proofs/.
@@ -190,7 +222,7 @@ Proved of `identify`, from a list of any shards to the list of matches:
   within the lengths searched. Each comes once, with its checks and words. The most checks are first, and
   ties go by marks, minimum shard and loss allowance.
 - If correctly read shards match their pot's own pattern, its row has the words that were stamped.
-- Decoding the same lines with any listed pattern gives that row's words.
+- Decoding the same lines with any listed pattern gives that row's words, with enough checks to confirm them.
 - The order of the lines never changes the rows.
 - A match is sure just when it alone has 20 checks or more.
 
@@ -211,12 +243,15 @@ Only tested:
 - Without `--min-shard`, that the band allows the shortest shards, and is only refused if none would
   fit. That's compared with a search of every pattern on small pots, as is the choice with it.
 - That a pattern gets the layout with the most room, and a refusal's number of marks and its advice.
-- The count of spare parity checks that `decode` reports, and the warning when there are few, both in the
-  report and on standard error.
+- The exact count of spare parity checks that `decode` reports, when it's 8 or more or a shard was misread.
+  It's compared with solving the parity again for all the placed shards.
+- The warning when there are few checks, both in the report and on standard error, the messages about a
+  skipped comment and a shard that fits nowhere, and what's said about bands of over 1,000 marks.
 - Reading `--marks` and its default of 1 to 1,000, printing `identify`'s rows and map, and that its search
   ends in good time without crashing. On small pots, it's also compared with a slow trial of every pattern.
 
 With a misread shard, one from another pot or a wrong pattern, the words can be wrong. The spare parity
 checks usually catch that, and the report warns you when there are too few of them. It always warns with
 a `--loss` of 0 or 1, which leaves too little parity to check a reading. But "Confirmed" is evidence and
-not a promise, and it's only about the words: a misread chip may still be shown in the wrong place.
+not a promise, and it's only about the words: a misread chip may still be shown in the wrong place, and
+is only marked if it overlaps another shard there.

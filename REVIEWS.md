@@ -1,4 +1,6 @@
 # Reviews
+The ticket "Five faults that mislead a reader" settled the questions below. It left the thresholds for "sure" and
+"Confirmed" as they were, and changed the other five.
 
 ## 2027-01-07, at f4f2d08
 **No bug was found.** These were tried on the built program:
