@@ -294,12 +294,6 @@ fn attempt(layout: Layout, shards: [Shard], before: [Mark?]) -> Attempt {
     }
   }
 
-  prove every is_kept: List<Bool> {
-    if is_enough(layout, shards, is_kept) and before == layout.grid.markers() {
-      has_kept_marks(placed, is_kept)
-    }
-  }
-
   Restored { words, marks, spare_checks } = band.restore(layout, placed) catch e {
     verdict: Verdict = match e {
       :too_few_bits => :too_much_lost

@@ -161,6 +161,7 @@ pub proof fn overlaps_are_marked(reading: Reading, index: Int) {
     shown is some(stretch) and stretch.kind == if is_shared { "overlaps" } else { "shard" }
   }
 
+  // The shard is one layer wherever it lies, so a second layer is another shard.
   prove every at in 0..size {
     if lies_on(pieces[index], at, size) {
       (pieces.count(piece => lies_on(piece, at, size)) > 1)

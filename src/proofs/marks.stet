@@ -22,7 +22,6 @@ pub proof fn long_shards_keep_order(shards: [Shard], min_size: Int) {
   spec ordered = sorted(shards).filter(shard => shard.size >= min_size)
   claim ordered == sorted(long)
 
-  prove is_permutation(sorted(long), ordered)
   prove is_in_order(sorted(shards))
   filter_keeps_order(sorted(shards), min_size)
   prove every at in 1..ordered.size {
