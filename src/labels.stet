@@ -13,8 +13,8 @@ pub fn recover(layout: Layout, lines: [Line]) -> Reading {
 
   // Each line has one piece, placed or not, with that line's label and marks.
   spec shown = result.pieces.map(piece => Line { label: piece.label, shard: piece.shard })
-  claim is_permutation(shown, folded(lines, layout.pattern.marks))
   claim shown == marks.sorted_lines(folded(lines, layout.pattern.marks))
+  claim is_permutation(shown, folded(lines, layout.pattern.marks))
 
   claim never panics
   claim terminates

@@ -117,6 +117,19 @@ pub proof fn decode_agrees(layout: Layout, lines: [Shard], found: Match) {
   }
 
   if recovery.recover(layout, lines) returns reading and reading.verdict is :too_much_lost {
+    // The first two steps save the prover a long search.
+    prove every completed: List<Mark> {
+      if is_true_to(reading.known, completed) and all_broke_from(shards, completed) {
+        every shard in shards {
+          any place in 0..size { placing.fits(reading.known, shard, place) }
+        }
+      }
+    }
+
+    prove any completed: List<Mark> {
+      is_true_to(reading.known, completed) and all_broke_from(shards, completed)
+    }
+
     prove is_end_of(reading.known, layout.grid.markers(), shards)
     prove every known: List<Mark?> {
       if shows_half(layout.grid, shards, known) and is_solvable(layout, known) {

@@ -1,5 +1,5 @@
 // Recovers an inscription from shards.
-import ./band { Restored, has_kept_marks, is_band_for, is_solvable }
+import ./band { Restored, is_band_for, is_solvable }
 import ./inscription { Inscription }
 import ./layout { Layout, Pattern, is_whole, reassuring_checks }
 import ./markers { is_in_run }
@@ -328,7 +328,7 @@ fn further_checks(placed: [Mark?], shards: [Shard], completed: [Mark?]) -> Size 
     }
   }
 
-  // The completed band would give a misread shard no place, and so no chance to disagree.
+  // They aren't placed by the completed band, where a shard that differs would just be left out.
   shown = placing.settle(copy placed, shards) catch _ { return 0 }
   prove every settled: List<Mark?> {
     if is_all_shown(settled, placed, shards) and is_end_of(shown, placed, shards) {
