@@ -1024,3 +1024,149 @@ test "identify names its limit when it's given the whole of a longer band" with 
     expect run_command("identify", input: "{rim}\n") == failure(1, no_match)
   })
 }
+
+const encode_jug = `encode "WOOD LANE" --stamp 2.5 --min-shard 30 --loss 10`
+
+test "a band may fill its pot exactly, but not one that's a hundredth smaller" with scenarios {
+  stdout = """
+    # Pattern 120-30-10. Keep this code, since reading the shards needs it.
+    # Stamp 120 marks from left to right, one every 2.50 mm.
+    # Minimum shard: 30 marks (75.00 mm).
+    # Loss allowance: 10 marks (25.00 mm).
+    oooxo xxxxx oxxoo xoooo oxxoo xxoxx  # from 0.00 mm
+    oooxo xxxox oxxxo xxoox xxxxo xxxxo  # from 75.00 mm
+    oooxo xxoxx ooxxx xoxoo xxxxx xxxox  # from 150.00 mm
+    oooxx xxxxx ooxoo xxxxx xoxxo xxooo  # from 225.00 mm
+
+    """
+  with_tool(() => {
+    expect run_command("{encode_jug} --circumference 300") == CommandResult { stdout }
+    expect run_command("{encode_jug} --circumference 299.99") == failure(
+      1,
+      "with --loss 10, the band needs 120 marks, and the pot has room for 119: try --min-shard 36",
+    )
+  })
+}
+
+test "a card of exactly 1,000 marks says nothing about identify" with scenarios {
+  options = "--circumference 2345.67 --stamp 2 --min-shard 50 --loss 400"
+  stdout = """
+    # Pattern 1000-50-400. Keep this code, since reading the shards needs it.
+    # Stamp 1000 marks from left to right, one every 2.34 mm.
+    # Minimum shard: 50 marks (117.28 mm).
+    # Loss allowance: 400 marks (938.27 mm).
+    ooooo xoxxo xooxo xxxoo xxxox xoooo xoxox oooxx oxxxx xooxx  # from 0.00 mm
+    ooooo xxoxx xooxx xxxoo xxxxo xxoxx oxxox oxoxx xxxoo xooxo  # from 117.28 mm
+    ooooo xxxoo xxxxx xxxoo xxxoo xoxxx oooxx xooox xxxox xooox  # from 234.57 mm
+    ooooo xoxox xxxoo xxxox xoooo xooxx oooxo xxxoo oooxo xoooo  # from 351.85 mm
+    ooooo xooxx xxoxx xxxxx xxoxx xooox xoxxo xoxxo oxoxo oxxxx  # from 469.13 mm
+    ooooo xxoxx xoooo xoxoo xxoxo xooxo xxoox xxooo xooox oxxxo  # from 586.42 mm
+    ooooo xoxxx xxxxo xxoxo xoxoo xoooo oxxoo xooxo ooxox oxxox  # from 703.70 mm
+    ooooo xxoox xoooo xoxoo xxxoo xxooo oooox oxxxo oooxo oxxoo  # from 820.98 mm
+    ooooo xoxxo xxxoo xxxoo xxoox xxxxo ooxox xooox oxoxo oxoxx  # from 938.27 mm
+    ooooo xoxox xoxox xooox xooxo xxooo xoxox xooox ooooo oxoxo  # from 1055.55 mm
+    ooooo xxooo xooox xooox xoooo xxxxo xxoxx xxxoo xxxxx oxoox  # from 1172.84 mm
+    ooooo xoxox xoxxo xooxo xooxx xxxxx ooxoo xxoxx oxooo oxooo  # from 1290.12 mm
+    ooooo xxoxo xxoxo xoxoo xxoox xoxoo ooxxx oooxo xoxox ooxxx  # from 1407.40 mm
+    ooooo xoxoo xooxx xxxxo xxxoo xoxox xoxox xooxo xxoox ooxxo  # from 1524.69 mm
+    ooooo xooxo xooxo xxoxo xxxoo xxooo xxoxo oxoox ooooo ooxox  # from 1641.97 mm
+    ooooo xoxox xooxx xoxxx xoooo xxxxo xxoxo xooxx ooxoo ooxoo  # from 1759.25 mm
+    ooooo xoooo xxxxx xxxxx xxxxx xxoox xxoxx oxxxx oxxoo oooxx  # from 1876.54 mm
+    ooooo xxoxo xxxox xoxox xxxox xxoox xxoxo oxxoo xooxx oooxo  # from 1993.82 mm
+    ooooo xxooo xooxo xxxoo xoxxx xxooo ooooo oxoxx oooxo oooox  # from 2111.10 mm
+    ooooo xxoxo xoxxo xooox xooxo xoxoo xxoox oooxx xoxxo ooooo  # from 2228.39 mm
+
+    """
+  with_tool(() => {
+    expect run_command(`encode "SALT FIRED AT WOOD LANE BY ANN" ` + options)
+      == CommandResult { stdout }
+  })
+}
+
+// The shards of a jug whose pattern is 120-30-10.
+const jug_front = "oxxoo xoooo oxxoo xxoxx oooxo xxxox oxxxo xxoox xxxxo xxxxo"
+const jug_back = "oxoxx oxxoo xxxxo xooxx xxxxx xoxoo oxxxx xxxoo xooxx xxxxo xxoxx ooooo oxoxx x"
+
+test "a misread mark that breaks the parity gives the map without the words" with scenarios {
+  misread = "{jug_front[..18]}o{jug_front[19..]}"
+  stdout = """
+    gap       9-10         .x
+    shard     11-60        {misread}
+    gap       61-62        oo
+    shard     63-8         {jug_back}
+
+    """
+  disagree =
+    failure(1, "the shards disagree: check the pattern, and look for a misread or stray shard")
+  with_tool(() => {
+    expect run_command("decode 120-30-10", input: "{misread}\n{jug_back}\n")
+      == CommandResult { ..disagree, stdout }
+  })
+}
+
+test "a skipped shard has its line's number, after a byte-order mark and mixed line ends"
+    with scenarios {
+  input = "\u{feff}# tray 1\r\n{jug_front}\r\r\n\t#B2: xoxo\r{jug_back}\n"
+  stdout = """
+    WOOD LANE
+
+    Confirmed by 29 spare parity checks.
+    filled    9-10         xx
+    shard     11-60        {jug_front}
+    filled    61-62        oo
+    shard     63-8         {jug_back}
+
+    """
+  with_tool(() => {
+    expect run_command("decode 120-30-10", input: input)
+      == CommandResult { stdout, stderr: skipped(4) }
+  })
+}
+
+test "a second colon is refused, and then nothing is said of a skipped shard" with scenarios {
+  with_tool(() => {
+    expect run_command("decode 120-30-10", input: "#4: xoxo\nA1: xo: ox\n") == failure(
+      2,
+      "line 2: a shard can only have the marks o and x, and a dot (.) for a hidden one",
+    )
+  })
+}
+
+test "rows that tie have no label first, and then go by their labels in ASCII order"
+    with scenarios {
+  input = """
+    b: {jug_front}
+    z: xo
+    {jug_front}
+    B2: {jug_front}
+    C: {jug_back}
+    B10: {jug_front}
+    y: xo
+
+    """
+  stdout = """
+    WOOD LANE
+
+    Confirmed by 29 spare parity checks.
+    filled    9-10              xx
+    overlaps  11-60             {jug_front}
+    overlaps  11-60        B10  {jug_front}
+    overlaps  11-60        B2   {jug_front}
+    overlaps  11-60        b    {jug_front}
+    filled    61-62             oo
+    shard     63-8         C    {jug_back}
+    unplaced  several fit  y    xo
+    unplaced  several fit  z    xo
+
+    """
+  with_tool(() => {
+    expect run_command("decode 120-30-10", input: input) == CommandResult { stdout }
+  })
+}
+
+test "a code that no band has is refused, though the shards are good" with scenarios {
+  with_tool(() => {
+    expect run_command("decode 124-3-12", input: "xoxo\n")
+      == failure(2, "no band has the pattern 124-3-12")
+  })
+}
