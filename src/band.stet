@@ -64,6 +64,11 @@ pub spec fn is_solvable(layout: Layout, known: [Mark?]) -> Bool {
   known.size == layout.pattern.marks and layout.code.is_solvable(unweave(layout, known))
 }
 
+// Each mark that's unknown uses up one check.
+pub spec fn checks_left(layout: Layout, known: [Mark?]) -> Int {
+  layout.code.parity_size() - known.count(mark => mark is none)
+}
+
 pub proof fn more_marks_stay_solvable(layout: Layout, fewer: [Mark?], more: [Mark?]) {
   require is_solvable(layout, fewer), forgets_nothing(fewer, more)
 
@@ -114,9 +119,8 @@ pub fn restore(layout: Layout, known: [Mark?]) -> Restored {
   // Whatever the marks are, it gives a band that could have been stamped for its words.
   claim if succeeds { is_band_for(layout, result.words, result.marks) }
 
-  // Each unknown mark uses up one check.
   claim if succeeds and forgets_nothing(layout.grid.markers(), known) {
-    result.spare_checks == layout.code.parity_size() - known.count(mark => mark is none)
+    result.spare_checks == checks_left(layout, known)
   }
 
   bits = unweave(layout, known)

@@ -1,10 +1,10 @@
 // Decides whether shards match a pattern that may not be their own.
-import ./band { is_band_for, is_solvable }
+import ./band { checks_left, is_band_for, is_solvable }
 import ./inscription { Inscription }
 import ./layout { Layout, Pattern }
 import ./markers { Grid }
 import ./marks { Mark, Shard }
-import ./placing { all_broke_from, is_end_of, is_implied, is_true_to, marks_shown }
+import ./placing { all_broke_from, is_end_of, is_true_to, marks_shown, settles_to }
 import ./recovery
 import ./turns { all_were_read_from }
 
@@ -22,9 +22,7 @@ pub spec fn is_match(layout: Layout, shards: [Shard], found: Match) -> Bool {
 
 // `known` has just what placing the shards adds to the markers, and they show at least half of it.
 pub spec fn shows_half(grid: Grid, shards: [Shard], known: [Mark?]) -> Bool {
-  is_end_of(known, grid.markers(), shards)
-    and is_implied(known, grid.markers(), shards)
-    and 2 * marks_shown(known, shards) >= grid.size()
+  settles_to(grid.markers(), shards, known) and 2 * marks_shown(known, shards) >= grid.size()
 }
 
 // The parity completes the known marks, and so gives words that count as confirmed.
@@ -32,7 +30,7 @@ pub spec fn confirms(layout: Layout, known: [Mark?], completed: [Mark], found: M
   is_solvable(layout, known)
     and is_true_to(known, completed)
     and is_band_for(layout, found.words, completed)
-    and found.checks == layout.code.parity_size() - known.count(mark => mark is none)
+    and found.checks == checks_left(layout, known)
     and found.checks >= 8
     and layout.pattern.loss > 1
 }

@@ -89,6 +89,11 @@ pub spec fn is_end_of(settled: [Mark?], markers: [Mark?], shards: [Shard]) -> Bo
   }
 }
 
+// `placed` has just what placing the shards adds to `before`.
+pub spec fn settles_to(before: [Mark?], shards: [Shard], placed: [Mark?]) -> Bool {
+  is_end_of(placed, before, shards) and is_implied(placed, before, shards)
+}
+
 // The known marks place one of the shards, and it shows the mark at `at`.
 pub spec fn is_shown(known: [Mark?], shards: [Shard], at: Int) -> Bool {
   any shard in shards {

@@ -1,12 +1,12 @@
 // Recovers an inscription from shards.
-import ./band { Restored, is_band_for, is_solvable }
+import ./band { Restored, checks_left, is_band_for, is_solvable }
 import ./inscription { Inscription }
 import ./layout { Layout, Pattern, is_whole, reassuring_checks }
 import ./markers { is_in_run }
 import ./marks { Label, Mark, Shard }
 import ./placing {
-  Fit, all_broke_from, broke_from, forgets_nothing, has_one_place, is_end_of, is_implied, is_laid,
-  is_shown, is_true_to,
+  Fit, all_broke_from, broke_from, forgets_nothing, has_one_place, is_end_of, is_laid, is_shown,
+  is_true_to, settles_to,
 }
 import ./turns { all_were_read_from, was_read_from }
 
@@ -55,16 +55,6 @@ spec fn has_legible_run(line: [Mark?], first: Int, size: Int) -> Bool {
   0 <= first
     and first + size <= line.size
     and every step in first..first + size { line[step] is not none }
-}
-
-// `settled` has just what placing the shards adds to `before`.
-pub spec fn is_all_shown(settled: [Mark?], before: [Mark?], shards: [Shard]) -> Bool {
-  is_end_of(settled, before, shards) and is_implied(settled, before, shards)
-}
-
-// Each mark that's unknown uses up one check.
-pub spec fn checks_left(layout: Layout, known: [Mark?]) -> Int {
-  layout.code.parity_size() - known.count(mark => mark is none)
 }
 
 pub fn recover(layout: Layout, lines: [Shard]) -> Reading {
@@ -135,7 +125,7 @@ pub fn recover(layout: Layout, lines: [Shard]) -> Reading {
       every settled: List<Mark?> {
         if is_band_for(layout, words, stamped)
             and all_were_read_from(lines, stamped)
-            and is_all_shown(settled, layout.grid.markers(), folded)
+            and settles_to(layout.grid.markers(), folded, settled)
             and result.verdict is :recovered(_, checks) {
           min(checks_left(layout, settled), 8) <= checks <= checks_left(layout, settled)
         }
@@ -173,8 +163,8 @@ pub fn recover(layout: Layout, lines: [Shard]) -> Reading {
   }
 
   prove every settled: List<Mark?> {
-    if is_all_shown(settled, layout.grid.markers(), folded) {
-      is_all_shown(settled, layout.grid.markers(), shards)
+    if settles_to(layout.grid.markers(), folded, settled) {
+      settles_to(layout.grid.markers(), shards, settled)
     }
   }
 
@@ -188,7 +178,7 @@ fn recover_sorted(layout: Layout, shards: [Shard]) -> Reading {
       every settled: List<Mark?> {
         if is_band_for(layout, words, stamped)
             and all_broke_from(shards, stamped)
-            and is_all_shown(settled, layout.grid.markers(), shards)
+            and settles_to(layout.grid.markers(), shards, settled)
             and result.verdict is :recovered(_, checks) {
           min(checks_left(layout, settled), 8) <= checks <= checks_left(layout, settled)
         }
@@ -200,8 +190,8 @@ fn recover_sorted(layout: Layout, shards: [Shard]) -> Reading {
   long = shards.filter(shard => shard.size >= layout.pattern.min_shard)
   var found = attempt(layout, long, layout.grid.markers())
   prove every settled: List<Mark?> {
-    if is_all_shown(settled, layout.grid.markers(), shards) {
-      is_all_shown(settled, found.placed, shards)
+    if settles_to(layout.grid.markers(), shards, settled) {
+      settles_to(found.placed, shards, settled)
         and checks_left(layout, found.placed) <= checks_left(layout, settled)
     }
   } by {
@@ -270,7 +260,7 @@ fn attempt(layout: Layout, shards: [Shard], before: [Mark?]) -> Attempt {
     every settled: List<Mark?> {
       if is_true_to(before, stamped)
           and all_broke_from(shards, stamped)
-          and is_all_shown(settled, before, shards) {
+          and settles_to(before, shards, settled) {
         result.placed == settled
       }
     }
@@ -289,7 +279,7 @@ fn attempt(layout: Layout, shards: [Shard], before: [Mark?]) -> Attempt {
   }
 
   prove every settled: List<Mark?> {
-    if is_all_shown(settled, before, shards) and is_end_of(placed, before, shards) {
+    if settles_to(before, shards, settled) and is_end_of(placed, before, shards) {
       settled == placed
     }
   }
@@ -322,7 +312,7 @@ fn further_checks(placed: [Mark?], shards: [Shard], completed: [Mark?]) -> Size 
       if is_true_to(placed, stamped)
           and all_broke_from(shards, stamped)
           and completed == stamped.map(mark => some(mark))
-          and is_all_shown(settled, placed, shards) {
+          and settles_to(placed, shards, settled) {
         result == placed.count(mark => mark is none) - settled.count(mark => mark is none)
       }
     }
@@ -331,9 +321,7 @@ fn further_checks(placed: [Mark?], shards: [Shard], completed: [Mark?]) -> Size 
   // They aren't placed by the completed band, where a shard that differs would just be left out.
   shown = placing.settle(copy placed, shards) catch _ { return 0 }
   prove every settled: List<Mark?> {
-    if is_all_shown(settled, placed, shards) and is_end_of(shown, placed, shards) {
-      settled == shown
-    }
+    if settles_to(placed, shards, settled) and is_end_of(shown, placed, shards) { settled == shown }
   }
 
   var checks = 0
