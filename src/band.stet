@@ -33,40 +33,40 @@ spec fn is_woven(pattern: Pattern, markers: [Mark?], codeword: [Bool], marks: [M
   }
 }
 
-pub spec fn has_kept_marks(known: [Mark?], is_kept: [Bool]) -> Bool {
-  known.size == is_kept.size and every at in 0..known.size {
-    if is_kept[at] { known[at] is not none }
+pub spec fn has_kept_marks(placed: [Mark?], is_kept: [Bool]) -> Bool {
+  placed.size == is_kept.size and every at in 0..placed.size {
+    if is_kept[at] { placed[at] is not none }
   }
 }
 
 // Each known mark before `end` that isn't a marker has given its bit.
-spec fn has_known_bits(markers: [Mark?], known: [Mark?], bits: [Bool?], end: Int) -> Bool {
+spec fn has_known_bits(markers: [Mark?], placed: [Mark?], bits: [Bool?], end: Int) -> Bool {
   end <= markers.size and every at in 0..end {
-    if markers[at] is none and known.get(at) is some(some(_)) {
+    if markers[at] is none and placed.get(at) is some(some(_)) {
       bits.get(data_before(markers, at)) is some(some(_))
     }
   }
 }
 
 // Each of the data's marks is the known mark at its place between the markers.
-pub spec fn is_data_of(markers: [Mark?], known: [Mark?], data: [Mark?]) -> Bool {
-  known.size == markers.size and every next in 0..data.size {
-    any at in 0..known.size {
-      markers[at] is none and data_before(markers, at) == next and data[next] == known[at]
+pub spec fn is_data_of(markers: [Mark?], placed: [Mark?], data: [Mark?]) -> Bool {
+  placed.size == markers.size and every next in 0..data.size {
+    any at in 0..placed.size {
+      markers[at] is none and data_before(markers, at) == next and data[next] == placed[at]
     }
   }
 }
 
 // These marks are enough for the parity to give the rest.
-pub spec fn is_solvable(layout: Layout, known: [Mark?]) -> Bool {
+pub spec fn is_solvable(layout: Layout, placed: [Mark?]) -> Bool {
   opaque
 
-  known.size == layout.pattern.marks and layout.code.is_solvable(unweave(layout, known))
+  placed.size == layout.pattern.marks and layout.code.is_solvable(unweave(layout, placed))
 }
 
 // Each mark that's unknown uses up one check.
-pub spec fn checks_left(layout: Layout, known: [Mark?]) -> Int {
-  layout.code.parity_size() - known.count(mark => mark is none)
+pub spec fn checks_left(layout: Layout, placed: [Mark?]) -> Int {
+  layout.code.parity_size() - placed.count(mark => mark is none)
 }
 
 pub proof fn more_marks_stay_solvable(layout: Layout, fewer: [Mark?], more: [Mark?]) {
@@ -94,13 +94,13 @@ pub fn encode(layout: Layout, words: Inscription) -> List<Mark> {
   weave(layout, layout.code.encode(message))
 }
 
-pub fn restore(layout: Layout, known: [Mark?]) -> Restored {
-  proved require known.size == layout.pattern.marks
+pub fn restore(layout: Layout, placed: [Mark?]) -> Restored {
+  proved require placed.size == layout.pattern.marks
 
   // Marks that are true never give any words or marks but those that were stamped.
   claim every stamped_words: Inscription {
     every stamped: List<Mark> {
-      if is_band_for(layout, stamped_words, stamped) and is_true_to(known, stamped) {
+      if is_band_for(layout, stamped_words, stamped) and is_true_to(placed, stamped) {
         (succeeds and result.words == stamped_words and result.marks == stamped)
           or fails :too_few_bits
       }
@@ -109,23 +109,23 @@ pub fn restore(layout: Layout, known: [Mark?]) -> Restored {
 
   // The parity is enough for every break that the pattern allows.
   claim every is_kept: List<Bool> {
-    if layout.pattern.allows(is_kept) and has_kept_marks(known, is_kept) {
+    if layout.pattern.allows(is_kept) and has_kept_marks(placed, is_kept) {
       never fails :too_few_bits
     }
   }
 
-  claim if is_solvable(layout, known) { never fails :too_few_bits } else { fails }
+  claim if is_solvable(layout, placed) { never fails :too_few_bits } else { fails }
 
   // Whatever the marks are, it gives a band that could have been stamped for its words.
   claim if succeeds { is_band_for(layout, result.words, result.marks) }
 
-  claim if succeeds and forgets_nothing(layout.grid.markers(), known) {
-    result.spare_checks == checks_left(layout, known)
+  claim if succeeds and forgets_nothing(layout.grid.markers(), placed) {
+    result.spare_checks == checks_left(layout, placed)
   }
 
-  bits = unweave(layout, known)
+  bits = unweave(layout, placed)
   prove every is_kept: List<Bool> {
-    if layout.pattern.allows(is_kept) and has_kept_marks(known, is_kept) {
+    if layout.pattern.allows(is_kept) and has_kept_marks(placed, is_kept) {
       parity.symbols_lost(bits, layout.code.width) <= layout.code.parity_symbols
     }
   } by {
@@ -158,31 +158,31 @@ fn weave(layout: Layout, codeword: [Bool]) -> List<Mark> {
   marks
 }
 
-fn unweave(layout: Layout, known: [Mark?]) -> List<Bool?> {
-  proved require known.size == layout.pattern.marks
+fn unweave(layout: Layout, placed: [Mark?]) -> List<Bool?> {
+  proved require placed.size == layout.pattern.marks
   claim result.size == layout.code.size
-  claim has_known_bits(layout.grid.markers(), known, result, layout.pattern.marks)
+  claim has_known_bits(layout.grid.markers(), placed, result, layout.pattern.marks)
 
   claim never panics
 
   // Each bit that it gives is from a known mark.
   claim every next in 0..result.size {
-    result[next] is none or any at in 0..known.size {
-      known[at] is not none
+    result[next] is none or any at in 0..placed.size {
+      placed[at] is not none
         and layout.grid.markers()[at] is none
         and data_before(layout.grid.markers(), at) == next
     }
   }
 
-  claim if forgets_nothing(layout.grid.markers(), known) {
-    result.count(bit => bit is none) == known.count(mark => mark is none)
+  claim if forgets_nothing(layout.grid.markers(), placed) {
+    result.count(bit => bit is none) == placed.count(mark => mark is none)
   }
 
   // It undoes `weave`.
   claim every codeword: List<Bool> {
     every stamped: List<Mark> {
       if is_woven(layout.pattern, layout.grid.markers(), codeword, stamped)
-          and is_true_to(known, stamped) {
+          and is_true_to(placed, stamped) {
         every next in 0..result.size { result[next] is none or result[next] == codeword.get(next) }
       }
     }
@@ -191,31 +191,31 @@ fn unweave(layout: Layout, known: [Mark?]) -> List<Bool?> {
   var bits = List<Bool?>()
   for at, marker in layout.grid.markers() {
     invariant bits.size == data_before(layout.grid.markers(), at)
-    invariant if forgets_nothing(layout.grid.markers(), known) {
-      bits.count(bit => bit is none) == known[..at].count(mark => mark is none)
+    invariant if forgets_nothing(layout.grid.markers(), placed) {
+      bits.count(bit => bit is none) == placed[..at].count(mark => mark is none)
     }
 
     if marker is not none { continue }
     flipped = is_flipped(layout.pattern, bits.size)
-    bits.push(known[at].map(mark => mark != flipped))
+    bits.push(placed[at].map(mark => mark != flipped))
   }
 
   bits
 }
 
 // The marks that aren't markers, as they were stamped.
-pub fn data_marks(grid: Grid, known: [Mark?]) -> List<Mark?> {
-  proved require forgets_nothing(grid.markers(), known)
-  claim result.size == grid.data_size() and is_data_of(grid.markers(), known, result)
-  claim result.count(mark => mark is none) == known.count(mark => mark is none)
+pub fn data_marks(grid: Grid, placed: [Mark?]) -> List<Mark?> {
+  proved require forgets_nothing(grid.markers(), placed)
+  claim result.size == grid.data_size() and is_data_of(grid.markers(), placed, result)
+  claim result.count(mark => mark is none) == placed.count(mark => mark is none)
 
   var data = List<Mark?>()
   for at, marker in grid.markers() {
     invariant data.size == data_before(grid.markers(), at)
-      and is_data_of(grid.markers(), known, data)
-    invariant data.count(mark => mark is none) == known[..at].count(mark => mark is none)
+      and is_data_of(grid.markers(), placed, data)
+    invariant data.count(mark => mark is none) == placed[..at].count(mark => mark is none)
 
-    if marker is none { data.push(known[at]) }
+    if marker is none { data.push(placed[at]) }
   }
 
   data
@@ -235,12 +235,12 @@ pub proof fn true_marks_pass(
   layout: Layout,
   words: Inscription,
   stamped: [Mark],
-  known: [Mark?],
+  placed: [Mark?],
   data: [Mark?],
   check: Check,
 ) {
-  require is_band_for(layout, words, stamped), is_true_to(known, stamped)
-  require data.size == layout.code.size, is_data_of(layout.grid.markers(), known, data)
+  require is_band_for(layout, words, stamped), is_true_to(placed, stamped)
+  require data.size == layout.code.size, is_data_of(layout.grid.markers(), placed, data)
   require parity.is_check_on(check, data)
 
   claim passes(layout, data, check)

@@ -11,26 +11,26 @@ import ./turns { all_were_read_from }
 pub data Match { pattern: Pattern, checks: Int, words: Inscription }
 
 pub spec fn is_match(layout: Layout, shards: [Shard], found: Match) -> Bool {
-  found.pattern == layout.pattern and any known: List<Mark?> {
+  found.pattern == layout.pattern and any placed: List<Mark?> {
     any completed: List<Mark> {
-      shows_half(layout.grid, shards, known)
-        and confirms(layout, known, completed, found)
+      shows_half(layout.grid, shards, placed)
+        and confirms(layout, placed, completed, found)
         and all_broke_from(shards, completed)
     }
   }
 }
 
-// `known` has just what placing the shards adds to the markers, and they show at least half of it.
-pub spec fn shows_half(grid: Grid, shards: [Shard], known: [Mark?]) -> Bool {
-  settles_to(grid.markers(), shards, known) and 2 * marks_shown(known, shards) >= grid.size()
+// `placed` has just what placing the shards adds to the markers, and they show at least half of it.
+pub spec fn shows_half(grid: Grid, shards: [Shard], placed: [Mark?]) -> Bool {
+  settles_to(grid.markers(), shards, placed) and 2 * marks_shown(placed, shards) >= grid.size()
 }
 
-// The parity completes the known marks, and so gives words that count as confirmed.
-pub spec fn confirms(layout: Layout, known: [Mark?], completed: [Mark], found: Match) -> Bool {
-  is_solvable(layout, known)
-    and is_true_to(known, completed)
+// The parity completes the placed marks, and so gives words that count as confirmed.
+pub spec fn confirms(layout: Layout, placed: [Mark?], completed: [Mark], found: Match) -> Bool {
+  is_solvable(layout, placed)
+    and is_true_to(placed, completed)
     and is_band_for(layout, found.words, completed)
-    and found.checks == checks_left(layout, known)
+    and found.checks == checks_left(layout, placed)
     and found.checks >= 8
     and layout.pattern.loss > 1
 }
@@ -42,8 +42,8 @@ pub fn judge(layout: Layout, shards: [Shard]) -> Match? {
     if is_match(layout, shards, found) { result == found }
   }
 
-  known = try place_half(layout.grid, shards)
-  restored = band.restore(layout, known) catch _ { return none }
+  placed = try place_half(layout.grid, shards)
+  restored = band.restore(layout, placed) catch _ { return none }
   if not layout.is_confirmed(restored.spare_checks) { return none }
 
   completed = restored.marks.map(mark => some(mark))
@@ -74,14 +74,14 @@ pub fn place_half(grid: Grid, shards: [Shard]) -> List<Mark?>? {
     }
   }
 
-  known = placing.settle(grid.markers(), shards) catch _ { return none }
-  prove every placed: List<Mark?> {
-    if shows_half(grid, shards, placed) and is_end_of(known, grid.markers(), shards) {
-      placed == known
+  placed = placing.settle(grid.markers(), shards) catch _ { return none }
+  prove every other: List<Mark?> {
+    if shows_half(grid, shards, other) and is_end_of(placed, grid.markers(), shards) {
+      other == placed
     }
   }
 
-  if 2 * placing.count_shown(known, shards) >= known.size { known } else { none }
+  if 2 * placing.count_shown(placed, shards) >= placed.size { placed } else { none }
 }
 
 // Decoding the same lines with a pattern that matches gives the match's words, and confirms them.
@@ -129,12 +129,12 @@ pub proof fn decode_agrees(layout: Layout, lines: [Shard], found: Match) {
     }
 
     prove is_end_of(reading.known, layout.grid.markers(), shards)
-    prove every known: List<Mark?> {
-      if shows_half(layout.grid, shards, known) and is_solvable(layout, known) {
+    prove every placed: List<Mark?> {
+      if shows_half(layout.grid, shards, placed) and is_solvable(layout, placed) {
         is_solvable(layout, reading.known)
       }
     } by {
-      band.more_marks_stay_solvable(layout, known, reading.known)
+      band.more_marks_stay_solvable(layout, placed, reading.known)
     }
   }
 }
@@ -165,10 +165,13 @@ pub proof fn order_is_ignored(layout: Layout, entered: [Shard], reordered: [Shar
 
   prove every shard in entered { reordered.has(shard) }
   prove every shard in reordered { entered.has(shard) }
-  prove every known: List<Mark?> { marks_shown(known, entered) == marks_shown(known, reordered) }
-  prove every known: List<Mark?> {
-    is_end_of(known, layout.grid.markers(), entered)
-      == is_end_of(known, layout.grid.markers(), reordered)
+  prove every placed: List<Mark?> {
+    marks_shown(placed, entered) == marks_shown(placed, reordered)
+  }
+
+  prove every placed: List<Mark?> {
+    is_end_of(placed, layout.grid.markers(), entered)
+      == is_end_of(placed, layout.grid.markers(), reordered)
   }
 
   prove every completed: List<Mark> {

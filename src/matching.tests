@@ -63,7 +63,7 @@ test "a shard that fits nowhere on the completed band rules the pattern out" {
 
   // Until the parity has filled the gap, this fits several places in it.
   stray = marks.parse_lines("oxoxoxoxo")[0].shard
-  known = place_half(layout.grid, [enough, stray]) else panic("over half is shown")
-  expect placing.fit(known, stray) == :several
+  placed = place_half(layout.grid, [enough, stray]) else panic("over half is shown")
+  expect placing.fit(placed, stray) == :several
   expect judge(layout, [enough, stray]) is none
 }

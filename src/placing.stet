@@ -1,5 +1,10 @@
 // Places shards round the circle, by the markers and by the marks of shards that are already
 // placed.
+//
+// Here and in the modules that build on this one, a band with gaps has one of three names:
+// - `before` is what placing starts from: the markers, and perhaps the marks of some shards.
+// - `placed` is that and what the shards add to it, with nothing from the parity.
+// - `known` is a band at any stage, so it may have the parity's marks too.
 import ./markers { are_opposite, tells_apart }
 import ./marks { Mark, Shard }
 
@@ -52,10 +57,10 @@ spec fn has_marks(known: [Mark?], shard: [Mark?], place: Int) -> Bool {
   }
 }
 
-// If `markers` leave the shard just one place, then its marks are known there.
-pub spec fn is_laid(markers: [Mark?], shard: [Mark?], known: [Mark?]) -> Bool {
-  every place in 0..markers.size {
-    if has_one_place(markers, shard, place) { has_marks(known, shard, place) }
+// If `before` leaves the shard just one place, then its marks are known there.
+pub spec fn is_laid(before: [Mark?], shard: [Mark?], placed: [Mark?]) -> Bool {
+  every place in 0..before.size {
+    if has_one_place(before, shard, place) { has_marks(placed, shard, place) }
   }
 }
 
@@ -67,8 +72,8 @@ spec fn adds_nothing(known: [Mark?], shard: [Mark?]) -> Bool {
 }
 
 // Placing the shards by these marks would add nothing to them.
-pub spec fn is_settled(known: [Mark?], shards: [Shard]) -> Bool {
-  every shard in shards { is_laid(known, shard, known) }
+pub spec fn is_settled(placed: [Mark?], shards: [Shard]) -> Bool {
+  every shard in shards { is_laid(placed, shard, placed) }
 }
 
 pub spec fn forgets_nothing(before: [Mark?], after: [Mark?]) -> Bool {
@@ -76,16 +81,17 @@ pub spec fn forgets_nothing(before: [Mark?], after: [Mark?]) -> Bool {
     and every at in 0..before.size { before[at] is none or after[at] == before[at] }
 }
 
-// Any true marks that include `markers`, and to which true shards add nothing, include `known`.
-pub spec fn is_implied(known: [Mark?], markers: [Mark?], shards: [Shard]) -> Bool {
-  every settled: List<Mark?> {
-    if is_end_of(settled, markers, shards) { forgets_nothing(known, settled) }
+// Any true marks that include `before`, and to which true shards add nothing, include `placed`.
+pub spec fn is_implied(placed: [Mark?], before: [Mark?], shards: [Shard]) -> Bool {
+  every other: List<Mark?> {
+    if is_end_of(other, before, shards) { forgets_nothing(placed, other) }
   }
 }
 
-pub spec fn is_end_of(settled: [Mark?], markers: [Mark?], shards: [Shard]) -> Bool {
-  forgets_nothing(markers, settled) and is_settled(settled, shards) and every shard in shards {
-    any place in 0..settled.size { fits(settled, shard, place) }
+// Placing could end here: `placed` includes `before`, and each shard fits it and adds nothing.
+pub spec fn is_end_of(placed: [Mark?], before: [Mark?], shards: [Shard]) -> Bool {
+  forgets_nothing(before, placed) and is_settled(placed, shards) and every shard in shards {
+    any place in 0..placed.size { fits(placed, shard, place) }
   }
 }
 
@@ -194,104 +200,104 @@ fn agrees(known: [Mark?], shard: [Mark?], place: Size) -> Bool {
 
 // Adds the marks of each shard that has just one place. Those may rule out places for the others,
 // so it goes on until no more can be placed.
-pub fn settle(take markers: List<Mark?>, shards: [Shard]) -> List<Mark?> {
+pub fn settle(take before: List<Mark?>, shards: [Shard]) -> List<Mark?> {
   // Shards that were read correctly never clash, and never give a wrong mark.
   claim every band: List<Mark> {
-    if is_true_to(old markers, band) and all_broke_from(shards, band) {
+    if is_true_to(old before, band) and all_broke_from(shards, band) {
       succeeds and is_true_to(result, band)
     }
   }
 
-  claim if succeeds { result.size == (old markers).size }
+  claim if succeeds { result.size == (old before).size }
 
-  // No shard that the markers place is left out.
+  // No shard that `before` places is left out.
   claim if succeeds {
-    every shard in shards { is_laid(old markers, shard, result) }
+    every shard in shards { is_laid(old before, shard, result) }
   }
 
   // It stops just when there's nothing to add, so any true marks that are settled include its own.
   claim if succeeds {
-    forgets_nothing(old markers, result) and is_settled(result, shards)
+    forgets_nothing(old before, result) and is_settled(result, shards)
   }
 
-  claim if succeeds { is_implied(result, old markers, shards) }
+  claim if succeeds { is_implied(result, old before, shards) }
 
   // Placing the same shards again adds nothing, even if some were misread.
-  claim if is_settled(old markers, shards) { succeeds and result == old markers }
+  claim if is_settled(old before, shards) { succeeds and result == old before }
 
-  var known = markers, waiting = List.filled_by(shards.size, index => index)
+  var placed = before, waiting = List.filled_by(shards.size, index => index)
   loop {
     // A true shard's only place is its own, so each round leaves the known marks true.
     invariant every band: List<Mark> {
-      if is_true_to(old markers, band) and all_broke_from(shards, band) { is_true_to(known, band) }
+      if is_true_to(old before, band) and all_broke_from(shards, band) { is_true_to(placed, band) }
     }
 
-    // The first round is judged by the markers alone.
-    invariant (known == old markers and waiting == range_list(0, shards.size))
-      or every shard in shards { is_laid(old markers, shard, known) }
+    // The first round is judged by `before` alone.
+    invariant (placed == old before and waiting == range_list(0, shards.size))
+      or every shard in shards { is_laid(old before, shard, placed) }
 
-    invariant if is_settled(old markers, shards) { known == old markers }
-    invariant forgets_nothing(old markers, known) and is_implied(known, old markers, shards)
+    invariant if is_settled(old before, shards) { placed == old before }
+    invariant forgets_nothing(old before, placed) and is_implied(placed, old before, shards)
     invariant every index in 0..shards.size {
-      waiting.has(index) or adds_nothing(known, shards[index])
+      waiting.has(index) or adds_nothing(placed, shards[index])
     }
 
-    decreases known.count(mark => mark is none)
+    decreases placed.count(mark => mark is none)
 
     // Every shard in a round is judged by the same marks, so none gains from coming first.
-    before = copy known
+    so_far = copy placed
     var undecided = List<Int>()
     for done, index in waiting {
-      invariant forgets_nothing(before, known)
-      invariant if is_settled(old markers, shards) { known == old markers }
-      invariant every earlier in 0..done { is_laid(before, shards[waiting[earlier]], known) }
-      invariant is_implied(known, old markers, shards)
+      invariant forgets_nothing(so_far, placed)
+      invariant if is_settled(old before, shards) { placed == old before }
+      invariant every earlier in 0..done { is_laid(so_far, shards[waiting[earlier]], placed) }
+      invariant is_implied(placed, old before, shards)
       invariant every earlier in 0..done {
-        undecided.has(waiting[earlier]) or adds_nothing(known, shards[waiting[earlier]])
+        undecided.has(waiting[earlier]) or adds_nothing(placed, shards[waiting[earlier]])
       }
 
-      match fit(before, shards[index]) {
-        :only(place) => lay(edit known, shards[index], place)
+      match fit(so_far, shards[index]) {
+        :only(place) => lay(edit placed, shards[index], place)
         :several => undecided.push(index)
         :nowhere => {}
       }
     }
 
-    if known == before { return known }
+    if placed == so_far { return placed }
     waiting = undecided
   }
 }
 
-fn lay(edit known: List<Mark?>, shard: [Mark?], place: Size) {
+fn lay(edit placed: List<Mark?>, shard: [Mark?], place: Size) {
   claim every band: List<Mark> {
-    if is_true_to(old known, band) and broke_from(shard, band, place) {
-      succeeds and is_true_to(known, band)
+    if is_true_to(old placed, band) and broke_from(shard, band, place) {
+      succeeds and is_true_to(placed, band)
     }
   }
 
-  proved require place < known.size, shard.size <= known.size
+  proved require place < placed.size, shard.size <= placed.size
   claim if succeeds {
-    forgets_nothing(old known, known) and has_marks(known, shard, place)
+    forgets_nothing(old placed, placed) and has_marks(placed, shard, place)
   }
 
   // It adds no marks but the shard's.
-  claim if fits(old known, shard, place) and has_marks(old known, shard, place) {
-    succeeds and known == old known
+  claim if fits(old placed, shard, place) and has_marks(old placed, shard, place) {
+    succeeds and placed == old placed
   }
 
   claim every more: List<Mark?> {
-    if forgets_nothing(old known, more)
+    if forgets_nothing(old placed, more)
         and fits(more, shard, place)
         and has_marks(more, shard, place) {
-      forgets_nothing(known, more)
+      forgets_nothing(placed, more)
     }
   }
 
   for step, seen in shard {
     mark = seen else continue
-    at = wrapped(place + step, known.size)
-    if known[at] == some(not mark) { fail Clash {} }
-    known[at] = mark
+    at = wrapped(place + step, placed.size)
+    if placed[at] == some(not mark) { fail Clash {} }
+    placed[at] = mark
   }
 }
 

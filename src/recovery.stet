@@ -112,9 +112,9 @@ pub fn recover(layout: Layout, lines: [Shard]) -> Reading {
     is_stuck(layout, layout.grid.markers(), folded, result.known)
   }
 
-  claim every settled: List<Mark?> {
-    if result.verdict is :recovered(_, _) and is_end_of(settled, layout.grid.markers(), folded) {
-      is_solvable(layout, settled)
+  claim every placed: List<Mark?> {
+    if result.verdict is :recovered(_, _) and is_end_of(placed, layout.grid.markers(), folded) {
+      is_solvable(layout, placed)
     }
   }
 
@@ -122,12 +122,12 @@ pub fn recover(layout: Layout, lines: [Shard]) -> Reading {
   // all of them unless it has 8.
   claim every words: Inscription {
     every stamped: List<Mark> {
-      every settled: List<Mark?> {
+      every placed: List<Mark?> {
         if is_band_for(layout, words, stamped)
             and all_were_read_from(lines, stamped)
-            and settles_to(layout.grid.markers(), folded, settled)
+            and settles_to(layout.grid.markers(), folded, placed)
             and result.verdict is :recovered(_, checks) {
-          min(checks_left(layout, settled), 8) <= checks <= checks_left(layout, settled)
+          min(checks_left(layout, placed), 8) <= checks <= checks_left(layout, placed)
         }
       }
     }
@@ -155,16 +155,16 @@ pub fn recover(layout: Layout, lines: [Shard]) -> Reading {
   }
 
   // This step saves the prover a long search.
-  prove every settled: List<Mark?> {
-    if is_end_of(settled, layout.grid.markers(), folded) {
-      is_end_of(settled, layout.grid.markers(), shards)
-        and is_end_of(settled, layout.grid.markers(), long)
+  prove every placed: List<Mark?> {
+    if is_end_of(placed, layout.grid.markers(), folded) {
+      is_end_of(placed, layout.grid.markers(), shards)
+        and is_end_of(placed, layout.grid.markers(), long)
     }
   }
 
-  prove every settled: List<Mark?> {
-    if settles_to(layout.grid.markers(), folded, settled) {
-      settles_to(layout.grid.markers(), shards, settled)
+  prove every placed: List<Mark?> {
+    if settles_to(layout.grid.markers(), folded, placed) {
+      settles_to(layout.grid.markers(), shards, placed)
     }
   }
 
@@ -175,12 +175,12 @@ fn recover_sorted(layout: Layout, shards: [Shard]) -> Reading {
   claim result.pieces.map(piece => piece.shard) == shards
   claim every words: Inscription {
     every stamped: List<Mark> {
-      every settled: List<Mark?> {
+      every placed: List<Mark?> {
         if is_band_for(layout, words, stamped)
             and all_broke_from(shards, stamped)
-            and settles_to(layout.grid.markers(), shards, settled)
+            and settles_to(layout.grid.markers(), shards, placed)
             and result.verdict is :recovered(_, checks) {
-          min(checks_left(layout, settled), 8) <= checks <= checks_left(layout, settled)
+          min(checks_left(layout, placed), 8) <= checks <= checks_left(layout, placed)
         }
       }
     }
@@ -189,14 +189,14 @@ fn recover_sorted(layout: Layout, shards: [Shard]) -> Reading {
   // Short shards only go toward the words if they're needed, so that a stray chip can't spoil them.
   long = shards.filter(shard => shard.size >= layout.pattern.min_shard)
   var found = attempt(layout, long, layout.grid.markers())
-  prove every settled: List<Mark?> {
-    if settles_to(layout.grid.markers(), shards, settled) {
-      settles_to(found.placed, shards, settled)
-        and checks_left(layout, found.placed) <= checks_left(layout, settled)
+  prove every placed: List<Mark?> {
+    if settles_to(layout.grid.markers(), shards, placed) {
+      settles_to(found.placed, shards, placed)
+        and checks_left(layout, found.placed) <= checks_left(layout, placed)
     }
   } by {
-    prove is_end_of(settled, layout.grid.markers(), long)
-    placing.more_marks_leave_fewer_gaps(found.placed, settled)
+    prove is_end_of(placed, layout.grid.markers(), long)
+    placing.more_marks_leave_fewer_gaps(found.placed, placed)
   }
 
   prove every stamped: List<Mark> {
@@ -249,19 +249,19 @@ fn attempt(layout: Layout, shards: [Shard], before: [Mark?]) -> Attempt {
     result.known == result.placed and is_stuck(layout, before, shards, result.known)
   }
 
-  claim every settled: List<Mark?> {
-    if is_end_of(settled, before, shards) {
-      forgets_nothing(result.placed, settled)
-        and (result.verdict is not :recovered(_, _) or is_solvable(layout, settled))
+  claim every placed: List<Mark?> {
+    if is_end_of(placed, before, shards) {
+      forgets_nothing(result.placed, placed)
+        and (result.verdict is not :recovered(_, _) or is_solvable(layout, placed))
     }
   }
 
   claim every stamped: List<Mark> {
-    every settled: List<Mark?> {
+    every placed: List<Mark?> {
       if is_true_to(before, stamped)
           and all_broke_from(shards, stamped)
-          and settles_to(before, shards, settled) {
-        result.placed == settled
+          and settles_to(before, shards, placed) {
+        result.placed == placed
       }
     }
   }
@@ -278,10 +278,8 @@ fn attempt(layout: Layout, shards: [Shard], before: [Mark?]) -> Attempt {
     return Attempt { verdict: :disagreement, placed: before, known: before }
   }
 
-  prove every settled: List<Mark?> {
-    if settles_to(before, shards, settled) and is_end_of(placed, before, shards) {
-      settled == placed
-    }
+  prove every other: List<Mark?> {
+    if settles_to(before, shards, other) and is_end_of(placed, before, shards) { other == placed }
   }
 
   Restored { words, marks, spare_checks } = band.restore(layout, placed) catch e {
@@ -293,43 +291,43 @@ fn attempt(layout: Layout, shards: [Shard], before: [Mark?]) -> Attempt {
     return Attempt { verdict, placed, known: placed }
   }
 
-  prove every settled: List<Mark?> {
-    if is_end_of(settled, before, shards) { is_solvable(layout, settled) }
+  prove every other: List<Mark?> {
+    if is_end_of(other, before, shards) { is_solvable(layout, other) }
   } by {
-    band.more_marks_stay_solvable(layout, placed, settled)
+    band.more_marks_stay_solvable(layout, placed, other)
   }
 
   Attempt { verdict: :recovered(words, spare_checks), placed, known: marks.map(mark => some(mark)) }
 }
 
-// Each mark that the shards add to `placed` is one more check of the band that the parity
+// Each mark that the shards add to `before` is one more check of the band that the parity
 // completed. None of them counts if the shards clash, or if any differs from that band.
-fn further_checks(placed: [Mark?], shards: [Shard], completed: [Mark?]) -> Size {
-  proved require completed.size == placed.size
-  claim if placing.is_settled(placed, shards) { result == 0 }
+fn further_checks(before: [Mark?], shards: [Shard], completed: [Mark?]) -> Size {
+  proved require completed.size == before.size
+  claim if placing.is_settled(before, shards) { result == 0 }
   claim every stamped: List<Mark> {
-    every settled: List<Mark?> {
-      if is_true_to(placed, stamped)
+    every placed: List<Mark?> {
+      if is_true_to(before, stamped)
           and all_broke_from(shards, stamped)
           and completed == stamped.map(mark => some(mark))
-          and settles_to(placed, shards, settled) {
-        result == placed.count(mark => mark is none) - settled.count(mark => mark is none)
+          and settles_to(before, shards, placed) {
+        result == before.count(mark => mark is none) - placed.count(mark => mark is none)
       }
     }
   }
 
   // They aren't placed by the completed band, where a shard that differs would just be left out.
-  shown = placing.settle(copy placed, shards) catch _ { return 0 }
-  prove every settled: List<Mark?> {
-    if settles_to(placed, shards, settled) and is_end_of(shown, placed, shards) { settled == shown }
+  placed = placing.settle(copy before, shards) catch _ { return 0 }
+  prove every other: List<Mark?> {
+    if settles_to(before, shards, other) and is_end_of(placed, before, shards) { other == placed }
   }
 
   var checks = 0
-  for at, mark in shown {
+  for at, mark in placed {
     invariant checks
-      == placed[..at].count(each => each is none) - shown[..at].count(each => each is none)
+      == before[..at].count(each => each is none) - placed[..at].count(each => each is none)
 
-    if mark == placed[at] { continue }
+    if mark == before[at] { continue }
     if mark != completed[at] { return 0 }
     checks += 1
   }

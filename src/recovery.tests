@@ -212,12 +212,12 @@ test "short shards are used when the long ones aren't enough" {
 
 // The words, marks and checks that the parity gives once each batch of shards has been placed.
 fn Fired.restore_by(self, batches: [List<Shard>]) -> Restored? {
-  var known = @layout.grid.markers()
+  var placed = @layout.grid.markers()
   for batch in batches {
-    known = placing.settle(known, batch) catch _ { return none }
+    placed = placing.settle(placed, batch) catch _ { return none }
   }
 
-  band.restore(@layout, known) catch _ { return none }
+  band.restore(@layout, placed) catch _ { return none }
 }
 
 // The long shard is cut back mark by mark, through every count of checks that it can give.

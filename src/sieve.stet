@@ -25,22 +25,22 @@ pub fn Sieve.of(grid: Grid, shards: [Shard]) -> Sieve? {
     }
   }
 
-  known = try matching.place_half(grid, shards)
-  if not placing.all_fit(known, shards) { return none }
-  data = band.data_marks(grid, known)
+  placed = try matching.place_half(grid, shards)
+  if not placing.all_fit(placed, shards) { return none }
+  data = band.data_marks(grid, placed)
   checks = parity.checks_on(data)
   prove every layout: Layout {
     every found: Match {
       every completed: List<Mark> {
         every check in checks {
-          if layout.grid == grid and matching.confirms(layout, known, completed, found) {
+          if layout.grid == grid and matching.confirms(layout, placed, completed, found) {
             band.passes(layout, data, check)
           }
         }
       }
     }
   } by {
-    band.true_marks_pass(layout, found.words, completed, known, data, check)
+    band.true_marks_pass(layout, found.words, completed, placed, data, check)
   }
 
   Sieve { grid, data, unknown: data.count(mark => mark is none), checks }

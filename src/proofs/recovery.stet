@@ -106,11 +106,11 @@ proof fn break_is_allowed(pattern: Pattern, stamped: [Mark], lines: [Shard]) {
   }
 }
 
-// The shards can add nothing more to `known`, and it isn't enough.
-spec fn is_stuck(layout: Layout, markers: [Mark?], shards: [Shard], known: [Mark?]) -> Bool {
-  forgets_nothing(markers, known)
-    and placing.is_settled(known, shards)
-    and not is_solvable(layout, known)
+// The shards can add nothing more to `placed`, and it isn't enough.
+spec fn is_stuck(layout: Layout, before: [Mark?], shards: [Shard], placed: [Mark?]) -> Bool {
+  forgets_nothing(before, placed)
+    and placing.is_settled(placed, shards)
+    and not is_solvable(layout, placed)
 }
 
 proof fn runs_get_no_further(
@@ -118,29 +118,29 @@ proof fn runs_get_no_further(
   stamped: [Mark],
   lines: [Shard],
   runs: [Shard],
-  known: [Mark?],
+  placed: [Mark?],
 ) {
   spec size = layout.pattern.marks
 
-  require all_were_read_from(lines, stamped), are_cut_from(runs, lines), is_true_to(known, stamped)
-  require is_stuck(layout, layout.grid.markers(), lines.map(line => turns.fold(line, size)), known)
+  require all_were_read_from(lines, stamped), are_cut_from(runs, lines), is_true_to(placed, stamped)
+  require is_stuck(layout, layout.grid.markers(), lines.map(line => turns.fold(line, size)), placed)
 
-  claim is_end_of(known, layout.grid.markers(), runs.map(run => turns.fold(run, size)))
+  claim is_end_of(placed, layout.grid.markers(), runs.map(run => turns.fold(run, size)))
 
   prove every line in lines {
     every place in 0..size {
       every run in runs {
         every first in 0..line.size + 1 {
           if was_read_from(line, stamped, place) and turns.is_cut_from(run, line, first) {
-            is_laid(known, turns.fold(run, size), known)
-              and any at in 0..size { placing.fits(known, turns.fold(run, size), at) }
+            is_laid(placed, turns.fold(run, size), placed)
+              and any at in 0..size { placing.fits(placed, turns.fold(run, size), at) }
           }
         }
       }
     }
   } by {
     turns.run_folds_into_line(line, stamped, size, place, run, first)
-    placing.part_is_laid(known, turns.fold(line, size), place, turns.fold(run, size), first % size)
+    placing.part_is_laid(placed, turns.fold(line, size), place, turns.fold(run, size), first % size)
   }
 }
 
