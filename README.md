@@ -215,7 +215,7 @@ Proved:
   row is only tested.
 - If words were recovered, they're the first line of the report.
 
-The first two are claims of `recover`, in src/recovery.stet. The reasons are in src/proofs/.
+The first two are claims of `recover_unlabelled`, in src/recovery.stet. The reasons are in src/proofs/.
 
 Proved of `identify`, from a list of any shards to the list of matches:
 - The rows are exactly the patterns that `decode` accepts and that meet the three conditions for a match,

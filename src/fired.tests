@@ -36,8 +36,9 @@ test "the same words and pattern give the marks that were fired" {
 test "a fired pot is read, with its whole allowance lost" {
   set_time_limit(120s)
   pot = fired_pot(each(0..files.size))
-  reading =
-    recovery.recover(pot.layout, [pot.marks[pot.layout.pattern.loss..].map(mark => some(mark))])
+  reading = recovery.recover_unlabelled(pot.layout, [
+    pot.marks[pot.layout.pattern.loss..].map(mark => some(mark)),
+  ])
   expect reading.verdict is :recovered(words, _) and words == pot.words
 }
 

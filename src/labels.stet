@@ -5,10 +5,10 @@ import ./marks { Line }
 import ./recovery { Piece, Reading }
 import ./turns
 
-pub fn recover(layout: Layout, lines: [Line]) -> Reading {
+pub fn recover_labelled(layout: Layout, lines: [Line]) -> Reading {
   // But for its labels, the reading is the one that the marks alone give.
-  claim recovery.recover(layout, marks.without_labels(lines)) returns _
-  claim recovery.recover(layout, marks.without_labels(lines))
+  claim recovery.recover_unlabelled(layout, marks.without_labels(lines)) returns _
+  claim recovery.recover_unlabelled(layout, marks.without_labels(lines))
     == Reading { ..result, pieces: result.pieces.map(piece => Piece { ..piece, label: none }) }
 
   // Each line has one piece, placed or not, with that line's label and marks.
@@ -20,7 +20,7 @@ pub fn recover(layout: Layout, lines: [Line]) -> Reading {
   claim terminates
 
   size = layout.pattern.marks
-  var reading = recovery.recover(layout, marks.without_labels(lines))
+  var reading = recovery.recover_unlabelled(layout, marks.without_labels(lines))
 
   // The pieces are ordered by the marks that they show, and so are the sorted lines.
   prove reading.pieces.map(piece => piece.shard)
@@ -50,14 +50,16 @@ fn folded(lines: [Line], band_size: Length) -> List<Line> {
 pub proof fn order_is_ignored(layout: Layout, entered: [Line], reordered: [Line]) {
   require is_permutation(entered, reordered)
 
-  claim if recover(layout, entered) returns first and recover(layout, reordered) returns second {
+  claim if recover_labelled(layout, entered) returns first
+      and recover_labelled(layout, reordered) returns second {
     first == second
   }
 
   size = layout.pattern.marks
   recovery.order_is_ignored(layout, marks.without_labels(entered), marks.without_labels(reordered))
   marks.one_order_of_lines(folded(entered, size), folded(reordered, size))
-  if recover(layout, entered) returns first and recover(layout, reordered) returns second {
+  if recover_labelled(layout, entered) returns first
+      and recover_labelled(layout, reordered) returns second {
     prove every at in 0..first.pieces.size { first.pieces[at] == second.pieces[at] }
   }
 }

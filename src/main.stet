@@ -79,7 +79,7 @@ fn advice(pot: Pot, bits: Size, loss: Loss) -> Text {
 
 fn decode(pattern: Pattern, file: cli.File?) {
   layout = Layout.of(pattern) else fail bad_input("no band has the pattern {pattern}")
-  reading = labels.recover(layout, read_lines(file))
+  reading = labels.recover_labelled(layout, read_lines(file))
   print(report.text(layout, reading))
   has_misfit = reading.pieces.any(piece => piece.fit is :nowhere)
   hint: Text? = if has_misfit { "a shard fits nowhere: {recheck}" } else { none }
@@ -104,7 +104,7 @@ fn identify(file: cli.File?, options: Identify) {
   sure = search.sure(matches)
     else fail impossible("no pattern is sure, so these words are only possible")
   layout = Layout.of(sure.pattern) else panic("a pattern that matches has a layout")
-  print("\n{report.map(labels.recover(layout, lines))}")
+  print("\n{report.map(labels.recover_labelled(layout, lines))}")
 }
 
 fn read_lines(file: cli.File?) -> List<Line> {

@@ -376,7 +376,7 @@ test "no shards cause a panic, under any small pattern" (given: List<marks.Shard
   for size in 1..=60 {
     some(layout) =
       Layout.of(Pattern { marks: size, min_shard: size.ceil_div(2), loss: loss % 12 }) else continue
-    _ = report.text(layout, recovery.recover(layout, given))
+    _ = report.text(layout, recovery.recover_unlabelled(layout, given))
   }
 }
 

@@ -91,7 +91,7 @@ pub proof fn decode_agrees(layout: Layout, lines: [Shard], found: Match) {
 
   require is_match(layout, shards, found)
 
-  claim if recovery.recover(layout, lines) returns reading {
+  claim if recovery.recover_unlabelled(layout, lines) returns reading {
     reading.verdict is :recovered(words, checks)
       and words == found.words
       and layout.is_confirmed(checks)
@@ -114,7 +114,8 @@ pub proof fn decode_agrees(layout: Layout, lines: [Shard], found: Match) {
     }
   }
 
-  if recovery.recover(layout, lines) returns reading and reading.verdict is :too_much_lost {
+  if recovery.recover_unlabelled(layout, lines) returns reading
+      and reading.verdict is :too_much_lost {
     // The first two steps save the prover a long search.
     prove every completed: List<Mark> {
       if is_true_to(reading.known, completed) and all_broke_from(shards, completed) {
@@ -153,7 +154,7 @@ pub proof fn own_pattern_gives_own_words(
   require is_band_for(layout, words, stamped), all_were_read_from(lines, stamped)
   require is_match(layout, shards, found)
 
-  claim if recovery.recover(layout, lines) returns _ { found.words == words }
+  claim if recovery.recover_unlabelled(layout, lines) returns _ { found.words == words }
 
   decode_agrees(layout, lines, found)
 }

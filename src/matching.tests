@@ -25,7 +25,7 @@ test "half of the marks have to be shown, though the parity could do with fewer"
   layout = layout_of(code)
   expect judge(layout, [cut(layout, 5, half)])?.words == "ANN"
   expect judge(layout, [cut(layout, 5, half - 1)]) is none
-  expect recovery.recover(layout, [cut(layout, 5, half - 1)]).verdict is :recovered(_, _)
+  expect recovery.recover_unlabelled(layout, [cut(layout, 5, half - 1)]).verdict is :recovered(_, _)
 }
 
 test "dots, repeats and unplaced shards show nothing more" {
@@ -53,7 +53,7 @@ test "short shards add to the checks, though decode leaves them unused" {
   layout = layout_of("124-32-12")
   shards = [cut(layout, 0, 112), cut(layout, 100, 24)]
   expect judge(layout, shards) == anns_match(layout, 35)
-  expect recovery.recover(layout, shards).verdict == :recovered("ANN", 25)
+  expect recovery.recover_unlabelled(layout, shards).verdict == :recovered("ANN", 25)
 }
 
 test "a shard that fits nowhere on the completed band rules the pattern out" {

@@ -57,7 +57,8 @@ spec fn has_legible_run(line: [Mark?], first: Int, size: Int) -> Bool {
     and every step in first..first + size { line[step] is not none }
 }
 
-pub fn recover(layout: Layout, lines: [Shard]) -> Reading {
+// Works out a reading from marks alone. `labels.recover_labelled` also fills in `Piece.label`.
+pub fn recover_unlabelled(layout: Layout, lines: [Shard]) -> Reading {
   // The words come back from every break within the promise, and so does the whole band.
   claim every words: Inscription {
     every stamped: List<Mark> {
@@ -168,10 +169,14 @@ pub fn recover(layout: Layout, lines: [Shard]) -> Reading {
     }
   }
 
-  recover_sorted(layout, shards)
+  recover_long_shards_first(layout, shards)
 }
 
-fn recover_sorted(layout: Layout, shards: [Shard]) -> Reading {
+// Short shards only count when the long ones need them, so that a stray chip can't spoil the words.
+// - If the long shards are too few, the short ones go toward the words.
+// - If they give the words with fewer than `reassuring_checks`, the short ones can only add checks.
+// - Otherwise the short ones count for nothing, though each still gets its fit.
+fn recover_long_shards_first(layout: Layout, shards: [Shard]) -> Reading {
   claim result.pieces.map(piece => piece.shard) == shards
   claim every words: Inscription {
     every stamped: List<Mark> {
@@ -186,7 +191,6 @@ fn recover_sorted(layout: Layout, shards: [Shard]) -> Reading {
     }
   }
 
-  // Short shards only go toward the words if they're needed, so that a stray chip can't spoil them.
   long = shards.filter(shard => shard.size >= layout.pattern.min_shard)
   var found = attempt(layout, long, layout.grid.markers())
   prove every placed: List<Mark?> {
@@ -357,7 +361,8 @@ pub proof fn allowance_can_be_lost(pattern: Pattern, stamped: [Mark]) {
 pub proof fn order_is_ignored(layout: Layout, entered: [Shard], reordered: [Shard]) {
   require is_permutation(entered, reordered)
 
-  claim if recover(layout, entered) returns first and recover(layout, reordered) returns second {
+  claim if recover_unlabelled(layout, entered) returns first
+      and recover_unlabelled(layout, reordered) returns second {
     first == second
   }
 
@@ -372,8 +377,8 @@ pub proof fn order_is_ignored(layout: Layout, entered: [Shard], reordered: [Shar
 // count of checks, whether or not any line was read correctly. A count of 8 or more stays as it is.
 pub proof fn short_shards_do_no_harm(layout: Layout, lines: [Shard]) {
   spec long = lines.filter(line => line.size >= layout.pattern.min_shard)
-  claim if recover(layout, long) returns alone
-      and recover(layout, lines) returns together
+  claim if recover_unlabelled(layout, long) returns alone
+      and recover_unlabelled(layout, lines) returns together
       and alone.verdict is :recovered(words, checks) {
     together.verdict is :recovered(found, more)
       and found == words
@@ -400,7 +405,8 @@ pub proof fn overlap_is_ignored(
   require was_read_from(rim, stamped, place), rim.size >= stamped.size, not rim.has(none)
 
   spec stopped = lines.with_item_at(index, rim[..stamped.size])
-  claim if recover(layout, lines) returns first and recover(layout, stopped) returns second {
+  claim if recover_unlabelled(layout, lines) returns first
+      and recover_unlabelled(layout, stopped) returns second {
     first == second
   }
 
@@ -421,11 +427,11 @@ pub proof fn dots_do_as_well_as_splitting(
     all_were_read_from(lines, stamped),
     are_cut_from(runs, lines)
 
-  claim if recover(layout, runs) returns split and split.verdict is :recovered(_, _) {
-    recover(layout, lines).verdict is :recovered(found, _) and found == words
+  claim if recover_unlabelled(layout, runs) returns split and split.verdict is :recovered(_, _) {
+    recover_unlabelled(layout, lines).verdict is :recovered(found, _) and found == words
   }
 
-  if recover(layout, lines) returns whole and whole.verdict is :too_much_lost {
+  if recover_unlabelled(layout, lines) returns whole and whole.verdict is :too_much_lost {
     runs_get_no_further(layout, stamped, lines, runs, whole.known)
   }
 }

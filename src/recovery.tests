@@ -79,7 +79,7 @@ fn Fired.read_through_glaze(self, edit rng: Rng) -> List<Shard> {
 }
 
 fn Fired.expect_recovery(self, shards: [Shard]) {
-  reading = recover(@layout, shards)
+  reading = recover_unlabelled(@layout, shards)
   expect reading.verdict is :recovered(words, _) and words == @words
   expect reading.known == @marks.map(mark => some(mark))
 }
@@ -119,7 +119,7 @@ test "however bad the break, true shards give no wrong word, mark or place" (see
   var rng = random.new(seed)
   pot = random_pot(edit rng)
   smashed = pot.smash(edit rng)
-  reading = recover(pot.layout, smashed.map(each => each.0))
+  reading = recover_unlabelled(pot.layout, smashed.map(each => each.0))
   expect reading.verdict is not :disagreement
   if reading.verdict is :recovered(words, _) { expect words == pot.words }
   for at, mark in reading.known { expect mark != some(not pot.marks[at]) }
@@ -134,9 +134,9 @@ test "the order of the shards changes nothing, even if one was misread" (seed: u
   pot = random_pot(edit rng)
   var shards = pot.smash(edit rng).map(each => each.0)
   if misread and not shards.is_empty() { shards[0].reverse() }
-  reading = recover(pot.layout, shards)
+  reading = recover_unlabelled(pot.layout, shards)
   rng.shuffle(edit shards)
-  expect recover(pot.layout, shards) == reading
+  expect recover_unlabelled(pot.layout, shards) == reading
 }
 
 test "a whole rim reads as one turn of it does, from any start and however far it's read" (
@@ -146,11 +146,11 @@ test "a whole rim reads as one turn of it does, from any start and however far i
   pot = random_pot(edit rng)
   (size, start) = (pot.marks.size, rng.below(pot.marks.size))
   others = if rng.chance(0.5) { pot.smash(edit rng).map(each => each.0) } else { [] }
-  one_turn = recover(pot.layout, others + [pot.cut(start, size)])
+  one_turn = recover_unlabelled(pot.layout, others + [pot.cut(start, size)])
   for extra in [1, size - 1, size, size + 1, rng.between(1, 4 * size)] {
     lines = others + [pot.cut(start, size + extra)]
     pot.expect_recovery(lines)
-    expect recover(pot.layout, lines) == one_turn
+    expect recover_unlabelled(pot.layout, lines) == one_turn
   }
 }
 
@@ -159,8 +159,8 @@ test "a line whose turns differ anywhere is kept whole, fits nowhere and adds no
   var shard = pot.cut(7, 120)
   wrong = each(0..120)
   flip(edit shard, wrong)
-  expect recover(pot.layout, [shard])
-    == Reading { ..recover(pot.layout, []), pieces: [Piece { shard, fit: :nowhere }] }
+  expect recover_unlabelled(pot.layout, [shard])
+    == Reading { ..recover_unlabelled(pot.layout, []), pieces: [Piece { shard, fit: :nowhere }] }
 }
 
 test "dots give every word and mark that splitting the shards at them would" (seed: u64) {
@@ -168,7 +168,7 @@ test "dots give every word and mark that splitting the shards at them would" (se
   pot = random_pot(edit rng)
   lines = pot.read_through_glaze(edit rng)
   runs = lines.flat_map(line => line.split_where(mark => mark is none).map(run => copy run))
-  (split, dotted) = (recover(pot.layout, runs), recover(pot.layout, lines))
+  (split, dotted) = (recover_unlabelled(pot.layout, runs), recover_unlabelled(pot.layout, lines))
   if split.verdict is :recovered(_, _) { pot.expect_recovery(lines) }
   expect dotted.verdict is not :disagreement
   for at, mark in dotted.known {
@@ -181,9 +181,9 @@ test "the order of lines with dots and overlaps changes nothing" (seed: u64, mis
   pot = random_pot(edit rng)
   var lines = pot.read_through_glaze(edit rng) + pot.read_through_glaze(edit rng)
   if misread and not lines.is_empty() { flip(edit lines[0], rng.below(lines[0].size)) }
-  reading = recover(pot.layout, lines)
+  reading = recover_unlabelled(pot.layout, lines)
   rng.shuffle(edit lines)
-  expect recover(pot.layout, lines) == reading
+  expect recover_unlabelled(pot.layout, lines) == reading
 }
 
 test "a long run keeps the promise as part of a line that has dots" (seed: u64) {
@@ -199,10 +199,10 @@ test "a shard's dots count toward the length at which it's used without being ne
   enough = pot.cut(30, 250)
   var extra = pot.cut(0, 40)
   extra[35] = none
-  expect recover(pot.layout, [enough, extra]).verdict
-    == recover(pot.layout, [pot.cut(0, 280)]).verdict
-  expect recover(pot.layout, [enough, copy extra[..39]]).verdict
-    == recover(pot.layout, [enough]).verdict
+  expect recover_unlabelled(pot.layout, [enough, extra]).verdict
+    == recover_unlabelled(pot.layout, [pot.cut(0, 280)]).verdict
+  expect recover_unlabelled(pot.layout, [enough, copy extra[..39]]).verdict
+    == recover_unlabelled(pot.layout, [enough]).verdict
 }
 
 test "short shards are used when the long ones aren't enough" {
@@ -243,7 +243,7 @@ test "short shards add their checks just if the long ones give under 8, and all 
     alone = pot.restore_by([long]) else continue
     together = pot.restore_by([long, long + short]) else alone
     checks = if alone.spare_checks < 8 { together.spare_checks } else { alone.spare_checks }
-    reading = recover(pot.layout, long + short)
+    reading = recover_unlabelled(pot.layout, long + short)
     expect reading.verdict == :recovered(alone.words, checks)
     expect reading.known == alone.marks.map(mark => some(mark))
   }
@@ -251,8 +251,8 @@ test "short shards add their checks just if the long ones give under 8, and all 
 
 test "losing more than the parity is reported" {
   pot = anns_pot()
-  expect recover(pot.layout, [pot.cut(0, 140)]).verdict == :too_much_lost
-  expect recover(pot.layout, []).verdict == :too_much_lost
+  expect recover_unlabelled(pot.layout, [pot.cut(0, 140)]).verdict == :too_much_lost
+  expect recover_unlabelled(pot.layout, []).verdict == :too_much_lost
 }
 
 test "a misread mark doesn't give wrong words" {
@@ -261,7 +261,7 @@ test "a misread mark doesn't give wrong words" {
   wrong = each(0..250)
   flip(edit shard, wrong)
   is_marker = pot.layout.grid.markers()[17 + wrong] is not none
-  expect recover(pot.layout, [shard]).verdict
+  expect recover_unlabelled(pot.layout, [shard]).verdict
     == if is_marker { :too_much_lost } else { :disagreement }
 }
 
@@ -271,7 +271,7 @@ test "two long shards that differ in any data mark where they overlap are a disa
   if pot.layout.grid.markers()[17 + wrong] is not none { return }
   var misread = pot.cut(17, 60)
   flip(edit misread, wrong)
-  expect recover(pot.layout, [pot.cut(0, 280), misread]).verdict == :disagreement
+  expect recover_unlabelled(pot.layout, [pot.cut(0, 280), misread]).verdict == :disagreement
 }
 
 test "a whole band that spells no words is a disagreement, though it has no parity to break" {
@@ -280,5 +280,5 @@ test "a whole band that spells no words is a disagreement, though it has no pari
   // This mark is the middle bit of the alphabet's number, which becomes one that doesn't exist.
   var misread = pot.cut(0, 50)
   flip(edit misread, 5)
-  expect recover(pot.layout, [misread]).verdict == :disagreement
+  expect recover_unlabelled(pot.layout, [misread]).verdict == :disagreement
 }

@@ -140,7 +140,7 @@ fn gaps(reading: Reading, layers: [Int]) -> List<Stretch> {
 }
 
 // A placed shard is marked just when it shares a position with another. The condition on the pieces
-// is one that `recover` claims of every reading.
+// is one that `recover_unlabelled` claims of every reading.
 pub proof fn overlaps_are_marked(reading: Reading, index: Int) {
   spec pieces = reading.pieces
   spec size = reading.known.size

@@ -32,7 +32,7 @@ test "the map covers the whole band, and each row has the marks that were stampe
     )
   })
 
-  reading = recovery.recover(layout, shards)
+  reading = recovery.recover_unlabelled(layout, shards)
   is_recovered = reading.verdict is :recovered(_, _)
   var in_shards = List.filled(124, 0), in_gaps = List.filled(124, 0), listed = List<Text>()
   for line in text(layout, reading).lines()[if is_recovered { 3 } else { 0 }..] {
@@ -81,7 +81,8 @@ test "a slip in reading seldom gives wrong words that are called confirmed" {
       seen[at] = not seen[at]
     }
 
-    lines = text(layout, recovery.recover(layout, [seen.map(mark => some(mark))])).lines()
+    lines =
+      text(layout, recovery.recover_unlabelled(layout, [seen.map(mark => some(mark))])).lines()
     misled += Int(lines[0] != words and lines.any(line => line.starts_with("Confirmed")))
   }
 

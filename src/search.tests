@@ -140,7 +140,8 @@ test "a pot that matches is listed, decode agrees with every row, and order chan
   expect own.map(each => each.words)
     == if slow_match(layout.pattern, lines) is none { [] } else { ["OK"] }
   for row in found {
-    reading = recovery.recover(Layout.of(row.pattern) else panic("decode accepts it"), lines)
+    reading =
+      recovery.recover_unlabelled(Layout.of(row.pattern) else panic("decode accepts it"), lines)
     expect reading.verdict is :recovered(words, _) and words == row.words
   }
 
