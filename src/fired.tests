@@ -9,6 +9,7 @@ import ./inscription { Inscription }
 import ./layout { Layout, Pattern }
 import ./marks { Mark }
 import ./parity
+import ./parsing
 import ./recovery
 
 const files = embed "fired/"
@@ -21,7 +22,7 @@ fn fired_pot(index: Int) -> Pot {
   Pot {
     layout: Layout.of(pattern) else panic("{pattern} had a layout when it was fired"),
     words: bytes.utf8_lossy().lines()[0].trim_prefix("# "),
-    marks: marks.parse_lines(bytes)
+    marks: parsing.parse_lines(bytes)
       .flat_map(row => row.shard)
       .map(mark => mark else panic("a fired band has no dots")),
   }

@@ -8,7 +8,8 @@ import ./inscription { Inscription }
 import ./labels
 import ./layout { Layout, Loss, Pattern }
 import ./markers { Length, max_marks }
-import ./marks { Line, NotALabel, NotAMark, max_label_size }
+import ./marks { Line, max_label_size }
+import ./parsing { NotALabel, NotAMark }
 import ./plan { Distance, Pot }
 import ./report
 import ./search { Lengths, longest_band }
@@ -109,7 +110,7 @@ fn identify(file: cli.File?, options: Identify) {
 
 fn read_lines(file: cli.File?) -> List<Line> {
   input = io.reader_or_stdin(file?.path()).read_all() catch e { fail bad_input("{e}") }
-  lines = marks.parse_lines(input) catch e {
+  lines = parsing.parse_lines(input) catch e {
     fail bad_input(match e {
       NotAMark { line } =>
         "line {line}: a shard can only have the marks o and x, and a dot (.) for a hidden one"
@@ -118,7 +119,7 @@ fn read_lines(file: cli.File?) -> List<Line> {
     })
   }
 
-  for number in marks.skipped_shards(input) {
+  for number in parsing.skipped_shards(input) {
     tell("line {number} was skipped as a comment: a label can't begin with #")
   }
 

@@ -1,4 +1,4 @@
-// The two stamps, and how runs of their marks are typed and printed.
+// The two stamps, and how runs of their marks are printed.
 part proofs/marks
 
 // True is the cross, typed x, and false is the ring, typed o.
@@ -12,84 +12,11 @@ pub type Label = Text where 1 <= it.size <= max_label_size and it.bytes.all(is_l
 
 pub data Line { label: Label?, shard: Shard }
 
-// Lines count from 1.
-pub data NotAMark { line: Int }
-pub data NotALabel { line: Int }
-
 pub const max_label_size = 16
 const group_size = 5
-const line_ends = ascii_set("\r\n")
-const blanks = ascii_set(" \t")
 
 fn is_label_character(byte: u8) -> Bool {
   byte is 'A'..='Z' | 'a'..='z' | '0'..='9' | '.' | '/' | '-' | '_'
-}
-
-// Reads each line that has marks.
-pub fn parse_lines(input: [u8]) -> List<Line> {
-  text = plain_text(input)
-  var lines = List<Line>(), line_number = 0
-  for typed in text.split_in(line_ends) {
-    line_number += 1
-    line = parse_line(typed, line_number)
-    if not line.shard.is_empty() { lines.push(line) }
-  }
-
-  lines
-}
-
-// The numbers of the comments that may have been meant as shards whose labels begin with #.
-pub fn skipped_shards(input: [u8]) -> List<Int> {
-  text = plain_text(input)
-  var numbers = List<Int>(), line_number = 0
-  for typed in text.split_in(line_ends) {
-    line_number += 1
-    comment = typed.trim_chars(blanks).strip_prefix("#") else continue
-    line = parse_line(comment, line_number) catch _ { continue }
-    label = line.label else continue
-    if comment.starts_with(label) and not line.shard.is_empty() { numbers.push(line_number) }
-  }
-
-  numbers
-}
-
-// Drops a byte-order mark, and leaves one byte at the end of each line.
-fn plain_text(input: [u8]) -> List<u8> {
-  (input.strip_prefix("\u{feff}") else input).replace("\r\n", "\n")
-}
-
-// A line may begin with a label and a colon, and # starts a comment.
-fn parse_line(typed: [u8], number: Int) -> Line {
-  (before, after) = typed.cut('#').0.cut(':')
-  var label: Label? = none
-  if after is not none {
-    label = parse_label(before) else fail NotALabel { line: number }
-  }
-
-  shard = parse_shard(after else before) else fail NotAMark { line: number }
-  Line { label, shard }
-}
-
-fn parse_label(typed: [u8]) -> Label? { Label.of(try typed.trim_chars(blanks).utf8()) }
-
-// Spaces are ignored. A dot is a mark that can't be read, and those at either end are dropped.
-fn parse_shard(typed: [u8]) -> Shard? {
-  var shard = List<Mark?>()
-  for byte in typed {
-    match byte {
-      'x' | 'X' => shard.push(true)
-      'o' | 'O' => shard.push(false)
-      '.' => if not shard.is_empty() { shard.push(none) }
-      ' ' | '\t' => {}
-      else => return none
-    }
-  }
-
-  if shard.find_last_where(mark => mark is not none) is some(last_read) {
-    shard.truncate(last_read + 1)
-  }
-
-  shard
 }
 
 pub fn without_labels(lines: [Line]) -> List<Shard> { lines.map(line => line.shard) }

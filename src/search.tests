@@ -1,6 +1,7 @@
 import random { Rng }
 import ./band
 import ./marks { Mark }
+import ./parsing
 import ./recovery
 
 expect Lengths.read("170-180") == Lengths { low: 170, high: 180 }
@@ -26,7 +27,7 @@ test "a match is sure just when it alone has 20 checks or more" {
 }
 
 test "both ends of the lengths are searched, and nothing beyond them" {
-  lines = marks.without_labels(marks.parse_lines("""
+  lines = marks.without_labels(parsing.parse_lines("""
     oxxox oxoxo xooxx oxxox xoxxx oxxxo oooxo o
     ooxxo xxxxo xooxx oxooo oxxxo xxoxx xxooo ooxox oxxo
     """))
@@ -37,7 +38,7 @@ test "both ends of the lengths are searched, and nothing beyond them" {
 
 test "a tie in checks and marks goes by the minimum shard, before the loss allowance" {
   lines = marks.without_labels(
-    marks.parse_lines("oxoxoooxoxxxxoxoooxxoooooxxooxxxxooxoxxoxxxoxxoxoxxxoo")
+    parsing.parse_lines("oxoxoooxoxxxxoxoooxxoooooxxooxxxxooxoxxoxxxoxxoxoxxxoo")
   )
   expect matches(lines, Lengths { low: 108, high: 108 }).map(each => "{each.pattern} {each.checks}")
     == ["108-54-44 8", "108-64-42 8"]
