@@ -22,7 +22,7 @@ fn fired_pot(index: Int) -> Pot {
   Pot {
     layout: Layout.of(pattern) else panic("{pattern} had a layout when it was fired"),
     words: bytes.utf8_lossy().lines()[0].trim_prefix("# "),
-    marks: parsing.parse_lines(bytes)
+    marks: parsing.parse(bytes).lines
       .flat_map(row => row.shard)
       .map(mark => mark else panic("a fired band has no dots")),
   }

@@ -9,7 +9,7 @@ import ./labels
 import ./layout { Layout, Loss, Pattern }
 import ./markers { Length, max_marks }
 import ./marks { Line, max_label_size }
-import ./parsing { NotALabel, NotAMark }
+import ./parsing { NotALabel, NotAMark, Parsed }
 import ./plan { Distance, Pot }
 import ./report
 import ./search { Lengths, longest_band }
@@ -110,7 +110,7 @@ fn identify(file: cli.File?, options: Identify) {
 
 fn read_lines(file: cli.File?) -> List<Line> {
   input = io.reader_or_stdin(file?.path()).read_all() catch e { fail bad_input("{e}") }
-  lines = parsing.parse_lines(input) catch e {
+  Parsed { lines, skipped_shards } = parsing.parse(input) catch e {
     fail bad_input(match e {
       NotAMark { line } =>
         "line {line}: a shard can only have the marks o and x, and a dot (.) for a hidden one"
@@ -119,7 +119,7 @@ fn read_lines(file: cli.File?) -> List<Line> {
     })
   }
 
-  for number in parsing.skipped_shards(input) {
+  for number in skipped_shards {
     tell("line {number} was skipped as a comment: a label can't begin with #")
   }
 

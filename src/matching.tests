@@ -62,7 +62,7 @@ test "a shard that fits nowhere on the completed band rules the pattern out" {
   expect judge(layout, [enough, cut(layout, 115, 3)]) == anns_match(layout, 25)
 
   // Until the parity has filled the gap, this fits several places in it.
-  stray = parsing.parse_lines("oxoxoxoxo")[0].shard
+  stray = parsing.parse("oxoxoxoxo").lines[0].shard
   placed = place_half(layout.grid, [enough, stray]) else panic("over half is shown")
   expect placing.fit(placed, stray) == :several
   expect judge(layout, [enough, stray]) is none

@@ -1,6 +1,10 @@
 // Reads the lines of shards that the reader has typed.
 import ./marks { Label, Line, Mark, Shard }
 
+// `lines` are those that have marks. `skipped_shards` has the line numbers of the comments that may
+// have been meant as shards whose labels begin with #.
+pub data Parsed { lines: List<Line>, skipped_shards: List<Int> }
+
 // Lines count from 1.
 pub data NotAMark { line: Int }
 pub data NotALabel { line: Int }
@@ -8,32 +12,27 @@ pub data NotALabel { line: Int }
 const line_ends = ascii_set("\r\n")
 const blanks = ascii_set(" \t")
 
-// Reads each line that has marks.
-pub fn parse_lines(input: [u8]) -> List<Line> {
+pub fn parse(input: [u8]) -> Parsed {
   text = plain_text(input)
-  var lines = List<Line>(), line_number = 0
+  var lines = List<Line>(), skipped_shards = List<Int>(), number = 0
   for typed in text.split_in(line_ends) {
-    line_number += 1
-    line = parse_line(typed, line_number)
-    if not line.shard.is_empty() { lines.push(line) }
+    number += 1
+    line = parse_line(typed, number)
+    if not line.shard.is_empty() {
+      lines.push(line)
+    } else if is_skipped_shard(typed, number) {
+      skipped_shards.push(number)
+    }
   }
 
-  lines
+  Parsed { lines, skipped_shards }
 }
 
-// The numbers of the comments that may have been meant as shards whose labels begin with #.
-pub fn skipped_shards(input: [u8]) -> List<Int> {
-  text = plain_text(input)
-  var numbers = List<Int>(), line_number = 0
-  for typed in text.split_in(line_ends) {
-    line_number += 1
-    comment = typed.trim_chars(blanks).strip_prefix("#") else continue
-    line = parse_line(comment, line_number) catch _ { continue }
-    label = line.label else continue
-    if comment.starts_with(label) and not line.shard.is_empty() { numbers.push(line_number) }
-  }
-
-  numbers
+// The line is a comment, and directly after its # come a good label and some marks.
+fn is_skipped_shard(typed: [u8], number: Int) -> Bool {
+  comment = typed.trim_chars(blanks).strip_prefix("#") else return false
+  line = parse_line(comment, number) catch _ { return false }
+  line.label is some(label) and comment.starts_with(label) and not line.shard.is_empty()
 }
 
 // Drops a byte-order mark, and leaves one byte at the end of each line.

@@ -1,5 +1,6 @@
 import ./marks { show_known, without_labels }
 
+fn parse_lines(input: [u8]) -> List<Line> { parse(input).lines }
 fn parse_shards(input: [u8]) -> List<Shard> { without_labels(parse_lines(input)) }
 
 expect parse_shards("xo X\r\n\n  # a note\n\tOx # under the handle")
@@ -79,5 +80,7 @@ test "what follows a label is read as a line without one is" (shard: Shard, endi
   expect parse_lines("x.O:{rest}") == parse_lines(rest).map(line => Line { ..line, label: "x.O" })
 }
 
-expect skipped_shards("#4: oooxo oxx\r\nxo\r \t#A3 :X. # chip\n") == [1, 3]
-expect skipped_shards("# A3: xox\n#note: by the handle\n#xox\n#4: ..\n##4: x\nx #4: x").is_empty()
+fn skipped_in(input: [u8]) -> List<Int> { parse(input).skipped_shards }
+
+expect skipped_in("#4: oooxo oxx\r\nxo\r \t#A3 :X. # chip\n") == [1, 3]
+expect skipped_in("# A3: xox\n#note: by the handle\n#xox\n#4: ..\n##4: x\nx #4: x").is_empty()

@@ -27,10 +27,12 @@ test "a match is sure just when it alone has 20 checks or more" {
 }
 
 test "both ends of the lengths are searched, and nothing beyond them" {
-  lines = marks.without_labels(parsing.parse_lines("""
-    oxxox oxoxo xooxx oxxox xoxxx oxxxo oooxo o
-    ooxxo xxxxo xooxx oxooo oxxxo xxoxx xxooo ooxox oxxo
-    """))
+  lines = marks.without_labels(
+    parsing.parse("""
+      oxxox oxoxo xooxx oxxox xoxxx oxxxo oooxo o
+      ooxxo xxxxo xooxx oxooo oxxxo xxoxx xxooo ooxox oxxo
+      """).lines
+  )
   expect matches(lines, Lengths { low: 86, high: 132 }).map(each => "{each.pattern}")
     == ["86-43-8", "132-87-30"]
   expect matches(lines, Lengths { low: 87, high: 131 }).is_empty()
@@ -38,7 +40,7 @@ test "both ends of the lengths are searched, and nothing beyond them" {
 
 test "a tie in checks and marks goes by the minimum shard, before the loss allowance" {
   lines = marks.without_labels(
-    parsing.parse_lines("oxoxoooxoxxxxoxoooxxoooooxxooxxxxooxoxxoxxxoxxoxoxxxoo")
+    parsing.parse("oxoxoooxoxxxxoxoooxxoooooxxooxxxxooxoxxoxxxoxxoxoxxxoo").lines
   )
   expect matches(lines, Lengths { low: 108, high: 108 }).map(each => "{each.pattern} {each.checks}")
     == ["108-54-44 8", "108-64-42 8"]
