@@ -2,6 +2,7 @@
 import ./layout { Layout }
 import ./markers { Length }
 import ./marks { Line }
+import ./ordering
 import ./recovery { Piece, Reading }
 import ./turns
 
@@ -13,7 +14,7 @@ pub fn recover_labelled(layout: Layout, lines: [Line]) -> Reading {
 
   // Each line has one piece, placed or not, with that line's label and marks.
   spec shown = result.pieces.map(piece => Line { label: piece.label, shard: piece.shard })
-  claim shown == marks.sorted_lines(folded(lines, layout.pattern.marks))
+  claim shown == ordering.sorted_lines(folded(lines, layout.pattern.marks))
   claim is_permutation(shown, folded(lines, layout.pattern.marks))
 
   claim never panics
@@ -24,16 +25,19 @@ pub fn recover_labelled(layout: Layout, lines: [Line]) -> Reading {
 
   // The pieces are ordered by the marks that they show, and so are the sorted lines.
   prove reading.pieces.map(piece => piece.shard)
-      == marks.without_labels(marks.sorted_lines(folded(lines, size))) by {
-    marks.labels_keep_order(folded(lines, size))
+      == marks.without_labels(ordering.sorted_lines(folded(lines, size))) by {
+    ordering.labels_keep_order(folded(lines, size))
     prove marks.without_labels(folded(lines, size))
       == marks.without_labels(lines).map(line => turns.fold(line, size))
   }
 
   if lines.all(line => line.label is none) { return reading }  // This saves sorting them again.
-  for at, line in marks.sorted_lines(folded(lines, size)) { reading.pieces[at].label = line.label }
+  for at, line in ordering.sorted_lines(folded(lines, size)) {
+    reading.pieces[at].label = line.label
+  }
+
   prove reading.pieces.map(piece => Line { label: piece.label, shard: piece.shard })
-    == marks.sorted_lines(folded(lines, size))
+    == ordering.sorted_lines(folded(lines, size))
   reading
 }
 
@@ -57,7 +61,7 @@ pub proof fn order_is_ignored(layout: Layout, entered: [Line], reordered: [Line]
 
   size = layout.pattern.marks
   recovery.order_is_ignored(layout, marks.without_labels(entered), marks.without_labels(reordered))
-  marks.one_order_of_lines(folded(entered, size), folded(reordered, size))
+  ordering.one_order_of_lines(folded(entered, size), folded(reordered, size))
   if recover_labelled(layout, entered) returns first
       and recover_labelled(layout, reordered) returns second {
     prove every at in 0..first.pieces.size { first.pieces[at] == second.pieces[at] }

@@ -1,5 +1,4 @@
 // The two stamps, and how runs of their marks are printed.
-part proofs/marks
 
 // True is the cross, typed x, and false is the ring, typed o.
 pub type Mark = Bool
@@ -20,20 +19,6 @@ fn is_label_character(byte: u8) -> Bool {
 }
 
 pub fn without_labels(lines: [Line]) -> List<Shard> { lines.map(line => line.shard) }
-
-// Shards are ordered by their marks: a dot, then o, then x.
-pub fn sorted(shards: [Shard]) -> List<Shard> { shards.sorted_by(shard => shard.map(rank)) }
-
-// Lines with the same marks go by their labels, so that the order of entry doesn't show.
-pub fn sorted_lines(lines: [Line]) -> List<Line> { lines.sorted_by(line => line_rank(line)) }
-
-fn line_rank(line: Line) -> (List<u8>, Text) { (line.shard.map(rank), line.label else "") }
-
-table rank(mark: Mark?) -> u8 {
-  none        => 0
-  some(false) => 1
-  some(true)  => 2
-}
 
 // Prints marks in small groups, so that they're easy to count. An unknown mark is a dot.
 pub fn show_known(marks: [Mark?]) -> Text {

@@ -4,6 +4,7 @@ import ./inscription { Inscription }
 import ./layout { Layout, Pattern, is_whole, reassuring_checks }
 import ./markers { is_in_run }
 import ./marks { Label, Mark, Shard }
+import ./ordering
 import ./placing {
   Fit, all_broke_from, broke_from, forgets_nothing, has_one_place, is_end_of, is_laid, is_shown,
   is_true_to, settles_to,
@@ -105,7 +106,7 @@ pub fn recover_unlabelled(layout: Layout, lines: [Shard]) -> Reading {
   }
 
   // The pieces are in order of their marks, and have no labels yet.
-  claim result.pieces.map(piece => piece.shard) == marks.sorted(folded)
+  claim result.pieces.map(piece => piece.shard) == ordering.sorted(folded)
   claim every piece in result.pieces { piece.label is none }
 
   // It gives up only when nothing more can be placed, and gets words only from what placing gives.
@@ -134,7 +135,7 @@ pub fn recover_unlabelled(layout: Layout, lines: [Shard]) -> Reading {
     }
   }
 
-  shards = marks.sorted(lines.map(line => turns.fold(line, layout.pattern.marks)))
+  shards = ordering.sorted(lines.map(line => turns.fold(line, layout.pattern.marks)))
   prove is_permutation(shards, folded)
   spec long = shards.filter(shard => shard.size >= layout.pattern.min_shard)
   prove every stamped: List<Mark> {
@@ -367,7 +368,7 @@ pub proof fn order_is_ignored(layout: Layout, entered: [Shard], reordered: [Shar
   }
 
   size = layout.pattern.marks
-  marks.one_sorted_order(
+  ordering.one_sorted_order(
     entered.map(line => turns.fold(line, size)),
     reordered.map(line => turns.fold(line, size)),
   )

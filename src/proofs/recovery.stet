@@ -151,9 +151,11 @@ proof fn long_lines_give_long_shards(pattern: Pattern, lines: [Shard]) {
   spec long = lines
     .filter(line => line.size >= pattern.min_shard)
     .map(line => turns.fold(line, pattern.marks))
-  claim marks.sorted(shards).filter(shard => shard.size >= pattern.min_shard) == marks.sorted(long)
-  claim marks.sorted(long).filter(shard => shard.size >= pattern.min_shard) == marks.sorted(long)
+  claim ordering.sorted(shards).filter(shard => shard.size >= pattern.min_shard)
+    == ordering.sorted(long)
+  claim ordering.sorted(long).filter(shard => shard.size >= pattern.min_shard)
+    == ordering.sorted(long)
 
   prove shards.filter(shard => shard.size >= pattern.min_shard) == long
-  marks.long_shards_keep_order(shards, pattern.min_shard)
+  ordering.long_shards_keep_order(shards, pattern.min_shard)
 }

@@ -1,5 +1,5 @@
 // Why a list of shards has just one sorted order.
-part of marks
+part of ordering
 
 pub proof fn one_sorted_order(first: [Shard], second: [Shard]) {
   require is_permutation(first, second)
