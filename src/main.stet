@@ -5,7 +5,7 @@ import system
 import ./band
 import ./card
 import ./inscription { Inscription }
-import ./labels
+import ./labelling
 import ./layout { Layout, Loss, Pattern }
 import ./markers { Length, max_marks }
 import ./marks { Line, max_label_size }
@@ -80,7 +80,7 @@ fn advice(pot: Pot, bits: Size, loss: Loss) -> Text {
 
 fn decode(pattern: Pattern, file: cli.File?) {
   layout = Layout.of(pattern) else fail bad_input("no band has the pattern {pattern}")
-  reading = labels.recover_labelled(layout, read_lines(file))
+  reading = labelling.recover_labelled(layout, read_lines(file))
   print(report.text(layout, reading))
   has_misfit = reading.pieces.any(piece => piece.fit is :nowhere)
   hint: Text? = if has_misfit { "a shard fits nowhere: {recheck}" } else { none }
@@ -105,7 +105,7 @@ fn identify(file: cli.File?, options: Identify) {
   sure = search.sure(matches)
     else fail impossible("no pattern is sure, so these words are only possible")
   layout = Layout.of(sure.pattern) else panic("a pattern that matches has a layout")
-  print("\n{report.map(labels.recover_labelled(layout, lines))}")
+  print("\n{report.map(labelling.recover_labelled(layout, lines))}")
 }
 
 fn read_lines(file: cli.File?) -> List<Line> {

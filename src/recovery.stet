@@ -58,7 +58,7 @@ spec fn has_legible_run(line: [Mark?], first: Int, size: Int) -> Bool {
     and every step in first..first + size { line[step] is not none }
 }
 
-// Works out a reading from marks alone. `labels.recover_labelled` also fills in `Piece.label`.
+// Works out a reading from marks alone. `labelling.recover_labelled` also fills in `Piece.label`.
 pub fn recover_unlabelled(layout: Layout, lines: [Shard]) -> Reading {
   // The words come back from every break within the promise, and so does the whole band.
   claim every words: Inscription {
