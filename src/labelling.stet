@@ -1,15 +1,15 @@
 // Puts each line's label on its piece of a reading. The reading itself is made without them.
+import ./labels { Line, without_labels }
 import ./layout { Layout }
 import ./markers { Length }
-import ./marks { Line }
 import ./ordering
 import ./recovery { Piece, Reading }
 import ./turns
 
 pub fn recover_labelled(layout: Layout, lines: [Line]) -> Reading {
   // But for its labels, the reading is the one that the marks alone give.
-  claim recovery.recover_unlabelled(layout, marks.without_labels(lines)) returns _
-  claim recovery.recover_unlabelled(layout, marks.without_labels(lines))
+  claim recovery.recover_unlabelled(layout, without_labels(lines)) returns _
+  claim recovery.recover_unlabelled(layout, without_labels(lines))
     == Reading { ..result, pieces: result.pieces.map(piece => Piece { ..piece, label: none }) }
 
   // Each line has one piece, placed or not, with that line's label and marks.
@@ -21,14 +21,14 @@ pub fn recover_labelled(layout: Layout, lines: [Line]) -> Reading {
   claim terminates
 
   size = layout.pattern.marks
-  var reading = recovery.recover_unlabelled(layout, marks.without_labels(lines))
+  var reading = recovery.recover_unlabelled(layout, without_labels(lines))
 
   // The pieces are ordered by the marks that they show, and so are the sorted lines.
   prove reading.pieces.map(piece => piece.shard)
-      == marks.without_labels(ordering.sorted_lines(folded(lines, size))) by {
+      == without_labels(ordering.sorted_lines(folded(lines, size))) by {
     ordering.labels_keep_order(folded(lines, size))
-    prove marks.without_labels(folded(lines, size))
-      == marks.without_labels(lines).map(line => turns.fold(line, size))
+    prove without_labels(folded(lines, size))
+      == without_labels(lines).map(line => turns.fold(line, size))
   }
 
   if lines.all(line => line.label is none) { return reading }  // This saves sorting them again.
@@ -60,7 +60,7 @@ pub proof fn order_is_ignored(layout: Layout, entered: [Line], reordered: [Line]
   }
 
   size = layout.pattern.marks
-  recovery.order_is_ignored(layout, marks.without_labels(entered), marks.without_labels(reordered))
+  recovery.order_is_ignored(layout, without_labels(entered), without_labels(reordered))
   ordering.one_order_of_lines(folded(entered, size), folded(reordered, size))
   if recover_labelled(layout, entered) returns first
       and recover_labelled(layout, reordered) returns second {

@@ -6,9 +6,9 @@ import ./band
 import ./card
 import ./inscription { Inscription }
 import ./labelling
+import ./labels { Line, max_label_size, without_labels }
 import ./layout { Layout, Loss, Pattern }
 import ./markers { Length, max_marks }
-import ./marks { Line, max_label_size }
 import ./parsing { NotALabel, NotAMark, Parsed }
 import ./plan { Distance, Pot }
 import ./report
@@ -95,7 +95,7 @@ fn decode(pattern: Pattern, file: cli.File?) {
 
 fn identify(file: cli.File?, options: Identify) {
   lines = read_lines(file)
-  matches = search.matches(marks.without_labels(lines), options.marks)
+  matches = search.matches(without_labels(lines), options.marks)
   if matches.is_empty() {
     limit = "bands of over {longest_band.with_commas()} marks aren't searched"
     fail impossible("no pattern matches: add more shards, or leave out a doubtful one ({limit})")

@@ -2,6 +2,7 @@
 import random
 import shlex
 import server/scenarios { CommandResult, run_command, start_command, write_file }
+import ./marks
 import ./recovery
 
 fn with_tool(scene: fn()) { scenarios.run(main, autostart: false, scene) }

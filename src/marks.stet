@@ -6,19 +6,7 @@ pub type Mark = Bool
 // The marks on one piece of the rim, from left to right. One that can't be read is none.
 pub type Shard = List<Mark?>
 
-// What the reader has pencilled on a shard.
-pub type Label = Text where 1 <= it.size <= max_label_size and it.bytes.all(is_label_character)
-
-pub data Line { label: Label?, shard: Shard }
-
-pub const max_label_size = 16
 const group_size = 5
-
-fn is_label_character(byte: u8) -> Bool {
-  byte is 'A'..='Z' | 'a'..='z' | '0'..='9' | '.' | '/' | '-' | '_'
-}
-
-pub fn without_labels(lines: [Line]) -> List<Shard> { lines.map(line => line.shard) }
 
 // Prints marks in small groups, so that they're easy to count. An unknown mark is a dot.
 pub fn show_known(marks: [Mark?]) -> Text {

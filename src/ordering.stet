@@ -1,5 +1,6 @@
 // Puts shards in one fixed order, so that the order in which they were entered can't matter.
-import ./marks { Line, Mark, Shard, without_labels }
+import ./labels { Line, without_labels }
+import ./marks { Mark, Shard }
 
 part proofs/ordering
 

@@ -1,5 +1,6 @@
 // Reads the lines of shards that the reader has typed.
-import ./marks { Label, Line, Mark, Shard }
+import ./labels { Label, Line }
+import ./marks { Mark, Shard }
 
 // `lines` are those that have marks. `skipped_shards` has the line numbers of the comments that may
 // have been meant as shards whose labels begin with #.

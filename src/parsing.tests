@@ -1,4 +1,5 @@
-import ./marks { show_known, without_labels }
+import ./labels { without_labels }
+import ./marks { show_known }
 
 fn parse_lines(input: [u8]) -> List<Line> { parse(input).lines }
 fn parse_shards(input: [u8]) -> List<Shard> { without_labels(parse_lines(input)) }

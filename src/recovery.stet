@@ -1,9 +1,10 @@
 // Recovers an inscription from shards.
 import ./band { Restored, checks_left, is_band_for, is_solvable }
 import ./inscription { Inscription }
+import ./labels { Label }
 import ./layout { Layout, Pattern, is_whole, reassuring_checks }
 import ./markers { is_in_run }
-import ./marks { Label, Mark, Shard }
+import ./marks { Mark, Shard }
 import ./ordering
 import ./placing {
   Fit, all_broke_from, broke_from, forgets_nothing, has_one_place, is_end_of, is_laid, is_shown,

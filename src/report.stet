@@ -1,7 +1,8 @@
 // What's printed after a reading: the words, and a map of the shards and gaps round the rim.
+import ./labels { Label }
 import ./layout { Layout }
 import ./markers { is_in_run }
-import ./marks { Label }
+import ./marks
 import ./matching { Match }
 import ./placing { fits }
 import ./recovery { Piece, Reading }

@@ -1,5 +1,6 @@
 import random { Rng }
 import ./band
+import ./labels { without_labels }
 import ./marks { Mark }
 import ./parsing
 import ./recovery
@@ -27,7 +28,7 @@ test "a match is sure just when it alone has 20 checks or more" {
 }
 
 test "both ends of the lengths are searched, and nothing beyond them" {
-  lines = marks.without_labels(
+  lines = without_labels(
     parsing.parse("""
       oxxox oxoxo xooxx oxxox xoxxx oxxxo oooxo o
       ooxxo xxxxo xooxx oxooo oxxxo xxoxx xxooo ooxox oxxo
@@ -39,9 +40,8 @@ test "both ends of the lengths are searched, and nothing beyond them" {
 }
 
 test "a tie in checks and marks goes by the minimum shard, before the loss allowance" {
-  lines = marks.without_labels(
-    parsing.parse("oxoxoooxoxxxxoxoooxxoooooxxooxxxxooxoxxoxxxoxxoxoxxxoo").lines
-  )
+  lines =
+    without_labels(parsing.parse("oxoxoooxoxxxxoxoooxxoooooxxooxxxxooxoxxoxxxoxxoxoxxxoo").lines)
   expect matches(lines, Lengths { low: 108, high: 108 }).map(each => "{each.pattern} {each.checks}")
     == ["108-54-44 8", "108-64-42 8"]
 }
