@@ -43,16 +43,16 @@ Encode is cli.Cli {
 Identify is cli.Cli { marks as "--marks LOW-HIGH" }
 
 table Exit    | code: u8 {
+  success     | 0
   impossible  | 1
   bad_input   | 2
   lost_output | 3
 }
 
-data Failure { exit: Exit, message: Text, hint: Text? = none }
+// What stops a command before its end.
+data Failure { exit: Exit, message: Text }
 
-const recheck = "check the pattern, and look for a misread or stray shard"
-
-fn encode(words: Inscription, options: Encode) {
+fn encode(words: Inscription, options: Encode) -> Exit {
   pot = Pot { circumference: options.circumference, stamp: options.stamp }
   bits = inscription.to_bits(words).size
   loss = options.loss else (pot.room() / 10)
@@ -61,6 +61,7 @@ fn encode(words: Inscription, options: Encode) {
   }
 
   print(card.text(pot, layout, band.encode(layout, words)))
+  :success
 }
 
 fn why_too_long(pot: Pot, bits: Size, loss: Loss, needs: Length?) -> Text {
@@ -78,22 +79,16 @@ fn advice(pot: Pot, bits: Size, loss: Loss) -> Text {
   "--min-shard {layout.pattern.min_shard}"
 }
 
-fn decode(pattern: Pattern, file: cli.File?) {
+// The report is printed even if there are no words, since its map shows what's missing.
+fn decode(pattern: Pattern, file: cli.File?) -> Exit {
   layout = Layout.of(pattern) else fail bad_input("no band has the pattern {pattern}")
   reading = labelling.recover_labelled(layout, read_lines(file))
   print(report.text(layout, reading))
-  has_misfit = reading.pieces.any(piece => piece.fit is :nowhere)
-  hint: Text? = if has_misfit { "a shard fits nowhere: {recheck}" } else { none }
-  match reading.verdict {
-    :recovered(_, spare_checks) => if not layout.is_confirmed(spare_checks) {
-      tell("these words are unconfirmed", hint)
-    }
-    :too_much_lost => fail impossible("too few marks could be placed to recover the words", hint)
-    :disagreement => fail impossible("the shards disagree: {recheck}")
-  }
+  for message in report.messages(layout, reading) { tell(message) }
+  if reading.verdict is :recovered(_, _) { :success } else { :impossible }
 }
 
-fn identify(file: cli.File?, options: Identify) {
+fn identify(file: cli.File?, options: Identify) -> Exit {
   lines = read_lines(file)
   matches = search.matches(without_labels(lines), options.marks)
   if matches.is_empty() {
@@ -106,6 +101,7 @@ fn identify(file: cli.File?, options: Identify) {
     else fail impossible("no pattern is sure, so these words are only possible")
   layout = Layout.of(sure.pattern) else panic("a pattern that matches has a layout")
   print("\n{report.map(labelling.recover_labelled(layout, lines))}")
+  :success
 }
 
 fn read_lines(file: cli.File?) -> List<Line> {
@@ -126,10 +122,7 @@ fn read_lines(file: cli.File?) -> List<Line> {
   lines
 }
 
-fn impossible(message: Str, hint: Text? = none) -> Failure {
-  Failure { exit: :impossible, message, hint }
-}
-
+fn impossible(message: Str) -> Failure { Failure { exit: :impossible, message } }
 fn bad_input(message: Str) -> Failure { Failure { exit: :bad_input, message } }
 
 fn print(text: Str) {
@@ -138,22 +131,18 @@ fn print(text: Str) {
   }
 }
 
-// A hint follows its message, on a line of its own.
-fn tell(message: Str, hint: Text? = none) {
-  Log.line("rim: {system.unquoted_line(message)}")
-  if hint is some(text) { Log.line("rim: {system.unquoted_line(text)}") }
-}
+fn tell(message: Str) { Log.line("rim: {system.unquoted_line(message)}") }
 
 fn main() -> u8 {
   command = cli.read<Command>("rim") catch e { return cli.report(e) }
-  match command {
+  exit = match command {
     :encode(words, options) => encode(words, options)
     :decode(pattern, file) => decode(pattern, file)
     :identify(file, options) => identify(file, options)
   } catch failure {
-    tell(failure.message, failure.hint)
-    return failure.exit.code
+    tell(failure.message)
+    failure.exit
   }
 
-  0
+  exit.code
 }

@@ -954,11 +954,11 @@ test "a lost or unconfirmed reading says so too if a shard fits nowhere, and no 
 
       if rng.chance(0.5) { lines.push("x".repeat(rng.between(1, 100 >> rng.below(4)))) }
       result = run_command("decode 86-43-8", input: lines.join("\n"))
-      has_misfit = result.stdout.contains("\nunplaced  none fits ")
+      any_fits_nowhere = result.stdout.contains("\nunplaced  none fits ")
       message = result.stderr.trim_suffix(fits_nowhere)
-      needs_advice = has_misfit and (message == too_few_placed or message == unconfirmed)
+      needs_advice = any_fits_nowhere and (message == too_few_placed or message == unconfirmed)
       expect result.stderr.ends_with(fits_nowhere) == needs_advice
-      seen.add((message, has_misfit))
+      seen.add((message, any_fits_nowhere))
     }
   })
 

@@ -1,4 +1,5 @@
-// What's printed after a reading: the words, and a map of the shards and gaps round the rim.
+// What's printed after a reading: the words, a map of the shards and gaps round the rim, and any
+// messages about what went wrong.
 import ./labels { Label }
 import ./layout { Layout }
 import ./markers { is_in_run }
@@ -9,12 +10,30 @@ import ./recovery { Piece, Reading }
 
 data Stretch { start: Size, size: Size, kind: Str, label: Label? = none, marks: Text }
 
+const recheck = "check the pattern, and look for a misread or stray shard"
+
 pub fn text(layout: Layout, reading: Reading) -> Text {
   // The first line is the words that were recovered.
   claim if reading.verdict is :recovered(words, _) { result.starts_with(words + "\n") }
 
   :recovered(words, spare_checks) = reading.verdict else return map(reading)
   "{words}\n\n{confidence(layout, spare_checks)}\n{map(reading)}"
+}
+
+// The lines that follow the report, on standard error.
+pub fn messages(layout: Layout, reading: Reading) -> List<Text> {
+  match reading.verdict {
+    :recovered(_, spare_checks) if layout.is_confirmed(spare_checks) => []
+    :recovered(_, _) => with_advice("these words are unconfirmed", reading)
+    :too_much_lost => with_advice("too few marks could be placed to recover the words", reading)
+    :disagreement => ["the shards disagree: {recheck}"]
+  }
+}
+
+// A shard that fits nowhere was left out of the reading, which may be why that fell short.
+fn with_advice(problem: Str, reading: Reading) -> List<Text> {
+  any_fits_nowhere = reading.pieces.any(piece => piece.fit is :nowhere)
+  if any_fits_nowhere { [problem, "a shard fits nowhere: {recheck}"] } else { [problem] }
 }
 
 pub fn match_row(found: Match) -> Text {
