@@ -1,35 +1,28 @@
 import ./format
 import ./marks
-
-fn layout_of(marks: Int, min_shard: Int, loss: Int) -> Layout {
-  Layout.of(Pattern { marks, min_shard, loss }) else panic("the test's pattern has room")
-}
-
-fn all_known(band: [Mark]) -> List<Mark?> { band.map(mark => some(mark)) }
+import ./pots { anns_pot, fire, layout_of }
 
 // The longest band holds little more than this many bytes of UTF-8.
 type Words = Inscription where it.size <= 1200
 
 test "a band keeps its markers, and is restored across a gap" (words: Words, gap_start: u8) {
   size = min(10 * (words.size + 8), 10_000)
-  layout = layout_of(size, size / 2, 10)
-  band = encode(layout, words)
-  for at, marker in layout.grid.markers() { expect marker != some(not band[at]) }
+  pot = fire(words, "{size}-{size / 2}-10")
+  for at, marker in pot.layout.grid.markers() { expect marker != some(not pot.marks[at]) }
 
-  var known = all_known(band)
-  for step in 0..10 { known[(Int(gap_start) + step) % band.size] = none }
-  restored = restore(layout, known)
-  expect (restored.words, restored.marks) == (words, band)
+  var placed = pot.rim()
+  for step in 0..10 { placed[(Int(gap_start) + step) % placed.size] = none }
+  restored = restore(pot.layout, placed)
+  expect (restored.words, restored.marks) == (words, pot.marks)
 }
 
 test "a band that's read with the wrong pattern is refused" {
-  band = encode(layout_of(280, 40, 30), "Made by Ann, 2027")
   (min_shard, loss) = each((40, 31), (40, 20), (41, 30))
-  expect restore(layout_of(280, min_shard, loss), all_known(band)) fails :contradiction
+  expect restore(layout_of("280-{min_shard}-{loss}"), anns_pot().rim()) fails :contradiction
 }
 
 test "a repetitive inscription still makes an even band" {
-  band = encode(layout_of(280, 40, 30), "AAAAAAAAAAAA")
+  band = encode(layout_of("280-40-30"), "AAAAAAAAAAAA")
   expect 120 <= band.count(mark => mark) <= 160
 }
 
@@ -47,23 +40,23 @@ fn stamped(words: Inscription, layout: Layout) -> Text {
 // These came from a separate encoder, which was written from the description of the format. There's
 // one for each alphabet. If one changes, pots that have been fired can no longer be read.
 test "the format doesn't change" {
-  expect stamped("Made by Ann, 2027", layout_of(280, 40, 30))
+  expect stamped("Made by Ann, 2027", layout_of("280-40-30"))
     == "ooooxoxxxxxxxxooxxxoxoxxoxxoxooxooooxxxoooooxoxoxooxxxoxxxxoxxxxxxooooooooooxxox"
       + "ooooxoxoxxxoxxooxxxxxoxxxooooxxxoxxoxxooooooxxoxxxooxooxxoxoxoxxxxxoxxxxxxoxxoxx"
       + "ooooxxxoxoxoxxoxxxxxxxoxxxoxxxxoooooooxoooooxxxoxoooxoxoxxoxxooxxxxooxxxoooxooox"
       + "ooooxoxoxxxxxxxoxxxoxoxxxoxxoooxxoxoxooo"
-  expect stamped("ANN & TOM", layout_of(128, 32, 6))
+  expect stamped("ANN & TOM", layout_of("128-32-6"))
     == "ooooxxxoxxxxxxxxxxxxoxooxxooxxxxooooxooxxxxoxxooxxoxxooxoxooxxxoooooxoxxxxooxxoo"
       + "xooxxoxoxxoxoxoxooooxxxoxxxxxoxoxoxxoxoxooxxoooo"
-  expect stamped("salt", layout_of(90, 30, 4))
+  expect stamped("salt", layout_of("90-30-4"))
     == "oooxxxxoxxxoxooxxooxoooxxxxoxooooxxoxxoxoxxxoxooooxooxxooooxoooxoxxooxoxxxxxoxxo"
       + "ooooxxxooo"
-  expect stamped("KILN #3", layout_of(135, 45, 10))
+  expect stamped("KILN #3", layout_of("135-45-10"))
     == "ooooxxooxoxxxxooxooxxxxoxxoooxooooooxoxxooxxoooooxoxxxooxxoxxxooxxoxxxxxxoxxxooo"
       + "oxxxoooooxooooxxxoxoooxoxoxxxxxxoxxoxooooxoxxxoxooxxxoo"
-  expect stamped("Hi!", layout_of(50, 25, 0))
+  expect stamped("Hi!", layout_of("50-25-0"))
     == "oooxxoxoxxxxxxxxoxooxoxoxoooxoxxoxxooxxxooxoxooxxo"
-  expect stamped("塩釉", layout_of(160, 33, 9))
+  expect stamped("塩釉", layout_of("160-33-9"))
     == "ooooxoooxxooxooxxxoxoxxxoooxoxooooooxoxxxxoxxxoxxxxooooxoxooxoxxooooxoooxxoxxxxo"
       + "xoooxxxxooooxoxoooooxooxxxxoxooxxooxxxxooxoooooxooooxxooxoxoxooxxxoxoxxxoxxxxooo"
 }

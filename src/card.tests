@@ -1,5 +1,5 @@
 import random
-import ./layout { Pattern }
+import ./pots { layout_of }
 import ./search
 
 // The number on a line of the card that comes just before "mm", in hundredths.
@@ -15,8 +15,7 @@ test "marks that are stamped by the card's measures go once round the pot, and n
   var rng = random.new(seed)
   period = rng.between(30, 100)
   size = period * rng.between(2, 100)
-  layout = Layout.of(Pattern { marks: size, min_shard: period + 1, loss: rng.below(5) })
-    else panic("it has room")
+  layout = layout_of("{size}-{period + 1}-{rng.below(5)}")
   stamp = rng.between(50, 800)
   circumference = size * stamp + rng.below(1 + ((size * stamp) >> rng.below(12)))
   pot = Pot { circumference: Millimetres.units(circumference), stamp: Millimetres.units(stamp) }
@@ -41,8 +40,7 @@ test "marks that are stamped by the card's measures go once round the pot, and n
 
 test "the card has one more line just if identify can't search for a band of its length" {
   size = each(60, 999, 1000, 1001, 1002, 10_000)
-  layout =
-    Layout.of(Pattern { marks: size, min_shard: size / 2, loss: 2 }) else panic("it has room")
+  layout = layout_of("{size}-{size / 2}-2")
   lines = text(Pot { circumference: 10_000, stamp: 1 }, layout, List.filled(size, false)).lines()
   is_searched = size <= search.Lengths {}.high
   expect is_searched == (search.Lengths.read("{size}") is not none)

@@ -5,22 +5,18 @@
 // alphabets, and every symbol width that can hold a word. They stand for pots that exist, so never
 // make them again.
 import ./band
-import ./inscription { Inscription }
-import ./layout { Layout, Pattern }
-import ./marks { Mark }
+import ./marks
 import ./parity
 import ./parsing
+import ./pots { FiredPot, layout_of }
 import ./recovery
 
 const files = embed "fired/"
 
-data Pot { layout: Layout, words: Inscription, marks: List<Mark> }
-
-fn fired_pot(index: Int) -> Pot {
+fn fired_pot(index: Int) -> FiredPot {
   (name, bytes) = files[index]
-  pattern = Pattern.read(name.trim_suffix(".txt")) else panic("it's named for its pattern")
-  Pot {
-    layout: Layout.of(pattern) else panic("{pattern} had a layout when it was fired"),
+  FiredPot {
+    layout: layout_of(name.trim_suffix(".txt")),
     words: bytes.utf8_lossy().lines()[0].trim_prefix("# "),
     marks: parsing.parse(bytes).lines
       .flat_map(row => row.shard)
@@ -37,9 +33,7 @@ test "the same words and pattern give the marks that were fired" {
 test "a fired pot is read, with its whole allowance lost" {
   set_time_limit(120s)
   pot = fired_pot(each(0..files.size))
-  reading = recovery.recover_unlabelled(pot.layout, [
-    pot.marks[pot.layout.pattern.loss..].map(mark => some(mark)),
-  ])
+  reading = recovery.recover_unlabelled(pot.layout, [copy pot.rim()[pot.layout.pattern.loss..]])
   expect reading.verdict is :recovered(words, _) and words == pot.words
 }
 

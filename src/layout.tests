@@ -1,4 +1,5 @@
 import random
+import ./pots { layout_of }
 
 expect divisors(36) == [1, 2, 3, 4, 6, 9, 12, 18, 36]
 expect "{Pattern { marks: 280, min_shard: 40, loss: 30 }}" == "280-40-30"
@@ -13,7 +14,7 @@ test "other codes are refused" {
 }
 
 test "a worked example" {
-  layout = Layout.of(Pattern { marks: 280, min_shard: 40, loss: 30 }) else panic("it has room")
+  layout = layout_of("280-40-30")
   expect (layout.grid.period, layout.grid.blocks) == (40, 7)
   expect layout.grid.data_size() == 7 * (40 - 9 - 3)
   expect layout.capacity() == 196 - 15 * 6

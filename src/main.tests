@@ -3,6 +3,7 @@ import random
 import shlex
 import server/scenarios { CommandResult, run_command, start_command, write_file }
 import ./marks
+import ./pots { fire, flip }
 import ./recovery
 
 fn with_tool(scene: fn()) { scenarios.run(main, autostart: false, scene) }
@@ -338,11 +339,10 @@ test "standard error says that words are unconfirmed just when the report warns"
 
 test "a misread mark that slips past a loss allowance of 1 comes with a warning" with scenarios {
   words: Inscription = "Salt glazed by Ann in 2027. ".repeat(11) + "End"
-  layout = Layout.of(Pattern { marks: 3600, min_shard: 45, loss: 1 }) else panic("it has room")
-  var seen = band.encode(layout, words)
-  seen[213] = not seen[213]
+  var seen = fire(words, "3600-45-1").rim()
+  flip(edit seen, 213)
   with_tool(() => {
-    input = marks.show(seen[204..] + seen[..203])
+    input = marks.show_known(seen[204..] + seen[..203])
     result = run_command("decode 3600-45-1", input: input)
     expect (result.exit_code, result.stderr) == (0, unconfirmed)
     lines = result.stdout.lines()
@@ -731,8 +731,7 @@ fn cut_column(stdout: Str, width: Size) -> (Text, List<(Text, Text)>) {
 test "labels add their column to the map, and change nothing else" (seed: u64) with scenarios {
   set_time_limit(120s)
   var rng = random.new(seed)
-  layout = Layout.of(Pattern { marks: 124, min_shard: 32, loss: 12 }) else panic("it has room")
-  rim = marks.show(band.encode(layout, "ANN & TOM")).replace(" ", "").repeat(3)
+  rim = marks.show(fire("ANN & TOM", "124-32-12").marks).replace(" ", "").repeat(3)
   names: List<Text> = ["", "", "A1", "A10", "a1", "ox", ".", "1987.4/12-b_wall"]
 
   // Each is a label, the marks that are typed, and the marks that the map should show.

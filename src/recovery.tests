@@ -1,30 +1,15 @@
 import random { Rng }
 import ./plan { Pot }
+import ./pots { FiredPot, anns_pot, fire, flip, glazed }
 
-data Fired { layout: Layout, words: Inscription, marks: List<Mark> }
-
-fn fire(words: Inscription, pattern: Pattern) -> Fired {
-  layout = Layout.of(pattern) else panic("the test's pattern has room")
-  Fired { layout, words, marks: band.encode(layout, words) }
-}
-
-fn anns_pot() -> Fired {
-  fire("Made by Ann, 2027", Pattern { marks: 280, min_shard: 40, loss: 30 })
-}
-
-fn random_pot(edit rng: Rng) -> Fired {
+fn random_pot(edit rng: Rng) -> FiredPot {
   letters = List.filled_by(rng.between(1, 24), _ => u8(rng.between(32, 126)))
   words: Inscription = letters.utf8_lossy()
   pot = Pot { circumference: 3000, stamp: 1 }
   bits = inscription.to_bits(words).size
-  fire(words, plan.choose(pot, bits, rng.between(26, 70), rng.below(50)).pattern)
+  layout = plan.choose(pot, bits, rng.between(26, 70), rng.below(50))
+  fire(words, "{layout.pattern}")
 }
-
-fn Fired.cut(self, start: Int, size: Size) -> Shard {
-  List.filled_by(size, step => some(@marks[(start + step) % @marks.size]))
-}
-
-fn flip(edit shard: Shard, step: Int) { shard[step] = shard[step].map(mark => not mark) }
 
 // Shares `total` out among `count` parts, some of which may get none.
 fn share_out(total: Int, count: Size, edit rng: Rng) -> List<Int> {
@@ -33,7 +18,7 @@ fn share_out(total: Int, count: Size, edit rng: Rng) -> List<Int> {
 }
 
 // Breaks the pot into long shards, in any order, with the whole allowance lost between them.
-fn Fired.break_within_limits(self, edit rng: Rng) -> List<Shard> {
+fn FiredPot.break_within_limits(self, edit rng: Rng) -> List<Shard> {
   Pattern { marks, min_shard, loss } = @layout.pattern
   most = (marks - loss) / min_shard
   count = if rng.chance(0.7) { most } else { rng.between(1, most) }
@@ -49,7 +34,7 @@ fn Fired.break_within_limits(self, edit rng: Rng) -> List<Shard> {
 }
 
 // Breaks the pot with no regard for its limits. Returns each shard that's left, and its true place.
-fn Fired.smash(self, edit rng: Rng) -> List<(Shard, Int)> {
+fn FiredPot.smash(self, edit rng: Rng) -> List<(Shard, Int)> {
   survival = 0.5 + rng.float() / 2.0
   var shards = List<(Shard, Int)>(), start = rng.below(@marks.size)
   for size in share_out(@marks.size, rng.between(2, 24), edit rng) {
@@ -60,13 +45,9 @@ fn Fired.smash(self, edit rng: Rng) -> List<(Shard, Int)> {
   shards
 }
 
-fn glazed(shard: [Mark?], share_hidden: F64, edit rng: Rng) -> Shard {
-  shard.map(mark => if rng.chance(share_hidden) { none } else { mark })
-}
-
 // Correct lines with dots, from a smashed pot or from a whole one that's read for up to three
 // turns.
-fn Fired.read_through_glaze(self, edit rng: Rng) -> List<Shard> {
+fn FiredPot.read_through_glaze(self, edit rng: Rng) -> List<Shard> {
   if rng.chance(0.3) {
     rim = @cut(rng.below(@marks.size), rng.between(@marks.size, 3 * @marks.size))
     return [glazed(rim, rng.float() / 10.0, edit rng)]
@@ -78,10 +59,10 @@ fn Fired.read_through_glaze(self, edit rng: Rng) -> List<Shard> {
   smashed.map(each => glazed(each.0, share_hidden, edit rng))
 }
 
-fn Fired.expect_recovery(self, shards: [Shard]) {
+fn FiredPot.expect_recovery(self, shards: [Shard]) {
   reading = recover_unlabelled(@layout, shards)
   expect reading.verdict is :recovered(words, _) and words == @words
-  expect reading.known == @marks.map(mark => some(mark))
+  expect reading.known == @rim()
 }
 
 test "any break within the limits is recovered" (seed: u64) {
@@ -92,7 +73,7 @@ test "any break within the limits is recovered" (seed: u64) {
 
 test "every break of a small pot within its limits is recovered" {
   set_time_limit(120s)
-  pot = fire("OK", Pattern { marks: 54, min_shard: 20, loss: 5 })
+  pot = fire("OK", "54-20-5")
   start = each(0..54)
   for lost in 0..=5 {
     pot.expect_recovery([pot.cut(start, 54 - lost)])
@@ -155,7 +136,7 @@ test "a whole rim reads as one turn of it does, from any start and however far i
 }
 
 test "a line whose turns differ anywhere is kept whole, fits nowhere and adds nothing" {
-  pot = fire("OK", Pattern { marks: 54, min_shard: 20, loss: 5 })
+  pot = fire("OK", "54-20-5")
   var shard = pot.cut(7, 120)
   wrong = each(0..120)
   flip(edit shard, wrong)
@@ -211,7 +192,7 @@ test "short shards are used when the long ones aren't enough" {
 }
 
 // The words, marks and checks that the parity gives once each batch of shards has been placed.
-fn Fired.restore_by(self, batches: [List<Shard>]) -> Restored? {
+fn FiredPot.restore_by(self, batches: [List<Shard>]) -> Restored? {
   var placed = @layout.grid.markers()
   for batch in batches {
     placed = placing.settle(placed, batch) catch _ { return none }
@@ -226,7 +207,7 @@ test "short shards add their checks just if the long ones give under 8, and all 
 ) {
   set_time_limit(120s)
   var rng = random.new(seed)
-  pot = fire("ANN", Pattern { marks: 124, min_shard: 32, loss: [1, 4, 12][rng.below(3)] })
+  pot = fire("ANN", "124-32-{[1, 4, 12][rng.below(3)]}")
   start = rng.below(124)
   var short = List.filled_by(rng.below(5), _ => {
     glazed(pot.cut(start - rng.below(50) + 124, rng.between(1, 31)), 0.03, edit rng)
@@ -275,7 +256,7 @@ test "two long shards that differ in any data mark where they overlap are a disa
 }
 
 test "a whole band that spells no words is a disagreement, though it has no parity to break" {
-  pot = fire("Hi!", Pattern { marks: 50, min_shard: 25, loss: 0 })
+  pot = fire("Hi!", "50-25-0")
 
   // This mark is the middle bit of the alphabet's number, which becomes one that doesn't exist.
   var misread = pot.cut(0, 50)

@@ -1,11 +1,11 @@
 import random
-import ./band
 import ./inscription { Inscription }
-import ./layout { Layout, Loss, Pattern }
+import ./layout { Loss }
 import ./placing
+import ./pots { fire, flip, glazed, layout_of }
 
 fn confidence_line(loss: Loss, spare_checks: Int) -> Text {
-  layout = Layout.of(Pattern { marks: 3000, min_shard: 60, loss }) else panic("it has room")
+  layout = layout_of("3000-60-{loss}")
   reading = Reading { verdict: :recovered("Ann", spare_checks), known: [], pieces: [] }
   text(layout, reading).lines()[2]
 }
@@ -20,22 +20,19 @@ test "the map covers the whole band, and each row has the marks that were stampe
   seed: u64,
 ) {
   var rng = random.new(seed)
-  layout = Layout.of(Pattern { marks: 124, min_shard: 32, loss: 12 }) else panic("it has room")
-  stamped = band.encode(layout, "ANN & TOM")
+  pot = fire("ANN & TOM", "124-32-12")
 
   // These may overlap or have dots, and may or may not be enough.
   shards = List.filled_by(rng.below(8), _ => {
     start = rng.below(124)
     glaze = if rng.chance(0.5) { 0.0 } else { 0.1 }
-    (stamped + stamped)[start..start + rng.between(1, 124 >> rng.below(3))].map(
-      mark => if rng.chance(glaze) { none } else { some(mark) }
-    )
+    glazed(pot.cut(start, rng.between(1, 124 >> rng.below(3))), glaze, edit rng)
   })
 
-  reading = recovery.recover_unlabelled(layout, shards)
+  reading = recovery.recover_unlabelled(pot.layout, shards)
   is_recovered = reading.verdict is :recovered(_, _)
   var in_shards = List.filled(124, 0), in_gaps = List.filled(124, 0), listed = List<Text>()
-  for line in text(layout, reading).lines()[if is_recovered { 3 } else { 0 }..] {
+  for line in text(pot.layout, reading).lines()[if is_recovered { 3 } else { 0 }..] {
     (kind, span, shown) = (line[..10].trim(), line[10..23].trim(), line[23..].replace(" ", ""))
     if kind is "shard" | "overlaps" | "unplaced" {
       listed.push(shown)
@@ -52,7 +49,7 @@ test "the map covers the whole band, and each row has the marks that were stampe
     expect 1 <= first <= 124 and last == (first + shown.size - 2) % 124 + 1
     for step, byte in shown.bytes {
       at = (first - 1 + step) % 124
-      expect byte == (if stamped[at] { 'x' } else { 'o' }) or (byte == '.' and kind != "filled")
+      expect byte == (if pot.marks[at] { 'x' } else { 'o' }) or (byte == '.' and kind != "filled")
       if kind is "shard" | "overlaps" { in_shards[at] += 1 } else { in_gaps[at] += 1 }
     }
   }
@@ -67,22 +64,16 @@ test "a slip in reading seldom gives wrong words that are called confirmed" {
   set_time_limit(120s)
   (size, loss) = (each(120, 360, 600, 1800, 3000, 6000), each(0..=3))
   (lost, slips) = (each(0, loss), each(1, 2))
-  layout = Layout.of(Pattern { marks: size, min_shard: 60, loss }) else panic("it has room")
+  code = "{size}-60-{loss}"
 
   // The words fill the band, so that nearly any change to it spells other words.
-  words: Inscription = "A".repeat((layout.capacity() - 4) / 5)
-  stamped = band.encode(layout, words)
+  words: Inscription = "A".repeat((layout_of(code).capacity() - 4) / 5)
+  pot = fire(words, code)
   var rng = random.new(0), misled = 0
   for _ in 0..60 {
-    start = rng.below(size)
-    var seen = copy (stamped + stamped)[start..start + size - lost]
-    for _ in 0..slips {
-      at = rng.below(seen.size)
-      seen[at] = not seen[at]
-    }
-
-    lines =
-      text(layout, recovery.recover_unlabelled(layout, [seen.map(mark => some(mark))])).lines()
+    var seen = pot.cut(rng.below(size), size - lost)
+    for _ in 0..slips { flip(edit seen, rng.below(size - lost)) }
+    lines = text(pot.layout, recovery.recover_unlabelled(pot.layout, [seen])).lines()
     misled += Int(lines[0] != words and lines.any(line => line.starts_with("Confirmed")))
   }
 

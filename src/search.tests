@@ -1,8 +1,7 @@
 import random { Rng }
 import ./band
-import ./labels { without_labels }
 import ./marks { Mark }
-import ./parsing
+import ./pots { fire, flip, glazed, layout_of, marks_of }
 import ./recovery
 
 expect Lengths.read("170-180") == Lengths { low: 170, high: 180 }
@@ -28,20 +27,17 @@ test "a match is sure just when it alone has 20 checks or more" {
 }
 
 test "both ends of the lengths are searched, and nothing beyond them" {
-  lines = without_labels(
-    parsing.parse("""
-      oxxox oxoxo xooxx oxxox xoxxx oxxxo oooxo o
-      ooxxo xxxxo xooxx oxooo oxxxo xxoxx xxooo ooxox oxxo
-      """).lines
-  )
+  lines = [
+    marks_of("oxxox oxoxo xooxx oxxox xoxxx oxxxo oooxo o"),
+    marks_of("ooxxo xxxxo xooxx oxooo oxxxo xxoxx xxooo ooxox oxxo"),
+  ]
   expect matches(lines, Lengths { low: 86, high: 132 }).map(each => "{each.pattern}")
     == ["86-43-8", "132-87-30"]
   expect matches(lines, Lengths { low: 87, high: 131 }).is_empty()
 }
 
 test "a tie in checks and marks goes by the minimum shard, before the loss allowance" {
-  lines =
-    without_labels(parsing.parse("oxoxoooxoxxxxoxoooxxoooooxxooxxxxooxoxxoxxxoxxoxoxxxoo").lines)
+  lines = [marks_of("oxoxoooxoxxxxoxoooxxoooooxxooxxxxooxoxxoxxxoxxoxoxxxoo")]
   expect matches(lines, Lengths { low: 108, high: 108 }).map(each => "{each.pattern} {each.checks}")
     == ["108-54-44 8", "108-64-42 8"]
 }
@@ -103,15 +99,11 @@ fn random_layout(longest: Length, edit rng: Rng) -> Layout {
 
 // Some pieces are lost, and the rest may have dots, overlap, or go round more than once.
 fn random_lines(layout: Layout, edit rng: Rng) -> List<Shard> {
-  stamped = band.encode(layout, "OK")
+  pot = fire("OK", "{layout.pattern}")
   List.filled_by(rng.between(1, 6), _ => {
-    start = rng.below(stamped.size)
-    size = rng.between(1, (2 * stamped.size) >> rng.below(4))
-    List.filled_by(size, step => if rng.chance(0.03) {
-      none
-    } else {
-      some(stamped[(start + step) % stamped.size])
-    })
+    start = rng.below(pot.marks.size)
+    size = rng.between(1, (2 * pot.marks.size) >> rng.below(4))
+    glazed(pot.cut(start, size), 0.03, edit rng)
   })
 }
 
@@ -121,7 +113,7 @@ test "the search finds just what trying every pattern does, in the same order" {
   for _ in 0..10 {
     layout = random_layout(72, edit rng)
     var lines = random_lines(layout, edit rng)
-    if rng.chance(0.2) { lines[0][0] = lines[0][0].map(mark => not mark) }
+    if rng.chance(0.2) { flip(edit lines[0], 0) }
     lengths = Lengths { low: layout.pattern.marks - 2, high: layout.pattern.marks + 2 }
     found = matches(lines, lengths)
     expect found == slow_matches(lines, lengths)
@@ -143,8 +135,7 @@ test "a pot that matches is listed, decode agrees with every row, and order chan
   expect own.map(each => each.words)
     == if slow_match(layout.pattern, lines) is none { [] } else { ["OK"] }
   for row in found {
-    reading =
-      recovery.recover_unlabelled(Layout.of(row.pattern) else panic("decode accepts it"), lines)
+    reading = recovery.recover_unlabelled(layout_of("{row.pattern}"), lines)
     expect reading.verdict is :recovered(words, _) and words == row.words
   }
 

@@ -1,16 +1,10 @@
 import ./layout { Pattern }
-
-fn anns_layout() -> Layout {
-  Layout.of(Pattern { marks: 280, min_shard: 40, loss: 30 }) else panic("it has room")
-}
-
-fn anns_rim() -> Shard {
-  band.encode(anns_layout(), "Made by Ann, 2027").map(mark => some(mark))
-}
+import ./pots { anns_pot }
 
 test "a sieve admits the band's own pattern, and hardly any other" {
-  sieve = Sieve.of(anns_layout().grid, [copy anns_rim()[30..]]) else panic("most of it is shown")
-  expect sieve.admits(anns_layout())
+  pot = anns_pot()
+  sieve = Sieve.of(pot.layout.grid, [copy pot.rim()[30..]]) else panic("most of it is shown")
+  expect sieve.admits(pot.layout)
 
   var admitted = 0
   for min_shard in 1..=280 {
@@ -25,6 +19,7 @@ test "a sieve admits the band's own pattern, and hardly any other" {
 }
 
 test "there's no sieve for too few marks, or with a stray shard" {
-  expect Sieve.of(anns_layout().grid, [copy anns_rim()[..139]]) is none
-  expect Sieve.of(anns_layout().grid, [anns_rim(), anns_rim()[..60].reversed()]) is none
+  pot = anns_pot()
+  expect Sieve.of(pot.layout.grid, [copy pot.rim()[..139]]) is none
+  expect Sieve.of(pot.layout.grid, [pot.rim(), pot.rim()[..60].reversed()]) is none
 }

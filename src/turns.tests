@@ -1,8 +1,8 @@
 import ./marks
+import ./pots { marks_of }
 
 fn folded(line: Str, band_size: Length) -> Text {
-  seen = line.bytes.map(byte => if byte == '.' { none } else { some(byte == 'x') })
-  marks.show_known(fold(seen, band_size)).replace(" ", "")
+  marks.show_known(fold(marks_of(line), band_size)).replace(" ", "")
 }
 
 test "a line of up to one turn is left as it is" {
