@@ -12,10 +12,28 @@ fn failure(exit_code: Int, message: Str) -> CommandResult {
   CommandResult { exit_code, stderr: "rim: {message}\n" }
 }
 
+// The lines that may follow a report, on standard error.
+const unconfirmed = "rim: these words are unconfirmed\n"
 const too_few_placed = "rim: too few marks could be placed to recover the words\n"
+
+const disagree =
+  "rim: the shards disagree: check the pattern, and look for a misread or stray shard\n"
 
 const fits_nowhere =
   "rim: a shard fits nowhere: check the pattern, and look for a misread or stray shard\n"
+
+// What decode prints when it has words. `confidence` is from one of the next two functions.
+fn report_of(words: Str, confidence: Str, rows: [Text]) -> Text {
+  map = rows.join("\n")
+  "{words}\n\n{confidence}\n{map}\n"
+}
+
+fn confirmed(spare_checks: Int) -> Text { "Confirmed by {spare_checks} spare parity checks." }
+
+fn warned(spare_checks: Int) -> Text {
+  "With {spare_checks} spare parity checks, "
+    + "a misread mark or a wrong pattern could have changed these words unnoticed."
+}
 
 const ann_card = """
   # Pattern 280-40-30. Keep this code, since reading the shards needs it.
@@ -149,13 +167,13 @@ test "decode reads a file whose lines end with a carriage return alone" with sce
 }
 
 test "decode shows what's missing when too much is lost" with scenarios {
-  too_few = failure(1, "too few marks could be placed to recover the words")
   with_tool(() => {
     expect run_command("decode 124-32-12", input: shards[..3].join("\n"))
-      == CommandResult { ..too_few, stdout: partial_report }
+      == CommandResult { exit_code: 1, stdout: partial_report, stderr: too_few_placed }
     expect run_command("decode 26-13-0", input: "") == CommandResult {
-      ..too_few,
+      exit_code: 1,
       stdout: "gap       1-26         oox.x .x... ..xoo x.x.x ..... o\n",
+      stderr: too_few_placed,
     }
   })
 }
@@ -164,8 +182,7 @@ test "decode prints no words when the pattern is wrong" with scenarios {
   with_tool(() => {
     result = run_command("decode 124-32-11", input: shards.join("\n"))
     expect result.exit_code == 1 and result.stdout.starts_with("gap ")
-    expect result.stderr
-      == "rim: the shards disagree: check the pattern, and look for a misread or stray shard\n"
+    expect result.stderr == disagree
   })
 }
 
@@ -180,15 +197,10 @@ test "the card reads as shards" with scenarios {
 const mug_rim = "oxxxo xxoxo xoxox ooxxo xxoxx oooxo xxxoo ooxoo xxooo xxoxx ooxxo xoxxx oooxo "
   + "xxoxo xxxxx ooooo xxoox x"
 
-fn mug_report(spare_checks: Int, rows: [Text]) -> CommandResult {
-  map = rows.join("\n")
-  CommandResult { stdout: "ANN & TOM\n\nConfirmed by {spare_checks} spare parity checks.\n{map}\n" }
-}
-
 test "an unbroken rim that's read on past its start is one shard" with scenarios {
+  stdout = report_of("ANN & TOM", confirmed(12), ["shard     11-10        {mug_rim}"])
   with_tool(() => {
-    expect run_command("decode 86-43-8", input: "{mug_rim}oxx\n")
-      == mug_report(12, ["shard     11-10        {mug_rim}"])
+    expect run_command("decode 86-43-8", input: "{mug_rim}oxx\n") == CommandResult { stdout }
   })
 }
 
@@ -207,9 +219,12 @@ test "a line whose turns differ is listed in full, and ignored" with scenarios {
 test "a dot keeps the halves of a shard joined" with scenarios {
   glazed = "xoxox ooxxo xxoxx oo.xo xxxoo ooxoo xxooo xxoxx oox"
   clean = "xoxox xxooo xoxxo xoxxx xxooo ooxxo oxxox xxoxx oxo"
+  stdout = report_of("ANN & TOM", confirmed(11), [
+    "shard     21-63        {glazed}",
+    "shard     64-20        {clean}",
+  ])
   with_tool(() => {
-    expect run_command("decode 86-43-8", input: "{glazed}\n{clean}\n")
-      == mug_report(11, ["shard     21-63        {glazed}", "shard     64-20        {clean}"])
+    expect run_command("decode 86-43-8", input: "{glazed}\n{clean}\n") == CommandResult { stdout }
     expect run_command("decode 86-43-8", input: "{glazed}\n{clean}\n".replace(".", "\n")).exit_code
       == 1
   })
@@ -225,22 +240,24 @@ test "the map has a shard's inner dots, and orders a dot before o" with scenario
     xoxox o.xxo xxoxx oooxo xxxoo ooxoo xxooo xxoxx oox
 
     """
+  stdout = report_of("ANN & TOM", confirmed(11), [
+    "overlaps  21-63        xoxox o.xxo xxoxx oooxo xxxoo ooxoo xxooo xxoxx oox",
+    "overlaps  21-63        xoxox ooxxo xxoxx oo.xo xxxoo ooxoo xxooo xxoxx oox",
+    "shard     64-20        xox.x xxooo xoxxo xoxxx xxooo ooxxo oxxox xxoxx oxo",
+    "unplaced  several fit  x.o",
+    "unplaced  several fit  xoo",
+  ])
   with_tool(() => {
-    expect run_command("decode 86-43-8", input: input) == mug_report(11, [
-      "overlaps  21-63        xoxox o.xxo xxoxx oooxo xxxoo ooxoo xxooo xxoxx oox",
-      "overlaps  21-63        xoxox ooxxo xxoxx oo.xo xxxoo ooxoo xxooo xxoxx oox",
-      "shard     64-20        xox.x xxooo xoxxo xoxxx xxooo ooxxo oxxox xxoxx oxo",
-      "unplaced  several fit  x.o",
-      "unplaced  several fit  xoo",
-    ])
+    expect run_command("decode 86-43-8", input: input) == CommandResult { stdout }
   })
 }
 
 test "a rim's second turn supplies a mark that was hidden on its first" with scenarios {
   rest = "xxoxo xoxox ooxxo xxoxx oooxo .xxoo ooxoo xxooo xxoxx ooxxo xoxxx oooxo xxoxo xxxxx ooooo"
+  stdout = report_of("ANN & TOM", confirmed(11), ["shard     11-10        oxxxo {rest} xxoox x"])
   with_tool(() => {
     expect run_command("decode 86-43-8", input: "o.xxo {rest} xxoox xoxx. o\n")
-      == mug_report(11, ["shard     11-10        oxxxo {rest} xxoox x"])
+      == CommandResult { stdout }
   })
 }
 
@@ -253,10 +270,9 @@ test "a long shard that's mostly dots isn't forced into the gap that it would fi
     unplaced  several fit  {glazed}
 
     """
-  too_few = failure(1, "too few marks could be placed to recover the words")
   with_tool(() => {
     expect run_command("decode 86-43-8", input: "{glazed}\n{other}\n")
-      == CommandResult { ..too_few, stdout: map }
+      == CommandResult { exit_code: 1, stdout: map, stderr: too_few_placed }
   })
 }
 
@@ -303,8 +319,6 @@ test "decode warns when no parity was left to check the words" with scenarios {
       .starts_with("Hi!\n\nWith 0 spare parity checks, a misread mark or a wrong pattern could")
   })
 }
-
-const unconfirmed = "rim: these words are unconfirmed\n"
 
 const unchecked_rim = "oooxo oxxox ooxxx xxxox xxxxx xoooo xooxx oxoxx xxxox xoxox xxoxo ooxox "
   + "xxxxo xxxox xxoxx ooxxo o"
@@ -640,9 +654,10 @@ test "the map shows labels when too much is lost" with scenarios {
 }
 
 test "a rim that's read on past its start keeps its label" with scenarios {
+  stdout = report_of("ANN & TOM", confirmed(12), ["shard     11-10        whole  {mug_rim}"])
   with_tool(() => {
     expect run_command("decode 86-43-8", input: "whole: {mug_rim}oxxx ox\n")
-      == mug_report(12, ["shard     11-10        whole  {mug_rim}"])
+      == CommandResult { stdout }
   })
 }
 
@@ -685,17 +700,18 @@ test "rows with the same marks go by label, however many turns were typed" with 
     "z: xo",
   ]
   input = each(lines, lines.reversed()).join("\n")
+  stdout = report_of("ANN & TOM", confirmed(12), [
+    "overlaps  11-10             {mug_rim}",
+    "overlaps  11-10        B10  {mug_rim}",
+    "overlaps  11-10        B2   {mug_rim}",
+    "overlaps  11-10        b    {mug_rim}",
+    "unplaced  several fit  y    xo",
+    "unplaced  several fit  z    xo",
+    "unplaced  several fit  z    xo",
+    "unplaced  several fit  A    xox",
+  ])
   with_tool(() => {
-    expect run_command("decode 86-43-8", input: input) == mug_report(12, [
-      "overlaps  11-10             {mug_rim}",
-      "overlaps  11-10        B10  {mug_rim}",
-      "overlaps  11-10        B2   {mug_rim}",
-      "overlaps  11-10        b    {mug_rim}",
-      "unplaced  several fit  y    xo",
-      "unplaced  several fit  z    xo",
-      "unplaced  several fit  z    xo",
-      "unplaced  several fit  A    xox",
-    ])
+    expect run_command("decode 86-43-8", input: input) == CommandResult { stdout }
   })
 }
 
@@ -789,15 +805,9 @@ test "a short shard confirms the words that a long one gave with no check to spa
   })
 }
 
-fn unchecked_report(words: Str, spare_checks: Int, rows: [Text]) -> Text {
-  warning = "a misread mark or a wrong pattern could have changed these words unnoticed"
-  map = rows.join("\n")
-  "{words}\n\nWith {spare_checks} spare parity checks, {warning}.\n{map}\n"
-}
-
 test "a short shard that contradicts the parity leaves the words unconfirmed" with scenarios {
   misread = "{jar_wall[..31]}o{jar_wall[32..]}"
-  stdout = unchecked_report("ANN &'KAT", 0, [
+  stdout = report_of("ANN &'KAT", warned(0), [
     "filled    73-107          oooox xxxxx oxxoo oxxoo xooxo oxooo xxxxo",
     "shard     108-72       A  {misread}",
     "unplaced  none fits    B  {jar_lip}",
@@ -812,7 +822,7 @@ test "a stray short shard takes away neither the words nor their checks" with sc
   long = "xxooo xoxxx oooox ooxxo ooxxo xxoox xoxox xxooo xoxxo xoxxx xxooo ooxxo oxxox xxoxx "
     + "oxoxo xox"
   stray = "oxoxo xooxo oxxox xooox"
-  stdout = unchecked_report("ANN & TOM", 4, [
+  stdout = report_of("ANN & TOM", warned(4), [
     "filled    26-33        ooxxo xxo",
     "shard     34-25        {long}",
     "unplaced  none fits    {stray}",
@@ -940,7 +950,6 @@ test "a whole rim whose first mark is misread isn't only reported as a loss" wit
 test "a lost or unconfirmed reading says so too if a shard fits nowhere, and no other does"
     with scenarios {
   set_time_limit(120s)
-  disagree = "rim: the shards disagree: check the pattern, and look for a misread or stray shard\n"
   rim = mug_rim.replace(" ", "")
   var rng = random.new(0), seen = Set<(Text, Bool)>()
   with_tool(() => {
@@ -1096,11 +1105,9 @@ test "a misread mark that breaks the parity gives the map without the words" wit
     shard     63-8         {jug_back}
 
     """
-  disagree =
-    failure(1, "the shards disagree: check the pattern, and look for a misread or stray shard")
   with_tool(() => {
     expect run_command("decode 120-30-10", input: "{misread}\n{jug_back}\n")
-      == CommandResult { ..disagree, stdout }
+      == CommandResult { exit_code: 1, stdout, stderr: disagree }
   })
 }
 
