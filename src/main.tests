@@ -1,142 +1,44 @@
-// These tests run the real main on a simulated machine.
+// These tests run the real main on a simulated machine. This file has the helpers for that, and the
+// tests that span the commands. Those of one command or feature are together in commands/.
 import random
 import shlex
 import server/scenarios { CommandResult, run_command, start_command, write_file }
+import ./commands/samples {
+  jug_back, jug_front, long_card, mug_rim, tray, tray_report, vase_back, vase_front, vase_report,
+}
 import ./marks
 import ./pots { fire, flip }
 import ./recovery
 
-fn with_tool(scene: fn()) { scenarios.run(main, autostart: false, scene) }
+pub fn with_tool(scene: fn()) { scenarios.run(main, autostart: false, scene) }
 
-fn failure(exit_code: Int, message: Str) -> CommandResult {
+pub fn failure(exit_code: Int, message: Str) -> CommandResult {
   CommandResult { exit_code, stderr: "rim: {message}\n" }
 }
 
 // The lines that may follow a report, on standard error.
-const unconfirmed = "rim: these words are unconfirmed\n"
-const too_few_placed = "rim: too few marks could be placed to recover the words\n"
+pub const unconfirmed = "rim: these words are unconfirmed\n"
 
-const disagree =
+pub const too_few_placed = "rim: too few marks could be placed to recover the words\n"
+
+pub const disagree =
   "rim: the shards disagree: check the pattern, and look for a misread or stray shard\n"
 
-const fits_nowhere =
+pub const fits_nowhere =
   "rim: a shard fits nowhere: check the pattern, and look for a misread or stray shard\n"
 
 // What decode prints when it has words. `confidence` is from one of the next two functions.
-fn report_of(words: Str, confidence: Str, rows: [Text]) -> Text {
+pub fn report_of(words: Str, confidence: Str, rows: [Text]) -> Text {
   map = rows.join("\n")
   "{words}\n\n{confidence}\n{map}\n"
 }
 
-fn confirmed(spare_checks: Int) -> Text { "Confirmed by {spare_checks} spare parity checks." }
+pub fn confirmed(spare_checks: Int) -> Text { "Confirmed by {spare_checks} spare parity checks." }
 
-fn warned(spare_checks: Int) -> Text {
+pub fn warned(spare_checks: Int) -> Text {
   "With {spare_checks} spare parity checks, "
     + "a misread mark or a wrong pattern could have changed these words unnoticed."
 }
-
-const ann_card = """
-  # Pattern 280-40-30. Keep this code, since reading the shards needs it.
-  # Stamp 280 marks from left to right, one every 3.21 mm.
-  # Minimum shard: 40 marks (128.57 mm).
-  # Loss allowance: 30 marks (96.43 mm).
-  oooox oxxxx xxxxo oxxxo xoxxo xxoxo oxooo oxxxo  # from 0.00 mm
-  oooox oxoxo oxxxo xxxxo xxxxx xoooo ooooo oxxox  # from 128.57 mm
-  oooox oxoxx xoxxo oxxxx xoxxx oooox xxoxx oxxoo  # from 257.14 mm
-  oooox xoxxx ooxoo xxoxo xoxxx xxoxx xxxxo xxoxx  # from 385.71 mm
-  oooox xxoxo xoxxo xxxxx xxoxx xoxxx xoooo oooxo  # from 514.29 mm
-  oooox xxoxo ooxox oxxox xooxx xxoox xxooo xooox  # from 642.86 mm
-  oooox oxoxx xxxxx oxxxo xoxxx oxxoo oxxox oxooo  # from 771.43 mm
-
-  """
-
-const encode_ann = `encode "Made by Ann, 2027" --stamp 3 --min-shard 40 --loss 30`
-
-test "encode prints the card" with scenarios {
-  with_tool(() => {
-    expect run_command("{encode_ann} --circumference 900") == CommandResult { stdout: ann_card }
-  })
-}
-
-// At 1.01 mm, these marks would take 969.60 mm.
-test "the card's spacing doesn't carry the band past its own start" with scenarios {
-  with_tool(() => {
-    card = run_command(`encode "Made by Ann, 2027" --circumference 964.8 --stamp 1`)
-    expect card.stdout.lines()[1] == "# Stamp 960 marks from left to right, one every 1.00 mm."
-  })
-}
-
-test "encode refuses a band that wouldn't fit" with scenarios {
-  with_tool(() => {
-    expect run_command("{encode_ann} --circumference 839.99") == failure(
-      1,
-      "with --loss 30, the band needs 280 marks, and the pot has room for 279: try --min-shard 43",
-    )
-    expect run_command("encode salt --circumference 900 --stamp 3 --min-shard 5")
-      == failure(1, "with --loss 30, no band of up to 10000 marks can do that: try --min-shard 23")
-  })
-}
-
-test "a minimum shard that's longer than the rim isn't met with advice to lengthen it"
-    with scenarios {
-  with_tool(() => {
-    expect run_command("encode salt --circumference 900 --stamp 3 --min-shard 400") == failure(
-      1,
-      "with --loss 30, the band needs 430 marks, and the pot has room for 300: try --min-shard 23",
-    )
-  })
-}
-
-test "a refusal advises a minimum shard just when one would do, and then it does" with scenarios {
-  room = each(20, 70, 150, 300)
-  request = "encode salt --circumference {room} --stamp 1 --loss {each(0, 30, 200)}"
-  asked = each("", "--min-shard 5", "--min-shard 25", "--min-shard {room + 1}")
-  with_tool(() => {
-    result = run_command("{request} {asked}")
-    if result.exit_code == 0 { return }
-    advice = result.stderr.cut_text(": try ").1 else panic("a refusal gives advice")
-    if run_command(request).exit_code == 0 {
-      expect run_command("{request} {advice.trim()}").exit_code == 0
-    } else {
-      expect advice == "fewer words or a smaller --loss\n"
-    }
-  })
-}
-
-test "encode refuses bad arguments" with scenarios {
-  with_tool(() => {
-    expect run_command("encode salt --circumference 900 --stamp 0")
-      == failure(2, "--stamp: must be more than 0 (see --help)")
-    expect run_command("encode salt --circumference 900 --stamp 3 --loss -1")
-      == failure(2, "--loss must be 0 to 10000 (see --help)")
-    expect run_command(`encode "" --circumference 900 --stamp 3`)
-      == failure(2, "WORDS: must be one line of printable text (see --help)")
-  })
-}
-
-// Three long shards of a 124-32-12 band, a chip from it, and a chip from some other pot.
-const shards: List<Text> = [
-  "xoxooooxooxooxxxxoxxxoooooooxoxoooxooo",
-  "ooxxoxooxxxxxxxoxxxooxoooooxooxxxxxo",
-  "xox",
-  "xxxoxoxxxxxoxxoooxxxxoxxooxooxxooxxxo",
-  "xxxxxxxxxxxxxx",
-]
-
-const full_report = """
-  ANN & TOM
-
-  Confirmed by 26 spare parity checks.
-  filled    13-17        xoxxx
-  shard     18-54        xxxox oxxxx xoxxo ooxxx xoxxo oxoox xooxx xo
-  filled    55-58        oxoo
-  shard     59-96        xoxoo ooxoo xooxx xxoxx xoooo oooxo xooox ooo
-  filled    97-100       xxox
-  shard     101-12       ooxxo xooxx xxxxx oxxxo oxooo ooxoo xxxxx o
-  unplaced  several fit  xox
-  unplaced  none fits    xxxxx xxxxx xxxx
-
-  """
 
 const partial_report = """
   gap       13-58        x..x. ..... ..... ..xxo oox.. x..x. .x..x ..... ..... .
@@ -149,26 +51,26 @@ const partial_report = """
 
 test "decode prints the same words and map, whichever shard comes first" with scenarios {
   with_tool(() => {
-    for first in 0..shards.size {
-      input = (shards[first..] + shards[..first]).join("\n")
-      expect run_command("decode 124-32-12", input: input) == CommandResult { stdout: full_report }
+    for first in 0..tray.size {
+      input = (tray[first..] + tray[..first]).join("\n")
+      expect run_command("decode 124-32-12", input: input) == CommandResult { stdout: tray_report }
     }
 
-    write_file("shards.txt", shards.reversed().join("\r\n"))
-    expect run_command("decode 124-32-12 shards.txt") == CommandResult { stdout: full_report }
+    write_file("shards.txt", tray.reversed().join("\r\n"))
+    expect run_command("decode 124-32-12 shards.txt") == CommandResult { stdout: tray_report }
   })
 }
 
 test "decode reads a file whose lines end with a carriage return alone" with scenarios {
   with_tool(() => {
-    write_file("shards.txt", "# Ann's pot\r" + shards.join("\r"))
-    expect run_command("decode 124-32-12 shards.txt") == CommandResult { stdout: full_report }
+    write_file("shards.txt", "# Ann's pot\r" + tray.join("\r"))
+    expect run_command("decode 124-32-12 shards.txt") == CommandResult { stdout: tray_report }
   })
 }
 
 test "decode shows what's missing when too much is lost" with scenarios {
   with_tool(() => {
-    expect run_command("decode 124-32-12", input: shards[..3].join("\n"))
+    expect run_command("decode 124-32-12", input: tray[..3].join("\n"))
       == CommandResult { exit_code: 1, stdout: partial_report, stderr: too_few_placed }
     expect run_command("decode 26-13-0", input: "") == CommandResult {
       exit_code: 1,
@@ -180,22 +82,11 @@ test "decode shows what's missing when too much is lost" with scenarios {
 
 test "decode prints no words when the pattern is wrong" with scenarios {
   with_tool(() => {
-    result = run_command("decode 124-32-11", input: shards.join("\n"))
+    result = run_command("decode 124-32-11", input: tray.join("\n"))
     expect result.exit_code == 1 and result.stdout.starts_with("gap ")
     expect result.stderr == disagree
   })
 }
-
-test "the card reads as shards" with scenarios {
-  with_tool(() => {
-    expect run_command("decode 280-40-30", input: ann_card).stdout
-      .starts_with("Made by Ann, 2027\n\nConfirmed by 90 spare parity checks.\nshard     1-40 ")
-  })
-}
-
-// The whole rim of a mug whose pattern is 86-43-8, from its 11th mark.
-const mug_rim = "oxxxo xxoxo xoxox ooxxo xxoxx oooxo xxxoo ooxoo xxooo xxoxx ooxxo xoxxx oooxo "
-  + "xxoxo xxxxx ooooo xxoox x"
 
 test "an unbroken rim that's read on past its start is one shard" with scenarios {
   stdout = report_of("ANN & TOM", confirmed(12), ["shard     11-10        {mug_rim}"])
@@ -376,14 +267,6 @@ test "decode refuses bad input" with scenarios {
     expect run_command("decode 124-3-12") == failure(2, "no band has the pattern 124-3-12")
     expect run_command("decode 124")
       == failure(2, "PATTERN must be the code from the band's card, such as 280-40-30 (see --help)")
-  })
-}
-
-test "output that can't be written is reported" with scenarios {
-  with_tool(() => {
-    process = start_command("{encode_ann} --circumference 900")
-    process.close_output()
-    expect process.wait_for_exit(1m) == 3
   })
 }
 
@@ -717,8 +600,8 @@ test "rows with the same marks go by label, however many turns were typed" with 
 
 test "labels on skipped lines alone add no column" with scenarios {
   with_tool(() => {
-    expect run_command("decode 124-32-12", input: "A1:\nA2: ..\n" + shards.join("\n"))
-      == CommandResult { stdout: full_report }
+    expect run_command("decode 124-32-12", input: "A1:\nA2: ..\n" + tray.join("\n"))
+      == CommandResult { stdout: tray_report }
   })
 }
 
@@ -854,19 +737,6 @@ test "a misread chip that's placed inside another shard is marked, and so is tha
   })
 }
 
-// The shards of a 124-32-12 pot. Both have its first mark.
-const vase_front = "oooxo oxxxx xoxox xxxxx oxoxx xxxox xooox xxxox xooxo oxxoo xxxoo xoo"
-const vase_back = "oxxxx oxxxo ooooo oxoxo ooxoo oxxox ooxxo xooxx xxxxx oxxxo oxooo"
-
-const vase_report = """
-  124-32-12     30 checks   ANN & TOM
-
-  overlaps  1-58         2  {vase_front}
-  filled    59-70           xoxoo ooxoo xo
-  overlaps  71-1         1  {vase_back}
-
-  """
-
 test "identify marks two shards that share one position, past the band's end" with scenarios {
   with_tool(() => {
     expect run_command("identify --marks 124", input: "1: {vase_back}\n2: {vase_front}\n")
@@ -975,126 +845,12 @@ test "a lost or unconfirmed reading says so too if a shard fits nowhere, and no 
   expect seen == Set.of(messages.flat_map(message => [(message, false), (message, true)]))
 }
 
-const long_card = """
-  # Pattern 1080-30-110. Keep this code, since reading the shards needs it.
-  # Stamp 1080 marks from left to right, one every 2.03 mm.
-  # Minimum shard: 30 marks (61.11 mm).
-  # Loss allowance: 110 marks (224.07 mm).
-  # Without the code, rim identify can't find a band of over 1,000 marks.
-  oooxo oxoxx ooxoo xooox oxoox oooxx  # from 0.00 mm
-  oooxo oxxox xxxox xxxxx xooox oooxo  # from 61.11 mm
-  oooxx xxoox xxxxx xxoxx oxoxx oooox  # from 122.22 mm
-  oooxo oxoxx oxxxo xxxox xxoox ooooo  # from 183.33 mm
-  oooxx oxxxx ooxxo xoxoo xoooo xxxxx  # from 244.44 mm
-  oooxx oxoxx ooxoo xooxo xxooo xxxxo  # from 305.56 mm
-  oooxx xxoox ooxxo xoxxo ooooo xxxox  # from 366.67 mm
-  oooxx xxxox xxxoo xoxoo xooxo xxxoo  # from 427.78 mm
-  oooxo xxxox oxxoo xooox ooxxo xxoxx  # from 488.89 mm
-  oooxx oxxxx ooxoo xxxxx xxooo xxoxo  # from 550.00 mm
-  oooxo oxxxx ooxox xxxxx xxxoo xxoox  # from 611.11 mm
-  oooxx xxxox xoxxx xoxoo xoxxo xxooo  # from 672.22 mm
-  oooxx oxxxx xoxxo xxooo xxoxo xoxxx  # from 733.33 mm
-  oooxx xxxox xoxoo xxxoo oooxo xoxxo  # from 794.44 mm
-  oooxo xxxxx xoxox xxoxx xxooo xoxox  # from 855.56 mm
-  oooxo xxoox ooxox xxoxx xxxoo xoxoo  # from 916.67 mm
-  oooxo oxoxx ooxox xxxxo xxxoo xooxx  # from 977.78 mm
-  oooxx xxxox xoxxo xxxoo xxxxo xooxo  # from 1038.89 mm
-  oooxo xxoxx ooxxo xxoxx xoxoo xooox  # from 1100.00 mm
-  oooxo oxoxx xoxxo xooxx oxooo xoooo  # from 1161.11 mm
-  oooxo xxoox xxxxo xxoox xoxoo oxxxx  # from 1222.22 mm
-  oooxo xxoxx xoxxo xxooo xxxxo oxxxo  # from 1283.33 mm
-  oooxx xxoox xxxxx xxoxx oxoxo oxxox  # from 1344.44 mm
-  oooxx oxxox ooxox xxxox ooxxo oxxoo  # from 1405.56 mm
-  oooxo oxoox xxxoo xooox oxxxo oxoxx  # from 1466.67 mm
-  oooxo xxxxx xoxxx xooox oxxoo oxoxo  # from 1527.78 mm
-  oooxx xxxxx xxxxo xooox oxoxo oxoox  # from 1588.89 mm
-  oooxo oxoxx xoxox xooxo oxoxo oxooo  # from 1650.00 mm
-  oooxx oxxxx ooxox xxoxo oxoxo ooxxx  # from 1711.11 mm
-  oooxo xxxox ooxxo xxoox oxxxo ooxxo  # from 1772.22 mm
-  oooxo oxoxx ooxoo xxooo xxxxo ooxox  # from 1833.33 mm
-  oooxx xxxxx oxxxo xxxox xooxo ooxoo  # from 1894.44 mm
-  oooxo oxoxx xoxxx xoxxo xoxxo oooxx  # from 1955.56 mm
-  oooxx xxoxx xxxox xxoxo ooxxo oooxo  # from 2016.67 mm
-  oooxx oxxxx xoxox xxxxx oxoxo oooox  # from 2077.78 mm
-  oooxx xxoox xxxoo xxoxo xxooo ooooo  # from 2138.89 mm
-
-  """
-
-test "the card says when its band is too long for identify" with scenarios {
-  with_tool(() => {
-    expect run_command(`encode "Made by Ann" --circumference 2200 --stamp 2`)
-      == CommandResult { stdout: long_card }
-  })
-}
-
 test "identify names its limit when it's given the whole of a longer band" with scenarios {
   rim = long_card.lines().map(line => line.cut('#').0.trim()).join(" ").trim()
   with_tool(() => {
     expect run_command("identify", input: "{rim}\n") == failure(1, no_match)
   })
 }
-
-const encode_jug = `encode "WOOD LANE" --stamp 2.5 --min-shard 30 --loss 10`
-
-test "a band may fill its pot exactly, but not one that's a hundredth smaller" with scenarios {
-  stdout = """
-    # Pattern 120-30-10. Keep this code, since reading the shards needs it.
-    # Stamp 120 marks from left to right, one every 2.50 mm.
-    # Minimum shard: 30 marks (75.00 mm).
-    # Loss allowance: 10 marks (25.00 mm).
-    oooxo xxxxx oxxoo xoooo oxxoo xxoxx  # from 0.00 mm
-    oooxo xxxox oxxxo xxoox xxxxo xxxxo  # from 75.00 mm
-    oooxo xxoxx ooxxx xoxoo xxxxx xxxox  # from 150.00 mm
-    oooxx xxxxx ooxoo xxxxx xoxxo xxooo  # from 225.00 mm
-
-    """
-  with_tool(() => {
-    expect run_command("{encode_jug} --circumference 300") == CommandResult { stdout }
-    expect run_command("{encode_jug} --circumference 299.99") == failure(
-      1,
-      "with --loss 10, the band needs 120 marks, and the pot has room for 119: try --min-shard 36",
-    )
-  })
-}
-
-test "a card of exactly 1,000 marks says nothing about identify" with scenarios {
-  options = "--circumference 2345.67 --stamp 2 --min-shard 50 --loss 400"
-  stdout = """
-    # Pattern 1000-50-400. Keep this code, since reading the shards needs it.
-    # Stamp 1000 marks from left to right, one every 2.34 mm.
-    # Minimum shard: 50 marks (117.28 mm).
-    # Loss allowance: 400 marks (938.27 mm).
-    ooooo xoxxo xooxo xxxoo xxxox xoooo xoxox oooxx oxxxx xooxx  # from 0.00 mm
-    ooooo xxoxx xooxx xxxoo xxxxo xxoxx oxxox oxoxx xxxoo xooxo  # from 117.28 mm
-    ooooo xxxoo xxxxx xxxoo xxxoo xoxxx oooxx xooox xxxox xooox  # from 234.57 mm
-    ooooo xoxox xxxoo xxxox xoooo xooxx oooxo xxxoo oooxo xoooo  # from 351.85 mm
-    ooooo xooxx xxoxx xxxxx xxoxx xooox xoxxo xoxxo oxoxo oxxxx  # from 469.13 mm
-    ooooo xxoxx xoooo xoxoo xxoxo xooxo xxoox xxooo xooox oxxxo  # from 586.42 mm
-    ooooo xoxxx xxxxo xxoxo xoxoo xoooo oxxoo xooxo ooxox oxxox  # from 703.70 mm
-    ooooo xxoox xoooo xoxoo xxxoo xxooo oooox oxxxo oooxo oxxoo  # from 820.98 mm
-    ooooo xoxxo xxxoo xxxoo xxoox xxxxo ooxox xooox oxoxo oxoxx  # from 938.27 mm
-    ooooo xoxox xoxox xooox xooxo xxooo xoxox xooox ooooo oxoxo  # from 1055.55 mm
-    ooooo xxooo xooox xooox xoooo xxxxo xxoxx xxxoo xxxxx oxoox  # from 1172.84 mm
-    ooooo xoxox xoxxo xooxo xooxx xxxxx ooxoo xxoxx oxooo oxooo  # from 1290.12 mm
-    ooooo xxoxo xxoxo xoxoo xxoox xoxoo ooxxx oooxo xoxox ooxxx  # from 1407.40 mm
-    ooooo xoxoo xooxx xxxxo xxxoo xoxox xoxox xooxo xxoox ooxxo  # from 1524.69 mm
-    ooooo xooxo xooxo xxoxo xxxoo xxooo xxoxo oxoox ooooo ooxox  # from 1641.97 mm
-    ooooo xoxox xooxx xoxxx xoooo xxxxo xxoxo xooxx ooxoo ooxoo  # from 1759.25 mm
-    ooooo xoooo xxxxx xxxxx xxxxx xxoox xxoxx oxxxx oxxoo oooxx  # from 1876.54 mm
-    ooooo xxoxo xxxox xoxox xxxox xxoox xxoxo oxxoo xooxx oooxo  # from 1993.82 mm
-    ooooo xxooo xooxo xxxoo xoxxx xxooo ooooo oxoxx oooxo oooox  # from 2111.10 mm
-    ooooo xxoxo xoxxo xooox xooxo xoxoo xxoox oooxx xoxxo ooooo  # from 2228.39 mm
-
-    """
-  with_tool(() => {
-    expect run_command(`encode "SALT FIRED AT WOOD LANE BY ANN" ` + options)
-      == CommandResult { stdout }
-  })
-}
-
-// The shards of a jug whose pattern is 120-30-10.
-const jug_front = "oxxoo xoooo oxxoo xxoxx oooxo xxxox oxxxo xxoox xxxxo xxxxo"
-const jug_back = "oxoxx oxxoo xxxxo xooxx xxxxx xoxoo oxxxx xxxoo xooxx xxxxo xxoxx ooooo oxoxx x"
 
 test "a misread mark that breaks the parity gives the map without the words" with scenarios {
   misread = "{jug_front[..18]}o{jug_front[19..]}"
