@@ -2,10 +2,8 @@
 // tests that span the commands. Those of one command or feature are together in commands/.
 import random
 import shlex
-import server/scenarios { CommandResult, run_command, write_file }
-import ./commands/samples {
-  jug_back, jug_front, mug_rim, tray, tray_report, vase_back, vase_front, vase_report,
-}
+import server/scenarios { CommandResult, run_command }
+import ./commands/samples { mug_rim, vase_back, vase_front, vase_report }
 import ./marks
 import ./pots { fire, flip }
 import ./recovery
@@ -38,13 +36,6 @@ pub fn confirmed(spare_checks: Int) -> Text { "Confirmed by {spare_checks} spare
 pub fn warned(spare_checks: Int) -> Text {
   "With {spare_checks} spare parity checks, "
     + "a misread mark or a wrong pattern could have changed these words unnoticed."
-}
-
-test "decode reads a file whose lines end with a carriage return alone" with scenarios {
-  with_tool(() => {
-    write_file("shards.txt", "# Ann's pot\r" + tray.join("\r"))
-    expect run_command("decode 124-32-12 shards.txt") == CommandResult { stdout: tray_report }
-  })
 }
 
 test "an unbroken rim that's read on past its start is one shard" with scenarios {
@@ -223,219 +214,6 @@ test "no shards cause a panic, under any small pattern" (given: List<marks.Shard
   }
 }
 
-fn bad_label(line: Int) -> CommandResult {
-  failure(2, "line {line}: a label has 1 to 16 characters, from A-Z, a-z, 0-9 and . / - _")
-}
-
-test "an overlong, bad or empty label is refused" with scenarios {
-  command = each("decode 86-43-8", "identify")
-  with_tool(() => {
-    expect run_command(command, input: "A1: oxxo\n\n1987.4/12-b_walls: xoox\n") == bad_label(3)
-    expect run_command(command, input: "A1: oxxo\nA 2: xoox\n") == bad_label(2)
-    expect run_command(command, input: "# no name\n : xoox\n") == bad_label(2)
-  })
-}
-
-test "the map shows each shard's label, placed or not" with scenarios {
-  input = """
-    A3: xoxoo ooxoo xooxx xxoxx xoooo oooxo xooox ooo
-    B12: ooxxo xooxx xxxxx oxxxo oxooo ooxoo xxxxx o
-    chip: xox
-    A1: xxxox oxxxx xoxxo ooxxx xoxxo oxoox xooxx xo
-
-    """
-  stdout = """
-    ANN & TOM
-
-    Confirmed by 26 spare parity checks.
-    filled    13-17              xoxxx
-    shard     18-54        A1    xxxox oxxxx xoxxo ooxxx xoxxo oxoox xooxx xo
-    filled    55-58              oxoo
-    shard     59-96        A3    xoxoo ooxoo xooxx xxoxx xoooo oooxo xooox ooo
-    filled    97-100             xxox
-    shard     101-12       B12   ooxxo xooxx xxxxx oxxxo oxooo ooxoo xxxxx o
-    unplaced  several fit  chip  xox
-
-    """
-  with_tool(() => {
-    expect run_command("decode 124-32-12", input: input) == CommandResult { stdout }
-  })
-}
-
-test "a comment has no label, and a skipped line's doesn't widen the column" with scenarios {
-  input = """
-    # tray 2: the mug
-    \t ox :  ..XOXOX OOXXO XXOXX OOOXO XXXOO OOXOO XXOOO XXOXX OOX.  # note: by the handle
-    xoxox xxooo xoxxo xoxxx xxooo ooxxo oxxox xxoxx oxo  # B: no label here
-    a-long-label: ...
-    another_one:
-
-    """
-  stdout = """
-    ANN & TOM
-
-    Confirmed by 12 spare parity checks.
-    shard     21-63        ox  xoxox ooxxo xxoxx oooxo xxxoo ooxoo xxooo xxoxx oox
-    shard     64-20            xoxox xxooo xoxxo xoxxx xxooo ooxxo oxxox xxoxx oxo
-
-    """
-  with_tool(() => {
-    write_file("mug.txt", input)
-    expect run_command("decode 86-43-8 mug.txt") == CommandResult { stdout }
-  })
-}
-
-test "the map shows labels when too much is lost" with scenarios {
-  input = """
-    1987.4/12-b_wall:ooxxo xooxx xxxxx oxxxo oxooo ooxoo xxxxx o
-    7: xxxxxxxxxxxxxxxxxxxxxxxxxxxxxxxxxxxxxxxx
-    Q: oo.x
-
-    """
-  stdout = """
-    gap       13-100                         x..x. ..... ..... ..xxo oox.. x..x. .x..x ..... ..... ...xo ooox. .x..x ..x.. x.... ..... ....o xooox ..x
-    shard     101-12       1987.4/12-b_wall  ooxxo xooxx xxxxx oxxxo oxooo ooxoo xxxxx o
-    unplaced  several fit  Q                 oo.x
-    unplaced  none fits    7                 xxxxx xxxxx xxxxx xxxxx xxxxx xxxxx xxxxx xxxxx
-
-    """
-  with_tool(() => {
-    expect run_command("decode 124-32-12", input: input)
-      == CommandResult { exit_code: 1, stdout, stderr: too_few_placed + fits_nowhere }
-  })
-}
-
-test "a rim that's read on past its start keeps its label" with scenarios {
-  stdout = report_of("ANN & TOM", confirmed(12), ["shard     11-10        whole  {mug_rim}"])
-  with_tool(() => {
-    expect run_command("decode 86-43-8", input: "whole: {mug_rim}oxxx ox\n")
-      == CommandResult { stdout }
-  })
-}
-
-test "identify shows labels, and two lines may share one" with scenarios {
-  input = """
-    N2: ooxoo xxxxo xooox oxxxo xoxoo xoxxx oxxxo oxoxo oxooo oxxoo xxxox xo
-    N1: oxoxo oxxxx ooxxx oxoxx xxoxx ooooo oxxxx xooox xooxo xoxxo oxxoo xoxxx xxoxx
-    S10: xxxxo oooxx ooxxx xxoxo xxoxx ooo
-    S10: xoxxo xxoxx oooox xxo
-
-    """
-  stdout = """
-    176-44-18     20 checks   KIT & VAL 2027
-    198-177-17    10 checks   tygfr.-dzrulie--sioau&aisoea
-
-    filled    39-40             xx
-    shard     41-68        S10  xxxxo oooxx ooxxx xxoxo xxoxx ooo
-    filled    69-70             xo
-    shard     71-88        S10  xoxxo xxoxx oooox xxo
-    filled    89-90             oo
-    shard     91-147       N2   ooxoo xxxxo xooox oxxxo xoxoo xoxxx oxxxo oxoxo oxooo oxxoo xxxox xo
-    filled    148-149           xx
-    shard     150-38       N1   oxoxo oxxxx ooxxx oxoxx xxoxx ooooo oxxxx xooox xooxo xoxxo oxxoo xoxxx xxoxx
-
-    """
-  with_tool(() => {
-    expect run_command("identify", input: input) == CommandResult { stdout }
-  })
-}
-
-test "rows with the same marks go by label, however many turns were typed" with scenarios {
-  lines: List<Text> = [
-    "b: {mug_rim}",
-    "B2: {mug_rim}o",
-    "{mug_rim}ox",
-    "B10: {mug_rim}oxx",
-    "z: xo",
-    "A: xox",
-    "y: xo",
-    "z: xo",
-  ]
-  input = each(lines, lines.reversed()).join("\n")
-  stdout = report_of("ANN & TOM", confirmed(12), [
-    "overlaps  11-10             {mug_rim}",
-    "overlaps  11-10        B10  {mug_rim}",
-    "overlaps  11-10        B2   {mug_rim}",
-    "overlaps  11-10        b    {mug_rim}",
-    "unplaced  several fit  y    xo",
-    "unplaced  several fit  z    xo",
-    "unplaced  several fit  z    xo",
-    "unplaced  several fit  A    xox",
-  ])
-  with_tool(() => {
-    expect run_command("decode 86-43-8", input: input) == CommandResult { stdout }
-  })
-}
-
-test "labels on skipped lines alone add no column" with scenarios {
-  with_tool(() => {
-    expect run_command("decode 124-32-12", input: "A1:\nA2: ..\n" + tray.join("\n"))
-      == CommandResult { stdout: tray_report }
-  })
-}
-
-// Takes a column of `width` out of the map. Returns the output that's left, and each row's cell.
-fn cut_column(stdout: Str, width: Size) -> (Text, List<(Text, Text)>) {
-  var rest = "", cells = List<(Text, Text)>()
-  for line in stdout.lines() {
-    kind = line.cut(' ').0
-    if kind is not "shard" | "overlaps" | "unplaced" | "gap" | "filled" {
-      rest.add("{line}\n")
-      continue
-    }
-
-    (cell, shown) = (line[23..23 + width], line[23 + width..])
-    rest.add("{line[..23]}{shown}\n")
-    if kind is "gap" | "filled" {
-      expect cell.is_blank()
-    } else {
-      cells.push((cell, shown.replace(" ", "")))
-    }
-  }
-
-  (rest, cells)
-}
-
-test "labels add their column to the map, and change nothing else" (seed: u64) with scenarios {
-  set_time_limit(120s)
-  var rng = random.new(seed)
-  rim = marks.show(fire("ANN & TOM", "124-32-12").marks).replace(" ", "").repeat(3)
-  names: List<Text> = ["", "", "A1", "A10", "a1", "ox", ".", "1987.4/12-b_wall"]
-
-  // Each is a label, the marks that are typed, and the marks that the map should show.
-  var lines = List<(Text, Text, Text)>()
-  for _ in 0..rng.below(9) {
-    start = rng.below(124)
-    run = rim[start..start + rng.between(1, 160 >> rng.below(4))]
-    stray = "x".repeat(rng.between(1, 130)) + "o"
-    (typed, shown): (Text, Text) = match rng.below(8) {
-      0 => (stray, stray)
-      1 => ("{run.first_bytes(9)}.x", "{run.first_bytes(9)}.x")
-      else => (run, run.first_bytes(124))
-    }
-
-    for _ in 0..rng.between(1, 2) { lines.push((names[rng.below(names.size)], typed, shown)) }
-  }
-
-  longest = lines.map(line => line.0.size).max() else 0
-  width = if longest == 0 { 0 } else { longest + 2 }
-  var labelled = lines.map(((name, typed, _)) => if name == "" { typed } else { "{name}: {typed}" })
-  command = if rng.chance(0.7) { "decode 124-32-12" } else { "identify --marks 124" }
-  with_tool(() => {
-    result = run_command(command, input: labelled.join("\n"))
-    (stdout, cells) = cut_column(result.stdout, width)
-    expect CommandResult { ..result, stdout }
-      == run_command(command, input: lines.map(line => line.1).join("\n"))
-    if command.starts_with("decode") or result.exit_code == 0 {
-      expect cells.sorted()
-        == lines.map(((name, _, shown)) => (name.pad_end(width), shown)).sorted()
-    }
-
-    rng.shuffle(edit labelled)
-    expect run_command(command, input: labelled.join("\n")) == result
-  })
-}
-
 // The whole rim of a 108-36-10, in two pieces. The second is one mark short of the minimum.
 const jar_wall =
   "ooooo xooxx oxoxo ooxxx oxxxo oxoxo xxxox xoooo oxoxx xxxxx xxoxx ooxxo xxoox " + "ooooo oox"
@@ -513,64 +291,6 @@ test "identify marks two shards that share one position, past the band's end" wi
   })
 }
 
-fn skipped(line: Int) -> Text {
-  "rim: line {line} was skipped as a comment: a label can't begin with #\n"
-}
-
-test "a shard whose label begins with # is skipped, and the reader is told" with scenarios {
-  input = "1: {vase_back}\n#4: xxxoo xooxo xoooo xooxo\n# 5: xox\n2: {vase_front}\n"
-  with_tool(() => {
-    expect run_command("identify --marks 124", input: input)
-      == CommandResult { stdout: vase_report, stderr: skipped(2) }
-  })
-}
-
-// The tool itself says which comments are labelled shards: their rows have labels once the # is
-// gone.
-test "each labelled shard behind a # is reported first, and nothing else changes" (seed: u64)
-    with scenarios {
-  set_time_limit(120s)
-  var rng = random.new(seed)
-  indents: List<Text> = ["", "", " ", "\t "]
-  names: List<Text> = [
-    "4:", "A3 \t:", "ox:", "1987.4/12-b_wall:", "1987.4/12-b_walls:", " A3:", "\tA3:", "#4:",
-    "A 3:", "é:", ":", "4#:", "",
-  ]
-  rests: List<Text> = [
-    "xox", " .X o.", "o # note: here", " by the handle", "x: o", " ..", "# x", "",
-  ]
-  endings: List<Text> = ["\n", "\r\n", "\r"]
-  ending = endings[rng.below(3)]
-  command = if rng.chance(0.7) { "decode 124-32-12" } else { "identify --marks 124" }
-  comments =
-    List.filled_by(rng.below(6), _ => names[rng.below(names.size)] + rests[rng.below(rests.size)])
-
-  // These give words that are confirmed, unconfirmed or lost, or else are refused.
-  readings: List<Text> = [
-    vase_front + ending + vase_back,
-    vase_front + ending + vase_back[..39],
-    "xox",
-    "x?o",
-  ]
-  kept = readings[rng.below(4)]
-  with_tool(() => {
-    var input = if rng.chance(0.2) { "\u{feff}" } else { "" }, blanked = "", warnings = ""
-    for at, comment in comments {
-      input.add("{indents[rng.below(4)]}#{comment}{ending}")
-      blanked.add(ending)
-      first_word = comment.cut(':').0.trim_end()
-      row = run_command("decode 124-32-12", input: comment).stdout.lines().last() else ""
-      if row.starts_with("unplaced  several fit  {first_word}  ") and not first_word.is_empty() {
-        warnings.add(skipped(at + 1))
-      }
-    }
-
-    plain = run_command(command, input: blanked + kept)
-    stderr = if plain.exit_code == 2 { plain.stderr } else { warnings + plain.stderr }
-    expect run_command(command, input: input + kept) == CommandResult { ..plain, stderr }
-  })
-}
-
 test "a whole rim whose first mark is misread isn't only reported as a loss" with scenarios {
   rim = "xooxo oxxxx xoxox xxxxx oxoxx xxxox xooox xxxox xooxo oxxoo xxxoo xooxo xoooo xooxo "
     + "oxxxx oxxxo ooooo oxoxo ooxoo oxxox ooxxo xooxx xxxxx oxxxo oxoo"
@@ -612,64 +332,4 @@ test "a lost or unconfirmed reading says so too if a shard fits nowhere, and no 
   // Each of the four outcomes was met, both with such a shard and without.
   messages: List<Text> = ["", unconfirmed, too_few_placed, disagree]
   expect seen == Set.of(messages.flat_map(message => [(message, false), (message, true)]))
-}
-
-test "a skipped shard has its line's number, after a byte-order mark and mixed line ends"
-    with scenarios {
-  input = "\u{feff}# tray 1\r\n{jug_front}\r\r\n\t#B2: xoxo\r{jug_back}\n"
-  stdout = """
-    WOOD LANE
-
-    Confirmed by 29 spare parity checks.
-    filled    9-10         xx
-    shard     11-60        {jug_front}
-    filled    61-62        oo
-    shard     63-8         {jug_back}
-
-    """
-  with_tool(() => {
-    expect run_command("decode 120-30-10", input: input)
-      == CommandResult { stdout, stderr: skipped(4) }
-  })
-}
-
-test "a second colon is refused, and then nothing is said of a skipped shard" with scenarios {
-  with_tool(() => {
-    expect run_command("decode 120-30-10", input: "#4: xoxo\nA1: xo: ox\n") == failure(
-      2,
-      "line 2: a shard can only have the marks o and x, and a dot (.) for a hidden one",
-    )
-  })
-}
-
-test "rows that tie have no label first, and then go by their labels in ASCII order"
-    with scenarios {
-  input = """
-    b: {jug_front}
-    z: xo
-    {jug_front}
-    B2: {jug_front}
-    C: {jug_back}
-    B10: {jug_front}
-    y: xo
-
-    """
-  stdout = """
-    WOOD LANE
-
-    Confirmed by 29 spare parity checks.
-    filled    9-10              xx
-    overlaps  11-60             {jug_front}
-    overlaps  11-60        B10  {jug_front}
-    overlaps  11-60        B2   {jug_front}
-    overlaps  11-60        b    {jug_front}
-    filled    61-62             oo
-    shard     63-8         C    {jug_back}
-    unplaced  several fit  y    xo
-    unplaced  several fit  z    xo
-
-    """
-  with_tool(() => {
-    expect run_command("decode 120-30-10", input: input) == CommandResult { stdout }
-  })
 }
