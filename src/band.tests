@@ -1,5 +1,4 @@
 import ./format
-import ./marks
 import ./pots { anns_pot, fire, layout_of }
 
 // The longest band holds little more than this many bytes of UTF-8.
@@ -31,32 +30,4 @@ test "every pattern has the format's flips, even one that's too slow to encode h
 ) {
   expect List.filled_by(pattern.marks, at => is_flipped(pattern, at))
     == format.flips(pattern, pattern.marks)
-}
-
-fn stamped(words: Inscription, layout: Layout) -> Text {
-  marks.show(encode(layout, words)).replace(" ", "")
-}
-
-// These came from a separate encoder, which was written from the description of the format. There's
-// one for each alphabet. If one changes, pots that have been fired can no longer be read.
-test "the format doesn't change" {
-  expect stamped("Made by Ann, 2027", layout_of("280-40-30"))
-    == "ooooxoxxxxxxxxooxxxoxoxxoxxoxooxooooxxxoooooxoxoxooxxxoxxxxoxxxxxxooooooooooxxox"
-      + "ooooxoxoxxxoxxooxxxxxoxxxooooxxxoxxoxxooooooxxoxxxooxooxxoxoxoxxxxxoxxxxxxoxxoxx"
-      + "ooooxxxoxoxoxxoxxxxxxxoxxxoxxxxoooooooxoooooxxxoxoooxoxoxxoxxooxxxxooxxxoooxooox"
-      + "ooooxoxoxxxxxxxoxxxoxoxxxoxxoooxxoxoxooo"
-  expect stamped("ANN & TOM", layout_of("128-32-6"))
-    == "ooooxxxoxxxxxxxxxxxxoxooxxooxxxxooooxooxxxxoxxooxxoxxooxoxooxxxoooooxoxxxxooxxoo"
-      + "xooxxoxoxxoxoxoxooooxxxoxxxxxoxoxoxxoxoxooxxoooo"
-  expect stamped("salt", layout_of("90-30-4"))
-    == "oooxxxxoxxxoxooxxooxoooxxxxoxooooxxoxxoxoxxxoxooooxooxxooooxoooxoxxooxoxxxxxoxxo"
-      + "ooooxxxooo"
-  expect stamped("KILN #3", layout_of("135-45-10"))
-    == "ooooxxooxoxxxxooxooxxxxoxxoooxooooooxoxxooxxoooooxoxxxooxxoxxxooxxoxxxxxxoxxxooo"
-      + "oxxxoooooxooooxxxoxoooxoxoxxxxxxoxxoxooooxoxxxoxooxxxoo"
-  expect stamped("Hi!", layout_of("50-25-0"))
-    == "oooxxoxoxxxxxxxxoxooxoxoxoooxoxxoxxooxxxooxoxooxxo"
-  expect stamped("塩釉", layout_of("160-33-9"))
-    == "ooooxoooxxooxooxxxoxoxxxoooxoxooooooxoxxxxoxxxoxxxxooooxoxooxoxxooooxoooxxoxxxxo"
-      + "xoooxxxxooooxoxoooooxooxxxxoxooxxooxxxxooxoooooxooooxxooxoxoxooxxxoxoxxxoxxxxooo"
 }

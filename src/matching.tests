@@ -40,7 +40,7 @@ test "a match needs a loss allowance of more than 1, even with 8 checks" {
   expect (judge(pot.layout, [pot.cut(0, 1000)]) is none) == (loss == 1)
 }
 
-test "short shards add to the checks, though decode leaves them unused" {
+test "short shards add to a match's checks, but not to decode's once the long ones give 8" {
   pot = fire("ANN", "124-32-12")
   shards = [pot.cut(0, 112), pot.cut(100, 24)]
   expect judge(pot.layout, shards) == own_match(pot, 35)

@@ -236,7 +236,8 @@ test "losing more than the parity is reported" {
   expect recover_unlabelled(pot.layout, []).verdict == :too_much_lost
 }
 
-test "a misread mark doesn't give wrong words" {
+// That isn't so for every reading: with few spare checks, or by bad luck, a slip gives wrong words.
+test "on a shard with ample parity, any one misread mark stops the reading" {
   pot = anns_pot()
   var shard = pot.cut(17, 250)
   wrong = each(0..250)

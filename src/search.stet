@@ -17,7 +17,7 @@ pub Lengths is Shown {
 }
 
 pub Lengths is FromText {
-  misfit = "must be a length or a range of lengths from 1 to 1000, such as 176 or 170-180"
+  misfit = "must be a length or a range of lengths from 1 to {longest_band}, such as 176 or 170-180"
 
   fn read(text: Str) -> Lengths? {
     (first, second) = text.cut('-')

@@ -51,7 +51,9 @@ fn places_for(shard: [Mark?], known: [Mark?]) -> List<Int> {
   }))
 }
 
-// The ticket's three conditions, with their own placing and counting.
+// A pattern matches if the placed shards show half of its marks, the parity then gives confirmed
+// words, and every shard fits the completed band. This does its own placing and counting, so that
+// it can't share a slip in the program's.
 fn slow_match(pattern: Pattern, lines: [Shard]) -> Match? {
   layout = try Layout.of(pattern)
   shards = lines.map(line => turns.fold(line, pattern.marks))
