@@ -15,6 +15,8 @@ pub fn layout_of(code: Str) -> Layout {
 }
 
 pub fn fire(words: Inscription, code: Str) -> FiredPot {
+  require inscription.to_bits(words).size <= layout_of(code).capacity()
+
   layout = layout_of(code)
   FiredPot { layout, words, marks: band.encode(layout, words) }
 }
